@@ -1,0 +1,55 @@
+// The tablecloth, and who holds each point of it. Everything here is in whole numbers, so a tie is
+// an exact tie, and never an accident of rounding.
+
+// The table's size, in millimeters.
+pub const width = 2000
+pub const height = 1200
+
+// The two branches of the family.
+pub table Family | label: Str {
+  town           | "Town"
+  country        | "Country"
+}
+
+pub fn Family.rival(self) -> Family {
+  if self == :town { :country } else { :town }
+}
+
+pub type Across = Int where 0 < it < width
+pub type Down = Int where 0 < it < height
+
+// A place on the table, to the nearest millimeter.
+pub data Spot { x: Across, y: Down }
+
+// A bottle cap that's on the table.
+pub data Cap { family: Family, at: Spot }
+
+// Town sits at the left end of the table, and Country at the right.
+pub table Family.seat(self) -> Spot {
+  :town    => Spot { x: 60, y: 600 }
+  :country => Spot { x: 1940, y: 600 }
+}
+
+pub fn Spot.squared_distance(self, other: Spot) -> Int {
+  (@x - other.x) * (@x - other.x) + (@y - other.y) * (@y - other.y)
+}
+
+// A family holds a spot if it has a cap that's nearer to it than all of the other family's.
+pub spec fn holds(family: Family, spot: Spot, caps: [Cap]) -> Bool {
+  any cap in caps {
+    cap.family == family and every other in caps {
+      other.family == family or spot.squared_distance(cap.at) < spot.squared_distance(other.at)
+    }
+  }
+}
+
+// Whose cap is nearest? It's none for a tie between the families, and for a table with no caps.
+pub fn holder(spot: Spot, caps: [Cap]) -> Family? {
+  claim every family: Family { (result == family) == holds(family, spot, caps) }
+
+  nearest = try caps.min_by(cap => spot.squared_distance(cap.at))
+  distance = spot.squared_distance(nearest.at)
+  is_tied =
+    caps.any(cap => cap.family != nearest.family and spot.squared_distance(cap.at) == distance)
+  if is_tied { none } else { nearest.family }
+}
