@@ -1,5 +1,6 @@
 // The tablecloth, and who holds each point of it. Everything here is in whole numbers, so a tie is
 // an exact tie, and never an accident of rounding.
+import vectors { Vec2, vec2 }
 
 // The table's size, in millimeters.
 pub const width = 2000
@@ -21,6 +22,11 @@ pub type Down = Int where 0 < it < height
 // A place on the table, to the nearest millimeter.
 pub data Spot { x: Across, y: Down }
 
+// Sliding and drawing need finer positions than spots, but no verdict depends on those.
+pub type Vector = Vec2<F64>
+
+pub fn Spot.position(self) -> Vector { vec2(F64(@x), F64(@y)) }
+
 // A bottle cap that's on the table.
 pub data Cap { family: Family, at: Spot }
 
@@ -28,6 +34,12 @@ pub data Cap { family: Family, at: Spot }
 pub table Family.seat(self) -> Spot {
   :town    => Spot { x: 60, y: 600 }
   :country => Spot { x: 1940, y: 600 }
+}
+
+// Where a family flicks from, which is just in front of its seat.
+pub table Family.tee(self) -> Spot {
+  :town    => Spot { x: 180, y: 600 }
+  :country => Spot { x: 1820, y: 600 }
 }
 
 pub fn Spot.squared_distance(self, other: Spot) -> Int {
