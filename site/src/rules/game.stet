@@ -1,0 +1,75 @@
+// One dinner, from the first flick to the last.
+import ./cloth { Cap, Family, Spot }
+import ./dinner { Dinner }
+import ./slide { Flick, Slide }
+import ./survey { Survey, is_just }
+import ./treaty { Treaty }
+
+// Each family has this many to flick, besides the one that starts on its seat.
+pub const caps_in_hand = 6
+
+pub type Game {
+  pub readonly dinner: Dinner,
+  pub readonly opener: Family,
+  pub readonly caps: List<Cap>,
+  pub readonly flicks: List<Flick>,
+}
+  claim @flicks.size <= 2 * caps_in_hand
+
+pub fn Game.new(take dinner: Dinner, opener: Family) -> Game {
+  claim result.turn() == opener
+  claim every family: Family { result.caps_left(family) == caps_in_hand }
+
+  caps = Family.all.map(family => Cap { family, at: family.seat() })
+  Game { dinner, opener, caps, flicks: [] }
+}
+
+// It's none once the last cap has been flicked.
+pub fn Game.turn(self) -> Family? {
+  claim (result is none) == (@caps_left(:town) == 0 and @caps_left(:country) == 0)
+  claim if result is some(family) { @caps_left(family) > 0 }
+
+  if @flicks.size == 2 * caps_in_hand { return none }
+  if @flicks.size % 2 == 0 { @opener } else { @opener.rival() }
+}
+
+pub fn Game.caps_left(self, family: Family) -> Int {
+  caps_in_hand - (@flicks.size + if family == @opener { 1 } else { 0 }) / 2
+}
+
+// The next cap, where it waits to be flicked. It moves aside if another has stopped on the tee.
+pub fn Game.next_cap(self) -> Cap? {
+  claim result?.family == @turn()
+
+  family = try @turn()
+  tee = family.tee()
+  places = [0, 70, -70, 140, -140, 210, -210].map(aside => Spot { x: tee.x, y: tee.y + aside })
+  free = places.first_where(place => @caps.all(cap => cap.at.squared_distance(place) > 62 * 62))
+  Cap { family, at: free else tee }
+}
+
+// The start of what this flick would do.
+pub fn Game.launch(self, flick: Flick) -> Slide? { Slide(@dinner, @caps, try @next_cap(), flick) }
+
+// Takes a whole turn. It does nothing once the game is over.
+pub fn Game.play(edit self, flick: Flick) {
+  claim @dinner == old @dinner
+  claim if (old self).turn() is none { identical(self, old self) }
+  claim if (old self).turn() is some(family) {
+    @turn() != family
+      and @caps_left(family) == (old self).caps_left(family) - 1
+      and @caps_left(family.rival()) == (old self).caps_left(family.rival())
+  }
+
+  var slide = @launch(flick) else return
+  slide.finish()
+  @caps = slide.caps()
+  @flicks.push(flick)
+}
+
+// The treaty that would be signed if the game ended now.
+pub fn Game.treaty(self) -> Treaty {
+  claim every plate in @dinner.plates { is_just(result.verdict(plate.dish), plate.at, @caps) }
+
+  Treaty(@dinner, Survey(@caps))
+}
