@@ -9,3 +9,9 @@ test "the table starts with a cap on each seat, and the border down the middle" 
   expect tab.attribute(css(".border"), "d") == "M1000,0 1000,1200"
   expect tab.attribute(css(".joined.town"), "d") == "M0,0 1000,0 1000,1200 0,1200Z"
 }
+
+test "each family starts with five dishes, and the turkey is neutral" {
+  tab = open_tab("/")
+  expect tab.count(css(".dish.won.town")) == 5 and tab.count(css(".dish.won.country")) == 5
+  expect tab.texts(css("#dish-turkey.neutral .flag")) == ["5"]
+}

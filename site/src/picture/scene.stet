@@ -1,13 +1,23 @@
 // The whole table, from above. The picture's units are the table's millimeters.
+import ../rules/cloth { Family }
+import ../rules/dinner { Dinner }
 import ../rules/survey { Survey }
+import ../rules/treaty { Treaty }
 import ./bottle_cap { BottleCap }
+import ./dishes { PlacedDish }
+import ./guests { Chair, Guest }
 import ./tablecloth { Fabrics, Tabletop, Territories }
 
-pub view Scene(survey: Survey) {
+pub view Scene(dinner: Dinner, survey: Survey, treaty: Treaty) {
   <svg class="scene" viewBox="-190 -50 2380 1310" role="img" aria-label="The dining table">
     <Fabrics/>
+    for family in Family.all { <Chair family={family}/> }
     <Tabletop/>
     <Territories survey={survey}/>
+    for family in Family.all { <Guest family={family}/> }
+    for plate in dinner.plates {
+      <PlacedDish plate={plate} verdict={treaty.verdict(plate.dish)}/>
+    }
     <g class="caps">
       for i, cap in survey.caps key i { <BottleCap cap={cap}/> }
     </g>

@@ -1,0 +1,23 @@
+.shadow { fill: #2a160a4d; }
+.china { fill: #fffdf7; stroke: #b9ad97; stroke-width: 3; }
+.well { fill: #f1ead9; }
+
+.rim { fill: none; stroke: var(--family, #8a8072); stroke-width: 9; transition: stroke 0.25s; }
+.stranded .rim { stroke-dasharray: 14 12; }
+
+.gone-cold { fill: #d9d3c7; opacity: 0; transition: opacity 0.3s; }
+.stranded .gone-cold { opacity: 0.6; }
+
+.flag { animation: plant 0.3s ease-out; }
+.flag text { font: 700 43px var(--font-sans); text-anchor: middle; fill: var(--ink); }
+.pennant { fill: #fffaf0; stroke: var(--family, var(--ink)); stroke-width: 4; stroke-linejoin: round; }
+.won .pennant { fill: var(--family); stroke: #fffaf0; }
+.won .flag text { fill: #fff; }
+.pick { stroke: var(--ink); stroke-width: 6; stroke-linecap: round; }
+.foot { fill: #fffaf0; stroke: var(--ink); stroke-width: 4; }
+.strike { stroke: var(--family); stroke-width: 6; stroke-linecap: round; }
+
+@keyframes plant {
+  from { scale: 0.2; }
+  60% { scale: 1.35; }
+}

@@ -1,0 +1,49 @@
+// The plates, and the little flags that say who has each one.
+import ../rules/dinner { Dish, Plate }
+import ../rules/survey { Verdict }
+import ./food { Food }
+
+// The classes that color something by a verdict.
+pub table verdict_class(verdict: Verdict) -> Literal {
+  :won(:town)         => "won town"
+  :won(:country)      => "won country"
+  :stranded(:town)    => "stranded town"
+  :stranded(:country) => "stranded country"
+  :neutral            => "neutral"
+}
+
+// A dish on its plate, drawn round the origin.
+pub view Serving(dish: Dish) {
+  <circle class="china" r={dish.radius - 3}/>
+  <circle class="well" r={dish.radius - 15}/>
+  <Food dish={dish}/>
+}
+
+pub view PlacedDish(plate: Plate, verdict: Verdict) {
+  <g
+    class="dish {verdict_class(verdict)}"
+    id="dish-{plate.dish.name}"
+    transform="translate({plate.at.x} {plate.at.y})"
+  >
+    <circle class="shadow" cx="7" cy="11" r={plate.dish.radius + 2}/>
+    <Serving dish={plate.dish}/>
+    <circle class="gone-cold" r={plate.dish.radius}/>
+    <circle class="rim" r={plate.dish.radius - 4}/>
+    <Flag
+      key={verdict_class(verdict)}
+      points={plate.dish.points}
+      is_struck_out={verdict is :stranded(_)}
+    />
+  </g>
+}
+
+// It's planted at the plate's center, which is the spot that decides the dish.
+view Flag(points: Int, is_struck_out: Bool) {
+  <g class="flag">
+    <path class="pennant" d="M0-78H66L54-53 66-28H0Z"/>
+    <path class="pick" d="M0 0V-82"/>
+    <circle class="foot" r="7"/>
+    <text x="28" y="-38">"{points}"</text>
+    if is_struck_out { <path class="strike" d="M8-36 48-70"/> }
+  </g>
+}
