@@ -31,5 +31,7 @@ body {
 .masthead { grid-area: masthead; }
 .masthead h1 { font-size: 1.7rem; font-style: italic; font-weight: 600; color: var(--brass); }
 
-.stage { grid-area: stage; }
+.stage { grid-area: stage; touch-action: none; user-select: none; }
+.stage.ready { cursor: grab; }
+.stage.ready:active { cursor: grabbing; }
 .scene { display: block; width: 100%; height: 100%; }

@@ -1,11 +1,9 @@
-import ./picture/scene { Scene }
-import ./play
+import ./aiming
+import ./stage { Stage }
 
 view Page() {
-  <main class="room dark">
+  <main class="room dark" on.keydown.escape={aiming.cancel()}>
     <header class="masthead"><h1>"The Dinner Table Border"</h1></header>
-    <div class="stage">
-      <Scene dinner={play.game.dinner} survey={play.survey} treaty={play.treaty}/>
-    </div>
+    <Stage/>
   </main>
 }

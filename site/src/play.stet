@@ -1,10 +1,46 @@
 // The game that's on the table.
 import ./rules/dinner { Dinner }
 import ./rules/game { Game }
+import ./rules/slide { Flick, Impact, Slide, step_seconds }
 import ./rules/survey { Survey }
 import ./rules/treaty { Treaty }
 
 pub var game = Game(Dinner.lay(Random.below(1_000_000)), :town)
 
-pub live survey = Survey(@game.caps)
+// A flick is settled in `game` at once, and this then acts it out.
+var slide: Slide? = none
+
+// What the latest flick has hit so far.
+pub var impacts: List<Impact> = []
+
+live caps = if @slide is some(slide) { slide.caps() } else { @game.caps }
+pub live survey = Survey(@caps)
 pub live treaty = Treaty(@game.dinner, @survey)
+
+// Nobody has the turn while caps are sliding.
+pub live turn = if @slide is none { @game.turn() } else { none }
+
+pub action shoot(flick: Flick) {
+  skip if running
+
+  var moving = @game.launch(flick) else return
+  @game.play(flick)
+  @impacts = []
+  var last_frame: F64? = none, seconds_owed = 0.0
+  while not moving.is_over() {
+    @slide = copy moving
+    now = await Window.next_frame()
+
+    // A hidden tab gets no frames, so a long gap counts as a short one.
+    seconds_owed += min(now - (last_frame else now), 100.0) / 1000.0
+    last_frame = now
+    while seconds_owed >= step_seconds {
+      moving.step()
+      seconds_owed -= step_seconds
+    }
+
+    @impacts = copy moving.impacts
+  }
+
+  @slide = none
+}

@@ -8,8 +8,12 @@ import ./dishes { PlacedDish }
 import ./guests { Chair, Guest }
 import ./tablecloth { Fabrics, Tabletop, Territories }
 
-pub view Scene(dinner: Dinner, survey: Survey, treaty: Treaty) {
-  <svg class="scene" viewBox="-190 -50 2380 1310" role="img" aria-label="The dining table">
+// There's room round the table for the chairs.
+pub const width = 2380.0
+pub const height = 1310.0
+
+pub view Scene(dinner: Dinner, survey: Survey, treaty: Treaty, children: view()) {
+  <svg class="scene" viewBox="-190 -50 {width} {height}" role="img" aria-label="The dining table">
     <Fabrics/>
     for family in Family.all { <Chair family={family}/> }
     <Tabletop/>
@@ -21,5 +25,6 @@ pub view Scene(dinner: Dinner, survey: Survey, treaty: Treaty) {
     <g class="caps">
       for i, cap in survey.caps key i { <BottleCap cap={cap}/> }
     </g>
+    children()
   </svg>
 }

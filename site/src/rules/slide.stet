@@ -75,6 +75,20 @@ pub fn Slide.finish(edit self) {
   while not @is_over() { @step() }
 }
 
+// Where the flicked cap goes, until it has covered this distance, stopped or fallen.
+pub fn Slide.trace(edit self, distance: F64) -> List<Vector> {
+  flicked = @pucks.size - 1
+  var path: List<Vector> = [@pucks[flicked].position], covered = 0.0
+  while covered < distance and @pucks[flicked].is_moving() {
+    @step()
+    if @pucks.size <= flicked { break }
+    covered += (@pucks[flicked].position - path[path.size - 1]).length()
+    path.push(@pucks[flicked].position)
+  }
+
+  path
+}
+
 pub fn Slide.step(edit self) {
   for i in 0..@pucks.size {
     if not @pucks[i].is_moving() { continue }

@@ -1,0 +1,24 @@
+.halo {
+  fill: #fffaf055;
+  stroke: #fffaf0;
+  stroke-width: 7;
+  animation: beckon 1.4s ease-in-out infinite;
+}
+
+.guide-edging, .guide { fill: none; stroke-linecap: round; stroke-dasharray: 0 30; }
+.guide-edging { stroke: #fffaf0; stroke-width: 21; }
+.guide { stroke: var(--family-dark); stroke-width: 13; }
+.guide-end { fill: var(--family-dark); stroke: #fffaf0; stroke-width: 5; }
+.wedge { fill: var(--brass); stroke: var(--ink); stroke-width: 4; stroke-linejoin: round; }
+
+.clink { fill: none; stroke: #fff; stroke-width: 9; opacity: 0; animation: ring 0.45s ease-out; }
+.falling { opacity: 0; animation: tumble 0.8s ease-in; }
+
+.halo, .clink, .falling { transform-box: fill-box; transform-origin: center; }
+
+@keyframes beckon { 50% { scale: 1.25; opacity: 0.4; } }
+@keyframes ring { from { scale: 0.2; opacity: 1; } }
+@keyframes tumble {
+  from, 60% { opacity: 1; }
+  to { scale: 0.3; rotate: 400deg; }
+}

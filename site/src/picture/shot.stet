@@ -1,0 +1,59 @@
+// A flick as it's lined up, and the marks that it leaves.
+import ../rules/cloth { Vector }
+import ../rules/game { Game }
+import ../rules/slide { Flick, Impact, cap_radius, reach_per_power }
+import ./bottle_cap { BottleCap, CapFace }
+import ./patches { pair }
+
+// The guide shows only the first half of a slide, so that the rest is left to the eye.
+fn guide_for(game: Game, flick: Flick) -> List<Vector> {
+  var slide = game.launch(flick) else return []
+  slide.trace(reach_per_power * F64(flick.power) / 2.0)
+}
+
+// The next cap, and where it's aimed.
+pub view Tee(game: Game, aim: Flick?) {
+  cap = game.next_cap() else return
+
+  <g class="tee {cap.family.name}">
+    if aim is some(flick) {
+      <Guide path={guide_for(game, flick)}/>
+      <Finger at={cap.at.position()} heading={flick.heading(cap.family)} power={flick.power}/>
+    } else {
+      <circle class="halo" cx={cap.at.x} cy={cap.at.y} r="52"/>
+    }
+    <BottleCap cap={cap}/>
+  </g>
+}
+
+view Guide(path: [Vector]) {
+  live points = path.map(pair).join(" ")
+
+  <polyline class="guide-edging" points={@points}/>
+  <polyline class="guide" points={@points}/>
+  if path.last() is some(end) { <circle class="guide-end" cx={end.x} cy={end.y} r="14"/> }
+}
+
+// A wedge behind the cap, which grows with the power.
+view Finger(at: Vector, heading: Vector, power: Int) {
+  live back = cap_radius + 22.0 + F64(power) * 1.6
+  live spread = 12.0 + F64(power) * 0.28
+
+  <path
+    class="wedge"
+    transform="translate({pair(at)}) rotate({heading.y.atan2(heading.x).to_degrees()})"
+    d="M{-cap_radius} 0 {-@back} {-@spread}Q{-@back - 14.0} 0 {-@back} {@spread}Z"
+  />
+}
+
+pub view Impacts(impacts: [Impact]) {
+  for i, impact in impacts key i {
+    <g transform="translate({pair(impact.position)})">
+      if impact.mishap is :fell(family) {
+        <g class="falling"><CapFace family={family}/></g>
+      } else {
+        <circle class="clink" r={20.0 + impact.speed / 40.0}/>
+      }
+    </g>
+  }
+}

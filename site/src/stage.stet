@@ -1,0 +1,21 @@
+// The table as something to play on.
+import ./aiming
+import ./picture/scene { Scene }
+import ./picture/shot { Impacts, Tee }
+import ./play
+
+pub view Stage() {
+  <div
+    class="stage"
+    class.ready={play.turn is not none}
+    on.pointerdown={aiming.press(event)}
+    on.pointermove={aiming.move(event)}
+    on.pointerup={aiming.release(event)}
+    on.pointercancel={aiming.cancel()}
+  >
+    <Scene dinner={play.game.dinner} survey={play.survey} treaty={play.treaty}>
+      <Impacts impacts={play.impacts}/>
+      if play.turn is not none { <Tee game={play.game} aim={aiming.pulled}/> }
+    </Scene>
+  </div>
+}

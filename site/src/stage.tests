@@ -1,0 +1,75 @@
+import test_tabs { css, open_blank_tab, open_tab, wait }
+import ./helpers { cap_places, opening, pull }
+
+with test_tabs
+
+test "pulling back and letting go slides a cap, and the border follows it" {
+  tab = open_tab("/")
+
+  // This is a power of 5, which is 120 mm.
+  pull(tab, -65.0, 0.0)
+  expect tab.count(css(".guide")) == 1 and cap_places(tab) == opening
+  tab.pointer_up()
+  wait(150ms)
+  midway = tab.attribute(css(".border"), "d") else ""
+  expect "M1060,0 1060,1200" < midway < "M1120,0 1120,1200"
+
+  wait(1s)
+  expect cap_places(tab) == opening + ["300 600"]
+  expect tab.attribute(css(".border"), "d") == "M1120,0 1120,1200"
+  expect tab.count(css(".tee.country")) == 1
+}
+
+test "a click, or a pull that's brought back, flicks nothing" {
+  tab = open_tab("/")
+  pull(tab, 0.0, 0.0)
+  tab.pointer_up()
+  pull(tab, -200.0, 0.0)
+  tab.point_at(css(".stage"), 302.0, 250.0)
+  tab.pointer_up()
+  wait(1s)
+  expect cap_places(tab) == opening and tab.count(css(".tee.town")) == 1
+}
+
+test "Escape calls off a pull" {
+  tab = open_tab("/")
+  pull(tab, -200.0, 0.0)
+  tab.press("escape")
+  tab.pointer_up()
+  wait(1s)
+  expect cap_places(tab) == opening
+}
+
+test "a pull that starts while a cap is sliding doesn't take the next turn" {
+  tab = open_tab("/")
+  pull(tab, -65.0, 0.0)
+  tab.pointer_up()
+  pull(tab, 65.0, 0.0)
+  wait(600ms)
+  tab.pointer_up()
+  expect cap_places(tab) == opening + ["300 600"]
+}
+
+test "a second finger doesn't take over, and an interrupted touch flicks nothing" {
+  tab = open_blank_tab()
+  tab.add_touch_screen()
+  tab.visit("/")
+  tab.finger_down(css(".stage"), 300.0, 250.0)
+  tab.finger_move(css(".stage"), 200.0, 250.0)
+  tab.finger_down(css(".stage"), 500.0, 100.0, finger: 2)
+  tab.finger_move(css(".stage"), 400.0, 100.0, finger: 2)
+  tab.finger_up(finger: 2)
+  expect cap_places(tab) == opening and tab.count(css(".guide")) == 1
+  tab.cancel_touch()
+  wait(1s)
+  expect cap_places(tab) == opening and tab.count(css(".wedge")) == 0
+}
+
+test "a cap that goes over the edge tumbles, and leaves the border where it was" {
+  tab = open_tab("/")
+  pull(tab, -10.0, 500.0)
+  tab.pointer_up()
+  wait(600ms)
+  expect tab.count(css(".falling")) == 1 and cap_places(tab) == opening
+  expect tab.attribute(css(".border"), "d") == "M1000,0 1000,1200"
+}
