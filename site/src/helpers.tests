@@ -1,4 +1,7 @@
-import test_tabs { BrowserTab, css }
+import json
+import test_tabs { BrowserTab, css, open_tab }
+import ./rules/cloth { Cap, country, town }
+import ./rules/dinner { plain_dinner }
 
 // Where the caps on the table are drawn, such as "60 600", from the oldest to the newest.
 pub fn cap_places(tab: BrowserTab) -> List<Text> {
@@ -18,3 +21,15 @@ pub fn pull(tab: BrowserTab, x: F64, y: F64) {
 }
 
 pub const opening: List<Text> = ["60 600", "1940 600"]
+
+// Opens the page on `plain_dinner`, partway through a game that Town opened.
+pub fn open_game(caps: List<Cap>, turns_taken: Int = 0) -> BrowserTab {
+  tab = open_tab("/")
+  game = "\{\"dinner\":{json.encode(plain_dinner())},\"opener\":\"town\",\"caps\":{json.encode(caps)},\"turns_taken\":{turns_taken}}"
+  tab.store(:local, "dinner", "\{\"game\":{game}}")
+  tab.reload()
+  tab
+}
+
+// Country's raider has cut Town's forward cap off from its seat, and is cut off itself.
+pub const raid: List<Cap> = [town(60, 600), country(1940, 600), town(1000, 400), country(400, 600)]

@@ -1,11 +1,18 @@
 // The game that's on the table.
+import json { Json }
+import storage
 import ./rules/dinner { Dinner }
 import ./rules/game { Game }
 import ./rules/slide { Flick, Impact, Slide, step_seconds }
 import ./rules/survey { Survey }
 import ./rules/treaty { Treaty }
 
-pub var game = Game(Dinner.lay(Random.below(1_000_000)), :town)
+// The game is read from here only as the page opens, so each tab plays its own.
+data Saved is Json { game: Game? = none }
+
+live saved = storage.slot("dinner", Saved {})
+
+pub var game = @saved.value.game else Game(Dinner.lay(Random.below(1_000_000)), :town)
 
 // A flick is settled in `game` at once, and this then acts it out.
 var slide: Slide? = none
@@ -25,6 +32,7 @@ pub action shoot(flick: Flick) {
 
   var moving = @game.launch(flick) else return
   @game.play(flick)
+  @saved.set(Saved { game: @game })
   @impacts = []
   var last_frame: F64? = none, seconds_owed = 0.0
   while not moving.is_over() {

@@ -1,5 +1,6 @@
 // The tablecloth, and who holds each point of it. Everything here is in whole numbers, so a tie is
 // an exact tie, and never an accident of rounding.
+import json { Json }
 import vectors { Vec2, vec2 }
 
 // The table's size, in millimeters.
@@ -12,6 +13,8 @@ pub table Family | label: Str {
   country        | "Country"
 }
 
+pub Family is Json
+
 pub fn Family.rival(self) -> Family {
   if self == :town { :country } else { :town }
 }
@@ -20,7 +23,7 @@ pub type Across = Int where 0 < it < width
 pub type Down = Int where 0 < it < height
 
 // A place on the table, to the nearest millimeter.
-pub data Spot { x: Across, y: Down }
+pub data Spot is Json { x: Across, y: Down }
 
 // Sliding and drawing need finer positions than spots, but no verdict depends on those.
 pub type Vector = Vec2<F64>
@@ -28,7 +31,7 @@ pub type Vector = Vec2<F64>
 pub fn Spot.position(self) -> Vector { vec2(F64(@x), F64(@y)) }
 
 // A bottle cap that's on the table.
-pub data Cap { family: Family, at: Spot }
+pub data Cap is Json { family: Family, at: Spot }
 
 // Town sits at the left end of the table, and Country at the right.
 pub table Family.seat(self) -> Spot {

@@ -13,7 +13,7 @@ fn wins_in_ten(player: Relative, opponent: Relative) -> Int {
     var game = Game(Dinner.lay(seed), Family.all[seed % 2])
     while game.turn() is some(family) {
       relative = if family == :town { player } else { opponent }
-      game.play(choose(relative, game, seed * 100 + game.flicks.size))
+      game.play(choose(relative, game, seed * 100 + game.turns_taken))
     }
 
     if game.treaty().winner() == Family.town { wins += 1 }

@@ -1,4 +1,5 @@
 // The dishes, and how the table is laid.
+import json { Json }
 import random { Rng }
 import ./cloth { Family, Spot, height, width }
 
@@ -17,11 +18,15 @@ pub table Dish | label: Str        | points: Int | radius: Int {
   sprouts      | "Sprouts"         | 1           | 60
 }
 
+pub Dish is Json
+
 // A dish goes to whoever holds the spot at the center of its plate.
-pub data Plate { key dish: Dish, at: Spot }
+pub data Plate is Json { key dish: Dish, at: Spot }
 
 pub type Dinner { pub readonly plates: List<Plate> }
   claim @plates.map(plate => plate.dish) == Dish.all
+
+pub Dinner is Json
 
 // The spots are in the order of `Dish.all`.
 pub fn Dinner.at(spots: [Spot]) -> Dinner {

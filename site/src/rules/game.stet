@@ -1,4 +1,5 @@
 // One dinner, from the first flick to the last.
+import json { Json }
 import ./cloth { Cap, Family, Spot }
 import ./dinner { Dinner }
 import ./slide { Flick, Slide }
@@ -12,16 +13,18 @@ pub type Game {
   pub readonly dinner: Dinner,
   pub readonly opener: Family,
   pub readonly caps: List<Cap>,
-  pub readonly flicks: List<Flick>,
+  pub readonly turns_taken: Size,
 }
-  claim @flicks.size <= 2 * caps_in_hand
+  claim @turns_taken <= 2 * caps_in_hand
+
+pub Game is Json
 
 pub fn Game.new(take dinner: Dinner, opener: Family) -> Game {
   claim result.turn() == opener
   claim every family: Family { result.caps_left(family) == caps_in_hand }
 
   caps = Family.all.map(family => Cap { family, at: family.seat() })
-  Game { dinner, opener, caps, flicks: [] }
+  Game { dinner, opener, caps, turns_taken: 0 }
 }
 
 // It's none once the last cap has been flicked.
@@ -29,12 +32,12 @@ pub fn Game.turn(self) -> Family? {
   claim (result is none) == (@caps_left(:town) == 0 and @caps_left(:country) == 0)
   claim if result is some(family) { @caps_left(family) > 0 }
 
-  if @flicks.size == 2 * caps_in_hand { return none }
-  if @flicks.size % 2 == 0 { @opener } else { @opener.rival() }
+  if @turns_taken == 2 * caps_in_hand { return none }
+  if @turns_taken % 2 == 0 { @opener } else { @opener.rival() }
 }
 
 pub fn Game.caps_left(self, family: Family) -> Int {
-  caps_in_hand - (@flicks.size + if family == @opener { 1 } else { 0 }) / 2
+  caps_in_hand - (@turns_taken + if family == @opener { 1 } else { 0 }) / 2
 }
 
 // The next cap, where it waits to be flicked. It moves aside if another has stopped on the tee.
@@ -64,7 +67,7 @@ pub fn Game.play(edit self, flick: Flick) {
   var slide = @launch(flick) else return
   slide.finish()
   @caps = slide.caps()
-  @flicks.push(flick)
+  @turns_taken += 1
 }
 
 // The treaty that would be signed if the game ended now.
