@@ -33,3 +33,5 @@ pub fn open_game(caps: List<Cap>, turns_taken: Int = 0) -> BrowserTab {
 
 // Country's raider has cut Town's forward cap off from its seat, and is cut off itself.
 pub const raid: List<Cap> = [town(60, 600), country(1940, 600), town(1000, 400), country(400, 600)]
+
+pub const opening_caps: List<Cap> = [town(60, 600), country(1940, 600)]

@@ -1,6 +1,7 @@
 // The game that's on the table.
 import json { Json }
 import storage
+import ./news { News, news_of }
 import ./rules/dinner { Dinner }
 import ./rules/game { Game }
 import ./rules/slide { Flick, Impact, Slide, step_seconds }
@@ -20,6 +21,8 @@ var slide: Slide? = none
 // What the latest flick has hit so far.
 pub var impacts: List<Impact> = []
 
+pub var news: News? = none
+
 live caps = if @slide is some(slide) { slide.caps() } else { @game.caps }
 pub live survey = Survey(@caps)
 pub live treaty = Treaty(@game.dinner, @survey)
@@ -27,12 +30,21 @@ pub live treaty = Treaty(@game.dinner, @survey)
 // Nobody has the turn while caps are sliding.
 pub live turn = if @slide is none { @game.turn() } else { none }
 
+pub live is_over = @slide is none and @game.turn() is none
+
 pub action shoot(flick: Flick) {
   skip if running
 
-  var moving = @game.launch(flick) else return
+  moving = @game.launch(flick) else return
+  before = @game.treaty()
   @game.play(flick)
   @saved.set(Saved { game: @game })
+  @news = none
+  await act_out(moving)
+  @news = news_of(before, @game.treaty(), @impacts.filter_map(impact => impact.fallen()))
+}
+
+fn act_out(take moving: Slide) {
   @impacts = []
   var last_frame: F64? = none, seconds_owed = 0.0
   while not moving.is_over() {

@@ -49,7 +49,7 @@ view Finger(at: Vector, heading: Vector, power: Int) {
 pub view Impacts(impacts: [Impact]) {
   for i, impact in impacts key i {
     <g transform="translate({pair(impact.position)})">
-      if impact.mishap is :fell(family) {
+      if impact.fallen() is some(family) {
         <g class="falling"><CapFace family={family}/></g>
       } else {
         <circle class="clink" r={20.0 + impact.speed / 40.0}/>

@@ -33,6 +33,10 @@ pub type Mishap = hit_plate(Dish) | hit_cap | fell(Family)
 // Something to see and hear.
 pub data Impact { mishap: Mishap, position: Vector, speed: F64 }
 
+pub fn Impact.fallen(self) -> Family? {
+  if @mishap is :fell(family) { family } else { none }
+}
+
 data Puck { family: Family, position: Vector, velocity: Vector = vec2(0.0, 0.0) }
 data Rim { dish: Dish, center: Vector, radius: F64 }
 

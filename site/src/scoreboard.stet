@@ -1,0 +1,55 @@
+// The scores, whose turn it is, and what has just happened.
+import ./picture/bottle_cap { CapFace }
+import ./play
+import ./rules/cloth { Family }
+import ./rules/game { caps_in_hand }
+
+pub view Scoreboard() {
+  <section class="scoreboard" aria-label="Scores">
+    <Plaque family={:town}/>
+    <div class="bulletin" role="status">
+      <p class="prompt">{prompt()}</p>
+      <p class="news">
+        if play.news is some(news) {
+          <span class="facts">{news.facts}</span>
+          if news.remark is some(remark) { " " <i>{remark}</i> }
+        } else if play.game.turns_taken == 0 {
+          "Every spot belongs to the nearest cap. Drag back anywhere on the table, and let go to flick one."
+        }
+      </p>
+    </div>
+    <Plaque family={:country}/>
+  </section>
+}
+
+fn prompt() -> Text {
+  if play.is_over { return "The last cap has stopped" }
+  family = play.turn else return "The border is moving…"
+  is_last = play.game.caps_left(family.rival()) == 0
+  if is_last { "{family.label} has the last cap" } else { "{family.label} to flick" }
+}
+
+view Plaque(family: Family) {
+  live caps_left = play.game.caps_left(family)
+  live stranded = play.treaty.worth(:stranded(family))
+
+  <div class="plaque {family.name}" class.has-turn={play.turn == family}>
+    <p class="score">"{play.treaty.score(family)}"</p>
+    <div>
+      <h2>{family.label}</h2>
+      <svg
+        class="hand"
+        viewBox="-36 -36 {caps_in_hand * 72} 72"
+        role="img"
+        aria-label="{@caps_left.with_noun("cap", "caps")} left"
+      >
+        for i in 0..caps_in_hand {
+          <g transform="translate({i * 72} 0)">
+            if i < @caps_left { <CapFace family={family}/> } else { <circle class="spent" r="12"/> }
+          </g>
+        }
+      </svg>
+    </div>
+    if @stranded > 0 { <p class="cut-off-worth">"{@stranded} stranded"</p> }
+  </div>
+}

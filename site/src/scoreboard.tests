@@ -1,0 +1,32 @@
+import test_tabs { css, open_tab, wait }
+import ./helpers { open_game, opening_caps, pull, raid }
+
+with test_tabs
+
+test "the first screen is level, and says what to do" {
+  tab = open_tab("/")
+  expect tab.texts(css(".score")) == ["9", "9"] and tab.count(css(".cut-off-worth")) == 0
+  expect tab.texts(css(".prompt")) == ["Town to flick"]
+  expect tab.has_text(css(".news"), "Drag back anywhere on the table")
+}
+
+test "a flick changes the scores, uses a cap, and is reported" {
+  tab = open_game(opening_caps)
+  pull(tab, -65.0, 0.0)
+  tab.pointer_up()
+  expect tab.texts(css(".prompt")) == ["The border is moving…"]
+  wait(1s)
+  expect tab.texts(css(".score")) == ["15", "8"]
+  expect tab.attribute(css(".town .hand"), "aria-label") == "5 caps left"
+  expect tab.count(css(".town .hand .emblem")) == 5
+    and tab.count(css(".country .hand .emblem")) == 6
+  expect tab.texts(css(".facts")) == ["Town takes the turkey and the sprouts."]
+  expect tab.texts(css(".prompt")) == ["Country to flick"]
+}
+
+test "stranded dishes are shown apart from the score" {
+  tab = open_game(raid, turns_taken: 11)
+  expect tab.texts(css(".score")) == ["0", "3"]
+  expect tab.texts(css(".cut-off-worth")) == ["15 stranded", "5 stranded"]
+  expect tab.texts(css(".prompt")) == ["Country has the last cap"]
+}
