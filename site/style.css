@@ -20,7 +20,7 @@ body {
 
 .room {
   display: grid;
-  grid-template: "masthead" auto "scores" auto "stage" minmax(0, 1fr) / minmax(0, 1fr);
+  grid-template: "masthead" auto "scores" auto "stage" minmax(0, 1fr) "controls" auto / minmax(0, 1fr);
   gap: 0.5rem 1.25rem;
   height: 100dvh;
   padding: 0.75rem 1.25rem;

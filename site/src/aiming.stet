@@ -4,13 +4,26 @@ import ./gesture { flick_for }
 import ./picture/scene
 import ./play
 import ./rules/cloth { Vector }
-import ./rules/slide { Flick }
+import ./rules/slide { Angle, Flick, Power }
 
 data Drag { pointer: Int, start: Vector, flick: Flick? = none }
 
 var drag: Drag? = none
 
+// What the sliders are set to. It's only shown on the table once someone has used them.
+pub var dialed = Flick { angle: 0, power: 30 }
+var is_dialing = false
+
 pub live pulled = @drag?.flick
+pub live shown: Flick? = if @drag is none and @is_dialing { @dialed } else { @pulled }
+
+pub fn dial_angle(angle: Angle) { (@dialed.angle, @is_dialing) = (angle, true) }
+pub fn dial_power(power: Power) { (@dialed.power, @is_dialing) = (power, true) }
+
+pub fn flick_as_dialed() {
+  cancel()
+  if play.turn is not none { play.shoot(@dialed) }
+}
 
 // Where an event happened, in the table's millimeters. Only the differences between these are used.
 fn position_of(event: PointerEvent) -> Vector {
@@ -32,7 +45,11 @@ pub fn move(event: PointerEvent) {
 pub fn release(event: PointerEvent) {
   if @drag?.pointer != event.id { return }
   move(event)
-  if @pulled is some(flick) { play.shoot(flick) }
+  if @pulled is some(flick) {
+    (@dialed, @is_dialing) = (flick, false)
+    flick_as_dialed()
+  }
+
   cancel()
 }
 

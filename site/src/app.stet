@@ -1,4 +1,5 @@
 import ./aiming
+import ./controls { Controls }
 import ./scoreboard { Scoreboard }
 import ./stage { Stage }
 
@@ -7,5 +8,6 @@ view Page() {
     <header class="masthead"><h1>"The Dinner Table Border"</h1></header>
     <Scoreboard/>
     <Stage/>
+    <Controls/>
   </main>
 }

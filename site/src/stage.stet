@@ -15,7 +15,7 @@ pub view Stage() {
   >
     <Scene dinner={play.game.dinner} survey={play.survey} treaty={play.treaty}>
       <Impacts impacts={play.impacts}/>
-      if play.turn is not none { <Tee game={play.game} aim={aiming.pulled}/> }
+      if play.turn is not none { <Tee game={play.game} aim={aiming.shown}/> }
     </Scene>
   </div>
 }

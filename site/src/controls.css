@@ -1,0 +1,14 @@
+.controls {
+  grid-area: controls;
+  display: grid;
+  grid-template-columns: auto minmax(0, 14rem) 5rem auto minmax(0, 14rem) 3rem auto;
+  justify-content: center;
+  align-items: center;
+  gap: 0.2rem 0.6rem;
+  max-width: none;
+  font-size: 0.9rem;
+}
+
+.reading { font-variant-numeric: tabular-nums; white-space: nowrap; color: #cfc8b2; }
+button { padding-inline: 1.4rem; }
+button[aria-disabled="true"] { opacity: 0.45; }

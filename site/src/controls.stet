@@ -1,0 +1,40 @@
+// Another way to flick, for a keyboard or a careful hand.
+import ./aiming
+import ./play
+import ./rules/slide { widest_angle }
+
+pub view Controls() {
+  live aim = aiming.pulled else aiming.dialed
+
+  // The button isn't disabled between turns, since it would lose the keyboard's focus.
+  <form class="controls" on.submit={aiming.flick_as_dialed()}>
+    <label for="aim">"Aim"</label>
+    <input
+      id="aim"
+      type="range"
+      min={-widest_angle}
+      max={widest_angle}
+      step="5"
+      aria-valuetext={describe(@aim.angle)}
+      value={@aim.angle}
+      on.input={aiming.dial_angle(value)}
+    />
+    <span class="reading">{describe(@aim.angle)}</span>
+    <label for="power">"Power"</label>
+    <input
+      id="power"
+      type="range"
+      min="1"
+      max="100"
+      value={@aim.power}
+      on.input={aiming.dial_power(value)}
+    />
+    <span class="reading">"{@aim.power}%"</span>
+    <button class="primary" aria-disabled={play.turn is none}>"Flick"</button>
+  </form>
+}
+
+fn describe(angle: Int) -> Text {
+  if angle == 0 { return "straight" }
+  "{angle.abs() / 10}.{angle.abs() % 10}° {if angle < 0 { "left" } else { "right" }}"
+}

@@ -1,0 +1,44 @@
+import test_tabs { css, wait }
+import ./helpers { cap_places, open_game, opening, opening_caps, pull }
+
+with test_tabs
+
+test "the sliders aim a flick, and the guide shows the first half of it" {
+  tab = open_game(opening_caps)
+  tab.type("Aim", "-300")
+  tab.type("Power", "10")
+  expect tab.texts(css(".reading")) == ["30.0° left", "10%"]
+
+  // Half of 240 mm at 30 degrees is 104 along and 60 across.
+  end = tab.attribute(css(".guide-end"), "cx")?.to_float() else 0.0
+  expect 284.0 <= end <= 287.0
+  tab.click("Flick")
+  wait(1s)
+  expect cap_places(tab) == opening + ["388 480"]
+}
+
+test "a turn can be taken with the keyboard alone" {
+  tab = open_game(opening_caps)
+  tab.type("Power", "10")
+  tab.press_in("Power", "right")
+  tab.press("tab")
+  tab.press("enter")
+  wait(1s)
+  expect cap_places(tab) == opening + ["444 600"] and tab.is_focused("Flick")
+}
+
+test "a double click on Flick takes one turn" {
+  tab = open_game(opening_caps)
+  tab.type("Power", "10")
+  tab.double_click("Flick")
+  wait(2s)
+  expect cap_places(tab) == opening + ["420 600"]
+}
+
+test "the sliders follow a pull, and keep it once it's flicked" {
+  tab = open_game(opening_caps)
+  pull(tab, -192.0, -144.0)
+  expect tab.texts(css(".reading")) == ["36.9° right", "40%"]
+  tab.pointer_up()
+  expect tab.texts(css(".reading")) == ["36.9° right", "40%"]
+}
