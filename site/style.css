@@ -14,13 +14,20 @@
 .town { --family: #c5352b; --family-dark: #761a14; --family-light: #ff9d8f; }
 .country { --family: #1f64ad; --family-dark: #0f3560; --family-light: #94c5fa; }
 
+h1, h2, h3 { font-family: var(--font-heading); letter-spacing: normal; }
+
 body {
   background: radial-gradient(ellipse at 42% 52%, #35523f, #1f3329 62%, #15231c) fixed;
 }
 
 .room {
   display: grid;
-  grid-template: "masthead" auto "scores" auto "stage" minmax(0, 1fr) "controls" auto / minmax(0, 1fr);
+  grid-template:
+    "masthead masthead" auto
+    "scores   menu" auto
+    "stage    menu" minmax(0, 1fr)
+    "controls menu" auto
+    / minmax(0, 1fr) 15.5rem;
   gap: 0.5rem 1.25rem;
   height: 100dvh;
   padding: 0.75rem 1.25rem;

@@ -1,5 +1,6 @@
 import ./aiming
 import ./controls { Controls }
+import ./menu { Menu }
 import ./scoreboard { Scoreboard }
 import ./stage { Stage }
 
@@ -9,5 +10,6 @@ view Page() {
     <Scoreboard/>
     <Stage/>
     <Controls/>
+    <Menu/>
   </main>
 }

@@ -1,5 +1,5 @@
 import json
-import test_tabs { BrowserTab, css, open_tab }
+import test_tabs { BrowserTab, becomes_true, css, open_tab }
 import ./rules/cloth { Cap, country, town }
 import ./rules/dinner { plain_dinner }
 
@@ -35,3 +35,11 @@ pub fn open_game(caps: List<Cap>, turns_taken: Int = 0) -> BrowserTab {
 pub const raid: List<Cap> = [town(60, 600), country(1940, 600), town(1000, 400), country(400, 600)]
 
 pub const opening_caps: List<Cap> = [town(60, 600), country(1940, 600)]
+
+// Takes a turn with the sliders, and waits for the caps to stop.
+pub fn flick(tab: BrowserTab, angle: Int, power: Int) {
+  tab.type("Aim", "{angle}")
+  tab.type("Power", "{power}")
+  tab.click("Flick")
+  expect becomes_true(5s, () => not tab.is_visible("The border is moving…"))
+}

@@ -1,5 +1,5 @@
 import test_tabs { css, open_tab, wait }
-import ./helpers { open_game, opening_caps, pull, raid }
+import ./helpers { open_game, opening_caps, raid }
 
 with test_tabs
 
@@ -12,8 +12,8 @@ test "the first screen is level, and says what to do" {
 
 test "a flick changes the scores, uses a cap, and is reported" {
   tab = open_game(opening_caps)
-  pull(tab, -65.0, 0.0)
-  tab.pointer_up()
+  tab.type("Power", "5")
+  tab.click("Flick")
   expect tab.texts(css(".prompt")) == ["The border is moving…"]
   wait(1s)
   expect tab.texts(css(".score")) == ["15", "8"]

@@ -1,5 +1,6 @@
 // The table as something to play on.
 import ./aiming
+import ./menu
 import ./picture/scene { Scene }
 import ./picture/shot { Impacts, Tee }
 import ./play
@@ -13,7 +14,13 @@ pub view Stage() {
     on.pointerup={aiming.release(event)}
     on.pointercancel={aiming.cancel()}
   >
-    <Scene dinner={play.game.dinner} survey={play.survey} treaty={play.treaty}>
+    <Scene
+      dinner={play.game.dinner}
+      survey={play.survey}
+      treaty={play.treaty}
+      pointed_at={menu.pointed_at}
+      on.point={menu.point_at(value)}
+    >
       <Impacts impacts={play.impacts}/>
       if play.turn is not none { <Tee game={play.game} aim={aiming.shown}/> }
     </Scene>

@@ -13,14 +13,25 @@ pub table verdict_class(verdict: Verdict) -> Literal {
 }
 
 // A dish on its plate, drawn round the origin.
-pub view Serving(dish: Dish) {
+view Serving(dish: Dish) {
   <circle class="china" r={dish.radius - 3}/>
   <circle class="well" r={dish.radius - 15}/>
   <Food dish={dish}/>
 }
 
-pub view PlacedDish(plate: Plate, verdict: Verdict) {
+pub view Thumbnail(dish: Dish) {
+  <svg
+    viewBox="{-dish.radius} {-dish.radius} {2 * dish.radius} {2 * dish.radius}"
+    aria-hidden="true"
+  >
+    <Serving dish={dish}/>
+  </svg>
+}
+
+pub view PlacedDish(plate: Plate, verdict: Verdict, on.point: Dish?) {
   <g
+    on.pointerenter={on.point(plate.dish)}
+    on.pointerleave={on.point(none)}
     class="dish {verdict_class(verdict)}"
     id="dish-{plate.dish.name}"
     transform="translate({plate.at.x} {plate.at.y})"

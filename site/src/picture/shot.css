@@ -1,9 +1,5 @@
-.halo {
-  fill: #fffaf055;
-  stroke: #fffaf0;
-  stroke-width: 7;
-  animation: beckon 1.4s ease-in-out infinite;
-}
+.halo { fill: #fffaf0aa; stroke: var(--family-dark); stroke-width: 5; }
+.beckoning { animation: beckon 1.4s ease-in-out infinite; }
 
 .guide-edging, .guide { fill: none; stroke-linecap: round; stroke-dasharray: 0 30; }
 .guide-edging { stroke: #fffaf0; stroke-width: 21; }

@@ -19,9 +19,8 @@ pub view Tee(game: Game, aim: Flick?) {
     if aim is some(flick) {
       <Guide path={guide_for(game, flick)}/>
       <Finger at={cap.at.position()} heading={flick.heading(cap.family)} power={flick.power}/>
-    } else {
-      <circle class="halo" cx={cap.at.x} cy={cap.at.y} r="52"/>
     }
+    <circle class="halo" class.beckoning={aim is none} cx={cap.at.x} cy={cap.at.y} r="50"/>
     <BottleCap cap={cap}/>
   </g>
 }

@@ -1,0 +1,44 @@
+// The menu card, which says who has each dish. Pointing at one shows its route on the table.
+import ./picture/dishes { Thumbnail, verdict_class }
+import ./play
+import ./rules/dinner { Dish }
+import ./rules/survey { Verdict }
+
+pub var pointed_at: Dish? = none
+
+pub fn point_at(dish: Dish?) { @pointed_at = dish }
+
+pub view Menu() {
+  <aside class="menu light" aria-label="The dishes">
+    <h2>"In Dispute"</h2>
+    <ul>
+      for clause in play.treaty.clauses {
+        <li class={verdict_class(clause.verdict)}>
+          <button
+            class="plain"
+            class.pointed-at={@pointed_at == clause.dish}
+            on.pointerenter={point_at(clause.dish)}
+            on.pointerleave={if not event.touch { point_at(none) }}
+            on.focus={point_at(clause.dish)}
+            on.blur={point_at(none)}
+            on.click={point_at(clause.dish)}
+          >
+            <Thumbnail dish={clause.dish}/>
+            <span class="name">{clause.dish.label}</span>
+            <span class="standing">{standing(clause.verdict)}</span>
+            <span class="points">"{clause.dish.points}"</span>
+          </button>
+        </li>
+      }
+    </ul>
+    <p>"Point at a dish to trace its way home."</p>
+  </aside>
+}
+
+fn standing(verdict: Verdict) -> Text {
+  match verdict {
+    :won(family) => family.label
+    :stranded(family) => "Cut off from {family.label}"
+    :neutral => "Neutral"
+  }
+}

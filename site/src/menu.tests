@@ -1,0 +1,34 @@
+import test_tabs { css }
+import ./helpers { open_game, opening_caps, raid }
+
+with test_tabs
+
+test "the menu lists each dish with its worth and its standing" {
+  tab = open_game(raid, turns_taken: 2)
+  (town, country) = ("Cut off from Town", "Cut off from Country")
+  expect tab.texts(css(".menu .name")) == [
+    "Roast turkey", "Cherry pie", "Chocolate cake", "Mashed potatoes", "Sweet corn", "Bread rolls",
+    "Deviled eggs", "Gravy", "Cranberry sauce", "Peas", "Sprouts",
+  ]
+  expect tab.texts(css(".menu .points")) == ["5", "3", "3", "2", "2", "2", "2", "1", "1", "1", "1"]
+  expect tab.texts(css(".menu .standing"))
+    == [town, town, town, country, town, country, "Country", country, "Country", town, town]
+}
+
+test "a dish that's won has a route from the seat, and a stranded one has none" {
+  tab = open_game(raid, turns_taken: 2)
+  tab.hover(css(".menu .name", text: "Deviled eggs"))
+  expect tab.attribute(css(".route"), "points") == "1940,600 1500,780"
+  tab.hover(css("#dish-turkey .foot"))
+  expect tab.count(css(".route")) == 0 and tab.attribute(css(".reach"), "r") == "200"
+  expect tab.texts(css(".pointed-at .name")) == ["Roast turkey"]
+  tab.hover(css("h1"))
+  expect tab.count(css(".reach")) == 0
+}
+
+test "the keyboard can point at a dish too" {
+  tab = open_game(opening_caps)
+  tab.focus(css(".menu .neutral button"))
+  expect tab.texts(css(".pointed-at .standing")) == ["Neutral"]
+  expect tab.attribute(css(".reach"), "r") == "940"
+}
