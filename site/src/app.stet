@@ -1,5 +1,6 @@
 import ./aiming
 import ./controls { Controls }
+import ./ending/parchment { Parchment }
 import ./menu { Menu }
 import ./scoreboard { Scoreboard }
 import ./stage { Stage }
@@ -11,5 +12,6 @@ view Page() {
     <Stage/>
     <Controls/>
     <Menu/>
+    <Parchment/>
   </main>
 }

@@ -9,6 +9,8 @@
   font-size: 0.9rem;
 }
 
+.afters { grid-area: controls; display: flex; justify-content: center; gap: 0.6rem; }
+
 .reading { font-variant-numeric: tabular-nums; white-space: nowrap; color: #cfc8b2; }
 button { padding-inline: 1.4rem; }
 button[aria-disabled="true"] { opacity: 0.45; }

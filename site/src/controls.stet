@@ -1,9 +1,21 @@
 // Another way to flick, for a keyboard or a careful hand.
 import ./aiming
+import ./ending/parchment
 import ./play
 import ./rules/slide { widest_angle }
 
 pub view Controls() {
+  if play.is_over {
+    <div class="afters">
+      <button on.click={parchment.open()}>"Read the treaty"</button>
+      <button class="primary" on.click={play.rematch()}>"Rematch"</button>
+    </div>
+  } else {
+    <Sliders/>
+  }
+}
+
+view Sliders() {
   live aim = aiming.pulled else aiming.dialed
 
   // The button isn't disabled between turns, since it would lose the keyboard's focus.

@@ -2,6 +2,7 @@
 import json { Json }
 import storage
 import ./news { News, news_of }
+import ./rules/cloth { Family }
 import ./rules/dinner { Dinner }
 import ./rules/game { Game }
 import ./rules/slide { Flick, Impact, Slide, step_seconds }
@@ -13,7 +14,7 @@ data Saved is Json { game: Game? = none }
 
 live saved = storage.slot("dinner", Saved {})
 
-pub var game = @saved.value.game else Game(Dinner.lay(Random.below(1_000_000)), :town)
+pub var game = @saved.value.game else fresh_game(:town)
 
 // A flick is settled in `game` at once, and this then acts it out.
 var slide: Slide? = none
@@ -38,7 +39,7 @@ pub action shoot(flick: Flick) {
   moving = @game.launch(flick) else return
   before = @game.treaty()
   @game.play(flick)
-  @saved.set(Saved { game: @game })
+  save()
   @news = none
   await act_out(moving)
   @news = news_of(before, @game.treaty(), @impacts.filter_map(impact => impact.fallen()))
@@ -64,3 +65,17 @@ fn act_out(take moving: Slide) {
 
   @slide = none
 }
+
+// The last cap is an advantage, so the families take turns to open.
+pub fn rematch() { start(@game.opener.rival()) }
+
+fn start(opener: Family) {
+  shoot.stop()
+  @game = fresh_game(opener)
+  (@slide, @impacts, @news) = (none, [], none)
+  save()
+}
+
+fn fresh_game(opener: Family) -> Game { Game(Dinner.lay(Random.below(1_000_000)), opener) }
+
+fn save() { @saved.set(Saved { game: @game }) }

@@ -1,4 +1,5 @@
 // The scores, whose turn it is, and what has just happened.
+import ./ending/wording
 import ./picture/bottle_cap { CapFace }
 import ./play
 import ./rules/cloth { Family }
@@ -23,7 +24,7 @@ pub view Scoreboard() {
 }
 
 fn prompt() -> Text {
-  if play.is_over { return "The last cap has stopped" }
+  if play.is_over { return wording.outcome(play.treaty) }
   family = play.turn else return "The border is moving…"
   is_last = play.game.caps_left(family.rival()) == 0
   if is_last { "{family.label} has the last cap" } else { "{family.label} to flick" }

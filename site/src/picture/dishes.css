@@ -5,6 +5,8 @@
 .rim { fill: none; stroke: var(--family, #8a8072); stroke-width: 9; transition: stroke 0.25s; }
 .stranded .rim { stroke-dasharray: 14 12; }
 
+.pin-ring { fill: var(--family, #8a8072); }
+
 .gone-cold { fill: #d9d3c7; opacity: 0; transition: opacity 0.3s; }
 .stranded .gone-cold { opacity: 0.6; }
 

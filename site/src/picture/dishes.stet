@@ -58,3 +58,12 @@ view Flag(points: Int, is_struck_out: Bool) {
     if is_struck_out { <path class="strike" d="M8-36 48-70"/> }
   </g>
 }
+
+// A dish on a small map, where there's no room for a flag.
+pub view Pin(plate: Plate, verdict: Verdict) {
+  <g class="pin {verdict_class(verdict)}" transform="translate({plate.at.x} {plate.at.y})">
+    <circle class="pin-ring" r={plate.dish.radius + 16}/>
+    <Serving dish={plate.dish}/>
+    <circle class="gone-cold" r={plate.dish.radius + 16}/>
+  </g>
+}

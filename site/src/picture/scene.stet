@@ -4,7 +4,7 @@ import ../rules/dinner { Dinner, Dish }
 import ../rules/survey { Survey }
 import ../rules/treaty { Treaty }
 import ./bottle_cap { BottleCap }
-import ./dishes { PlacedDish }
+import ./dishes { Pin, PlacedDish }
 import ./guests { Chair, Guest }
 import ./route { Route }
 import ./tablecloth { Fabrics, Tabletop, Territories }
@@ -37,5 +37,16 @@ pub view Scene(
       for i, cap in survey.caps key i { <BottleCap cap={cap}/> }
     </g>
     children()
+  </svg>
+}
+
+// A small map of the table, with a pin for each dish. It borrows the scene's fabrics.
+pub view Chart(dinner: Dinner, survey: Survey, treaty: Treaty) {
+  <svg viewBox="0 0 {cloth.width} {cloth.height}" role="img" aria-label="A map of the border">
+    <Territories survey={survey}/>
+    for plate in dinner.plates {
+      <Pin plate={plate} verdict={treaty.verdict(plate.dish)}/>
+    }
+    for i, cap in survey.caps key i { <BottleCap cap={cap}/> }
   </svg>
 }

@@ -1,0 +1,60 @@
+.parchment {
+  display: grid;
+  grid-template:
+    "heading  heading" auto
+    "articles annex" auto
+    "choices  choices" auto
+    / minmax(0, 3fr) minmax(0, 2fr);
+  gap: 0.9rem 1.8rem;
+  width: min(54rem, 100vw - 1rem);
+  max-width: none;
+  padding: 1.6rem 2.2rem;
+  border: 6px double #8a6420;
+  border-radius: 0.3rem;
+  background: radial-gradient(ellipse at 50% 40%, #fdf6e3 55%, #ecd9ab);
+  color: var(--ink);
+  font-family: var(--font-heading);
+  animation: unroll 0.6s ease-out;
+}
+
+@keyframes unroll {
+  from { clip-path: inset(0 0 100%); }
+  to { clip-path: inset(0); }
+}
+
+h2, h3, p, ul, li { margin: 0; }
+
+.heading { grid-area: heading; padding-bottom: 0.8rem; border-bottom: 1px solid #b9a173; text-align: center; }
+h2 { font-size: 2.1rem; font-style: italic; line-height: 1.15; outline: none; }
+.outcome { margin: 0.2rem 0; font-size: 1.35rem; font-weight: 700; font-variant: small-caps; letter-spacing: 0.04em; color: #7a5210; }
+.preamble { max-width: 38rem; margin-inline: auto; font-size: 1rem; line-height: 1.3; text-wrap: balance; }
+
+.articles { grid-area: articles; display: grid; gap: 0.7rem; align-content: start; }
+.article { padding-left: 0.8rem; border-left: 4px solid var(--family, #8a8072); }
+.article.stranded { border-left-style: dotted; }
+.article h3 { font-size: 1.1rem; font-weight: 700; color: var(--family-dark, var(--ink)); }
+.article ul { display: flex; flex-wrap: wrap; gap: 0.15rem 0.8rem; padding: 0; list-style: none; }
+.article li { display: flex; align-items: center; gap: 0.3rem; font-size: 1rem; }
+.article li > :global(svg) { width: 1.8rem; height: 1.8rem; }
+.article p, .annex > p { font-size: 0.95rem; font-style: italic; color: var(--faint-ink); }
+.penalty { font-size: 1.05rem; font-weight: 700; }
+
+.annex { grid-area: annex; text-align: center; }
+.annex > :global(svg) { display: block; width: 100%; border: 2px solid var(--ink); }
+
+.signatures { display: flex; justify-content: space-around; margin-top: 1rem; }
+.signature { display: grid; justify-items: center; }
+.signature svg { width: 3.2rem; animation: stamp 0.4s 0.7s ease-in backwards; }
+.signature.country svg { animation-delay: 1s; }
+.signature span { font: italic 1.6rem/1.2 "Snell Roundhand", "Segoe Script", var(--font-heading); color: var(--family-dark); rotate: -4deg; }
+.signature small { padding-inline: 0.5rem; border-top: 1px solid var(--faint-ink); font-size: 0.85rem; color: var(--faint-ink); }
+
+@keyframes stamp { from { scale: 3; opacity: 0; } }
+
+.choices { grid-area: choices; display: flex; flex-wrap: wrap; justify-content: end; gap: 0.5rem; font-family: var(--font-sans); }
+
+@media (max-width: 700px) {
+  .parchment { grid-template: "heading" "articles" "annex" "choices" / minmax(0, 1fr); padding: 1rem; }
+  h2 { font-size: 1.5rem; }
+  .choices { justify-content: center; }
+}

@@ -1,0 +1,92 @@
+// The signed treaty, which is brought out once the last cap has stopped.
+import icons { Icon }
+import widgets/dialog
+import ../picture/bottle_cap { CapFace }
+import ../picture/dishes { Thumbnail, verdict_class }
+import ../picture/scene { Chart }
+import ../play
+import ../rules/cloth { Family }
+import ../rules/treaty { Article }
+import ./wording
+
+var is_open = false
+var has_been_read = false
+
+pub fn open() { (@is_open, @has_been_read) = (true, true) }
+
+// The pause lets everyone see where the last cap ended up.
+task bring_out {
+  restart on play.is_over
+
+  (@is_open, @has_been_read) = (false, false)
+  if play.is_over {
+    await sleep(1500ms)
+    if not @has_been_read { open() }
+  }
+}
+
+pub view Parchment() {
+  if not (@is_open and play.is_over) { return }
+  <dialog.Dialog class="parchment light" aria-label={wording.title} on.close={@is_open = false}>
+    <div class="heading">
+      <h2 tabindex="-1" autofocus>{wording.title}</h2>
+      <p class="outcome">{wording.outcome(play.treaty)}</p>
+      <p class="preamble">{wording.preamble}</p>
+    </div>
+    <div class="articles">
+      for i, article in wording.printed_articles(play.treaty) {
+        <Provision index={i} article={article}/>
+      }
+      <p class="penalty">{wording.penalty(play.treaty)}</p>
+    </div>
+    <div class="annex">
+      <Chart dinner={play.game.dinner} survey={play.survey} treaty={play.treaty}/>
+      <p>"Annex A: the border, as it fell"</p>
+      <div class="signatures">
+        for family in Family.all { <Signature family={family}/> }
+      </div>
+    </div>
+    <div class="choices">
+      <CopyButton/>
+      <button on.click={@is_open = false}>"See the table"</button>
+      <button class="primary" on.click={play.rematch()}>"Rematch"</button>
+    </div>
+  </dialog.Dialog>
+}
+
+view Provision(index: Int, article: Article) {
+  <div class="article {verdict_class(article.verdict)}">
+    <h3>"{wording.numeral(index)}. {wording.heading(article.verdict, play.treaty)}"</h3>
+    <ul>
+      for dish in article.dishes { <li><Thumbnail dish={dish}/>{dish.label}</li> }
+    </ul>
+    <p>{wording.provision(article)}</p>
+  </div>
+}
+
+view Signature(family: Family) {
+  <div class="signature {family.name}">
+    <svg viewBox="-36 -36 72 72" aria-hidden="true"><CapFace family={family}/></svg>
+    <span>{family.label}</span>
+    <small>
+      if play.treaty.winner() == family { "with some smugness" } else { "under protest" }
+    </small>
+  </div>
+}
+
+view CopyButton() {
+  var label = "Copy the text"
+
+  action copy_text() {
+    restart if running
+
+    is_copied = await Clipboard.write(wording.transcript(play.treaty))
+    @label = if is_copied { "Copied" } else { "Couldn’t copy" }
+    await sleep(3s)
+    @label = "Copy the text"
+  }
+
+  <button class="ghost" aria-live="polite" on.click={copy_text()}>
+    <Icon name={icons.clipboard}/>{@label}
+  </button>
+}

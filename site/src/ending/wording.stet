@@ -1,0 +1,58 @@
+// The treaty, in the language of diplomacy.
+import ../rules/survey { Verdict }
+import ../rules/treaty { Article, Treaty }
+
+pub const title = "The Treaty of Sunday Dinner"
+
+pub const preamble = "Whereas the Town and Country branches of this family cannot be trusted to pass things nicely, and whereas it is all getting cold, the parties agree as follows."
+
+// Each family has its article even if it won nothing. The others appear only if they're needed.
+pub fn printed_articles(treaty: Treaty) -> List<Article> {
+  claim every article in treaty.articles() { result.has(article) or article.dishes.is_empty() }
+
+  treaty.articles().filter(article => article.verdict is :won(_) or not article.dishes.is_empty())
+}
+
+pub fn numeral(index: Int) -> Str { ["I", "II", "III", "IV", "V", "VI"][index] }
+
+pub fn heading(verdict: Verdict, treaty: Treaty) -> Text {
+  match verdict {
+    :won(family) => "Won by {family.label}, for {treaty.score(family).with_noun("point", "points")}"
+    :stranded(family) => "Stranded in {family.label} territory, for no points"
+    :neutral => "Neutral, for no points"
+  }
+}
+
+pub fn provision(article: Article) -> Str {
+  match article.verdict {
+    :won(_) if article.dishes.is_empty() => "Nothing at all. There are crackers in the car."
+    :won(:town) => "To be held in perpetuity, leftovers included."
+    :won(:country) => "To have and to hold, with no remarks about portions."
+    :stranded(:town) => "There being no road home, the dog shall administer."
+    :stranded(:country) => "Being out of all reach, ceded to the cat."
+    :neutral => "To be stared at politely until somebody cracks."
+  }
+}
+
+pub fn outcome(treaty: Treaty) -> Text {
+  winner = treaty.winner() else return "Honors are even, at {treaty.score(:town)} each"
+  "{winner.label} prevails, {treaty.score(winner)} to {treaty.score(winner.rival())}"
+}
+
+pub fn penalty(treaty: Treaty) -> Text {
+  winner = treaty.winner() else return "Town shall wash, and Country shall dry."
+  "{winner.rival().label} shall do the washing-up, and be gracious about it."
+}
+
+// The treaty as plain text, to send to the relatives who missed it.
+pub fn transcript(treaty: Treaty) -> Text {
+  var lines: List<Text> = [title, "{outcome(treaty)}.", ""]
+  for i, article in printed_articles(treaty) {
+    names = article.dishes.map(dish => dish.label).join(", ")
+    listing = if names.is_empty() { "" } else { ": {names}" }
+    lines.push("{numeral(i)}. {heading(article.verdict, treaty)}{listing}. {provision(article)}")
+  }
+
+  lines.push(penalty(treaty))
+  lines.join("\n")
+}
