@@ -35,10 +35,13 @@ body {
   color: var(--paper);
 }
 
-.masthead { grid-area: masthead; }
-.masthead h1 { font-size: 1.7rem; font-style: italic; font-weight: 600; color: var(--brass); }
+.masthead { grid-area: masthead; display: flex; align-items: center; gap: 0.3rem; }
+.masthead h1 { margin: 0 auto 0 0; font-size: 1.7rem; font-style: italic; font-weight: 600; color: var(--brass); }
 
 .stage { grid-area: stage; touch-action: none; user-select: none; }
 .stage.ready { cursor: grab; }
 .stage.ready:active { cursor: grabbing; }
 .scene { display: block; width: 100%; height: 100%; }
+
+dialog.card-of-paper { background: var(--paper); color: var(--ink); }
+dialog.card-of-paper h2 { font-size: 1.6rem; font-style: italic; }

@@ -22,7 +22,7 @@ pub fn dial_power(power: Power) { (@dialed.power, @is_dialing) = (power, true) }
 
 pub fn flick_as_dialed() {
   cancel()
-  if play.turn is not none { play.shoot(@dialed) }
+  if play.is_persons_turn { play.shoot(@dialed) }
 }
 
 // Where an event happened, in the table's millimeters. Only the differences between these are used.
@@ -31,7 +31,11 @@ fn position_of(event: PointerEvent) -> Vector {
 }
 
 pub fn press(event: PointerEvent) {
-  if play.turn is none or event.button != 0 or @drag is not none { return }
+  if not play.is_persons_turn or event.button != 0 { return }
+
+  // A second finger is ignored. The same pointer starts over, since its release must have been
+  // lost.
+  if @drag is some(drag) and drag.pointer != event.id { return }
   @drag = Drag { pointer: event.id, start: position_of(event) }
 }
 
@@ -55,10 +59,13 @@ pub fn release(event: PointerEvent) {
 
 pub fn cancel() { @drag = none }
 
-// A button that's let go in another window is never reported.
-task cancel_on_blur {
+// A drag doesn't outlast its turn. Nor does it outlast the window's focus, since a button that's
+// let go in another window is never reported.
+task drop_stale_drags {
+  restart on play.game
+
   loop {
-    await Window.wait_for(["blur"])
     cancel()
+    await Window.wait_for(["blur"])
   }
 }

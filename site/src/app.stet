@@ -1,17 +1,27 @@
+import icons { Icon }
 import ./aiming
 import ./controls { Controls }
 import ./ending/parchment { Parchment }
+import ./invitation { Invitation }
 import ./menu { Menu }
 import ./scoreboard { Scoreboard }
 import ./stage { Stage }
 
 view Page() {
+  var is_inviting = false
+
   <main class="room dark" on.keydown.escape={aiming.cancel()}>
-    <header class="masthead"><h1>"The Dinner Table Border"</h1></header>
+    <header class="masthead">
+      <h1>"The Dinner Table Border"</h1>
+      <button class="ghost" on.click={@is_inviting = true}>
+        <Icon name={icons.utensils}/>"New dinner"
+      </button>
+    </header>
     <Scoreboard/>
     <Stage/>
     <Controls/>
     <Menu/>
     <Parchment/>
+    if @is_inviting { <Invitation on.close={@is_inviting = false}/> }
   </main>
 }

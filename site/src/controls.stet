@@ -42,7 +42,7 @@ view Sliders() {
       on.input={aiming.dial_power(value)}
     />
     <span class="reading">"{@aim.power}%"</span>
-    <button class="primary" aria-disabled={play.turn is none}>"Flick"</button>
+    <button class="primary" aria-disabled={not play.is_persons_turn}>"Flick"</button>
   </form>
 }
 

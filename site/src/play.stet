@@ -3,6 +3,7 @@ import json { Json }
 import storage
 import ./news { News, news_of }
 import ./rules/cloth { Family }
+import ./rules/computer { Relative }
 import ./rules/dinner { Dinner }
 import ./rules/game { Game }
 import ./rules/slide { Flick, Impact, Slide, step_seconds }
@@ -10,11 +11,14 @@ import ./rules/survey { Survey }
 import ./rules/treaty { Treaty }
 
 // The game is read from here only as the page opens, so each tab plays its own.
-data Saved is Json { game: Game? = none }
+data Saved is Json { game: Game? = none, opponent: Relative? = none }
 
-live saved = storage.slot("dinner", Saved {})
+live saved = storage.slot("dinner", Saved { opponent: :norbert })
 
 pub var game = @saved.value.game else fresh_game(:town)
+
+// Who the computer plays for Country, or none if two people are playing.
+pub var opponent = @saved.value.opponent
 
 // A flick is settled in `game` at once, and this then acts it out.
 var slide: Slide? = none
@@ -31,6 +35,8 @@ pub live treaty = Treaty(@game.dinner, @survey)
 // Nobody has the turn while caps are sliding.
 pub live turn = if @slide is none { @game.turn() } else { none }
 
+pub live is_computers_turn = @turn == Family.country and @opponent is not none
+pub live is_persons_turn = @turn is not none and not @is_computers_turn
 pub live is_over = @slide is none and @game.turn() is none
 
 pub action shoot(flick: Flick) {
@@ -67,15 +73,15 @@ fn act_out(take moving: Slide) {
 }
 
 // The last cap is an advantage, so the families take turns to open.
-pub fn rematch() { start(@game.opener.rival()) }
+pub fn rematch() { start(@game.opener.rival(), @opponent) }
 
-fn start(opener: Family) {
+pub fn start(opener: Family, guest: Relative?) {
   shoot.stop()
-  @game = fresh_game(opener)
+  (@game, @opponent) = (fresh_game(opener), guest)
   (@slide, @impacts, @news) = (none, [], none)
   save()
 }
 
 fn fresh_game(opener: Family) -> Game { Game(Dinner.lay(Random.below(1_000_000)), opener) }
 
-fn save() { @saved.set(Saved { game: @game }) }
+fn save() { @saved.set(Saved { game: @game, opponent: @opponent }) }

@@ -30,7 +30,8 @@ p, h2 { margin: 0; }
 
 .plaque.country { flex-direction: row-reverse; text-align: right; }
 .plaque.has-turn { outline-color: var(--family-light); }
-.plaque h2 { font-size: 1.1rem; line-height: 1.4; color: var(--family-dark); }
+.plaque h2 { font-size: 1.1rem; line-height: 1.1; color: var(--family-dark); }
+.player { font-size: 0.75rem; line-height: 1.2; color: var(--faint-ink); }
 
 .score {
   width: 2.2ch;
@@ -40,7 +41,7 @@ p, h2 { margin: 0; }
   color: var(--family);
 }
 
-.hand { display: block; width: 8rem; }
+.hand { display: block; width: 8rem; margin-top: 0.15rem; }
 .spent { fill: #d5c8ab; }
 
 .cut-off-worth {

@@ -27,7 +27,11 @@ fn prompt() -> Text {
   if play.is_over { return wording.outcome(play.treaty) }
   family = play.turn else return "The border is moving…"
   is_last = play.game.caps_left(family.rival()) == 0
-  if is_last { "{family.label} has the last cap" } else { "{family.label} to flick" }
+  match (play.opponent, family) {
+    (none, _) => if is_last { "{family.label} has the last cap" } else { "{family.label} to flick" }
+    (some(_), :town) => if is_last { "You have the last cap" } else { "Your flick" }
+    (some(relative), :country) => "{relative.label} is taking aim…"
+  }
 }
 
 view Plaque(family: Family) {
@@ -38,6 +42,11 @@ view Plaque(family: Family) {
     <p class="score">"{play.treaty.score(family)}"</p>
     <div>
       <h2>{family.label}</h2>
+      if play.opponent is some(relative) {
+        <p class="player">
+          if family == :town { "You" } else { {relative.label} }
+        </p>
+      }
       <svg
         class="hand"
         viewBox="-36 -36 {caps_in_hand * 72} 72"

@@ -6,7 +6,7 @@ with test_tabs
 test "the first screen is level, and says what to do" {
   tab = open_tab("/")
   expect tab.texts(css(".score")) == ["9", "9"] and tab.count(css(".cut-off-worth")) == 0
-  expect tab.texts(css(".prompt")) == ["Town to flick"]
+  expect tab.texts(css(".prompt")) == ["Your flick"]
   expect tab.has_text(css(".news"), "Drag back anywhere on the table")
 }
 

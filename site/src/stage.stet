@@ -1,6 +1,7 @@
 // The table as something to play on.
 import ./aiming
 import ./menu
+import ./opponent
 import ./picture/scene { Scene }
 import ./picture/shot { Impacts, Tee }
 import ./play
@@ -8,7 +9,7 @@ import ./play
 pub view Stage() {
   <div
     class="stage"
-    class.ready={play.turn is not none}
+    class.ready={play.is_persons_turn}
     on.pointerdown={aiming.press(event)}
     on.pointermove={aiming.move(event)}
     on.pointerup={aiming.release(event)}
@@ -22,7 +23,12 @@ pub view Stage() {
       on.point={menu.point_at(value)}
     >
       <Impacts impacts={play.impacts}/>
-      if play.turn is not none { <Tee game={play.game} aim={aiming.shown}/> }
+      if play.turn is not none {
+        <Tee
+          game={play.game}
+          aim={if play.is_computers_turn { opponent.aim } else { aiming.shown }}
+        />
+      }
     </Scene>
   </div>
 }

@@ -1,5 +1,6 @@
 // The relatives that the computer can play. Each imagines a number of flicks, picks the one that it
 // likes best, and then makes it with a less than steady hand.
+import json { Json }
 import random { Rng }
 import ./cloth { Family }
 import ./game { Game }
@@ -11,6 +12,8 @@ pub table Relative | label: Str          | ideas: Int | wobble: F64 {
   norbert          | "Uncle Norbert"     | 48         | 15.0
   agatha           | "Great-Aunt Agatha" | 480        | 3.0
 }
+
+pub Relative is Json
 
 data Idea { flick: Flick, merit: F64 }
 

@@ -1,0 +1,69 @@
+import test_tabs { BrowserTab, becomes_true, css, open_tab, wait }
+import ./helpers { cap_places, flick, open_game, opening, raid }
+
+with test_tabs
+
+fn hands(tab: BrowserTab) -> List<Int> {
+  [tab.count(css(".town .hand .emblem")), tab.count(css(".country .hand .emblem"))]
+}
+
+fn invite(tab: BrowserTab, name: Str) {
+  tab.click("New dinner")
+  tab.click(css("label b", text: name))
+  tab.click("Lay the table")
+}
+
+test "Uncle Norbert answers each flick, until there's a treaty" {
+  set_time_limit(120s)
+  tab = open_tab("/")
+  tab.set_frame_rate(10)
+  expect tab.texts(css(".player")) == ["You", "Uncle Norbert"]
+  for turn in 0..6 {
+    expect becomes_true(10s, () => tab.is_visible("Your flick"))
+    expect hands(tab) == [6 - turn, 6 - turn]
+    flick(tab, turn * 100 - 250, 30)
+  }
+
+  expect becomes_true(10s, () => tab.is_visible("The Treaty of Sunday Dinner"))
+  expect hands(tab) == [0, 0] and tab.count(css(".article li")) == 11
+}
+
+test "nobody can flick for the computer, and a reload doesn't lose its turn" {
+  tab = open_tab("/")
+  flick(tab, 0, 5)
+  expect tab.texts(css(".prompt")) == ["Uncle Norbert is taking aim…"]
+  tab.press_in("Flick", "enter")
+  expect hands(tab) == [5, 6]
+  tab.reload()
+  expect becomes_true(10s, () => tab.is_visible("Your flick"))
+  expect hands(tab) == [5, 5]
+}
+
+test "a new dinner stops the computer's turn, or a cap that's sliding" {
+  tab = open_tab("/")
+  tab.click("Flick")
+  wait(each(200ms, 1500ms, 2700ms, 3300ms))
+  invite(tab, "Great-Aunt Agatha")
+  wait(5s)
+  expect cap_places(tab) == opening and hands(tab) == [6, 6] and tab.count(css(".facts")) == 0
+  expect tab.texts(css(".player")) == ["You", "Great-Aunt Agatha"]
+}
+
+test "with a real relative, the computer stays out of it, even after a reload" {
+  tab = open_tab("/")
+  invite(tab, "A real relative")
+  tab.reload()
+  flick(tab, 0, 5)
+  wait(10s)
+  expect hands(tab) == [5, 6] and tab.texts(css(".prompt")) == ["Country to flick"]
+}
+
+test "canceling a new dinner changes nothing" {
+  tab = open_game(raid, turns_taken: 3)
+  tab.click("New dinner")
+  expect tab.is_visible("The game that’s on the table will be cleared away.")
+  tab.click(css("label b", text: "Cousin Pip"))
+  tab.click("Cancel")
+  wait(5s)
+  expect cap_places(tab).size == 4 and tab.texts(css(".prompt")) == ["Country to flick"]
+}
