@@ -38,7 +38,7 @@ body {
 .masthead { grid-area: masthead; display: flex; align-items: center; gap: 0.3rem; }
 .masthead h1 { margin: 0 auto 0 0; font-size: 1.7rem; font-style: italic; font-weight: 600; color: var(--brass); }
 
-.stage { grid-area: stage; touch-action: none; user-select: none; }
+.stage { grid-area: stage; contain: strict; touch-action: none; user-select: none; }
 .stage.ready { cursor: grab; }
 .stage.ready:active { cursor: grabbing; }
 .scene { display: block; width: 100%; height: 100%; }

@@ -10,7 +10,7 @@
 .gone-cold { fill: #d9d3c7; opacity: 0; transition: opacity 0.3s; }
 .stranded .gone-cold { opacity: 0.6; }
 
-.flag { animation: plant 0.3s ease-out; }
+.flag { animation: plant 0.25s ease-in; }
 .flag text { font: 700 43px var(--font-sans); text-anchor: middle; fill: var(--ink); }
 .pennant { fill: #fffaf0; stroke: var(--family, var(--ink)); stroke-width: 4; stroke-linejoin: round; }
 .won .pennant { fill: var(--family); stroke: #fffaf0; }
@@ -19,7 +19,5 @@
 .foot { fill: #fffaf0; stroke: var(--ink); stroke-width: 4; }
 .strike { stroke: var(--family); stroke-width: 6; stroke-linecap: round; }
 
-@keyframes plant {
-  from { scale: 0.2; }
-  60% { scale: 1.35; }
-}
+/* It drops in rather than growing, since scaling text lays it out again on every frame. */
+@keyframes plant { from { translate: 0 -45px; opacity: 0.2; } }
