@@ -2,6 +2,7 @@ import icons { Icon }
 import ./aiming
 import ./controls { Controls }
 import ./ending/parchment { Parchment }
+import ./house_rules { HouseRules }
 import ./invitation { Invitation }
 import ./menu { Menu }
 import ./scoreboard { Scoreboard }
@@ -9,10 +10,14 @@ import ./stage { Stage }
 
 view Page() {
   var is_inviting = false
+  var shows_rules = false
 
   <main class="room dark" on.keydown.escape={aiming.cancel()}>
     <header class="masthead">
       <h1>"The Dinner Table Border"</h1>
+      <button class="ghost" on.click={@shows_rules = true}>
+        <Icon name={icons.book_open}/>"House rules"
+      </button>
       <button class="ghost" on.click={@is_inviting = true}>
         <Icon name={icons.utensils}/>"New dinner"
       </button>
@@ -22,6 +27,7 @@ view Page() {
     <Controls/>
     <Menu/>
     <Parchment/>
+    if @shows_rules { <HouseRules on.close={@shows_rules = false}/> }
     if @is_inviting { <Invitation on.close={@is_inviting = false}/> }
   </main>
 }

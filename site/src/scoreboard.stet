@@ -15,7 +15,7 @@ pub view Scoreboard() {
           <span class="facts">{news.facts}</span>
           if news.remark is some(remark) { " " <i>{remark}</i> }
         } else if play.game.turns_taken == 0 {
-          "Every spot belongs to the nearest cap. Drag back anywhere on the table, and let go to flick one."
+          "Drag back anywhere on the table and let go. Each dish goes to the nearest cap, and scores while it’s joined to that family’s seat."
         }
       </p>
     </div>
