@@ -16,9 +16,9 @@
 
 h1, h2, h3 { font-family: var(--font-heading); letter-spacing: normal; }
 
-body {
-  background: radial-gradient(ellipse at 42% 52%, #35523f, #1f3329 62%, #15231c) fixed;
-}
+html, body { background: #15231c; }
+
+@media (min-width: 1600px) and (min-height: 900px) { html { font-size: 118%; } }
 
 .room {
   display: grid;
@@ -31,7 +31,7 @@ body {
   gap: 0.5rem 1.25rem;
   height: 100dvh;
   padding: 0.75rem 1.25rem;
-  background: none;
+  background: radial-gradient(ellipse at 42% 52%, #35523f, #1f3329 62%, #15231c);
   color: var(--paper);
 }
 
@@ -45,3 +45,41 @@ body {
 
 dialog.card-of-paper { background: var(--paper); color: var(--ink); }
 dialog.card-of-paper h2 { font-size: 1.6rem; font-style: italic; }
+
+/* On a small or tall screen, the table fills the window, and the rest is a scroll away. */
+@media (orientation: portrait), (max-width: 1000px), (max-height: 500px) {
+  .room {
+    grid-template:
+      "masthead" auto
+      "scores" auto
+      "stage" max(22rem, 100svh - 13rem)
+      "controls" auto
+      "menu" auto
+      / minmax(0, 1fr);
+    gap: 0.3rem;
+    height: auto;
+    padding: 0.3rem 0.6rem 1rem;
+  }
+}
+
+@media (orientation: landscape) and (max-height: 500px) {
+  .room {
+    grid-template:
+      "masthead masthead" auto
+      "scores   stage" max(14rem, 100svh - 3.4rem)
+      "controls controls" auto
+      "menu     menu" auto
+      / 13rem minmax(0, 1fr);
+  }
+}
+
+@media (max-width: 700px) {
+  .masthead { gap: 0; }
+  .masthead h1 { font-size: 1.2rem; }
+  .masthead button { padding-inline: 0.6rem; }
+  .masthead button span { position: absolute; width: 1px; overflow: hidden; clip-path: inset(50%); white-space: nowrap; }
+}
+
+@media (prefers-reduced-motion: reduce) {
+  *, ::backdrop { animation: none !important; }
+}

@@ -5,6 +5,7 @@ import ./picture/scene
 import ./play
 import ./rules/cloth { Vector }
 import ./rules/slide { Angle, Flick, Power }
+import ./screen
 
 data Drag { pointer: Int, start: Vector, flick: Flick? = none }
 
@@ -27,7 +28,11 @@ pub fn flick_as_dialed() {
 
 // Where an event happened, in the table's millimeters. Only the differences between these are used.
 fn position_of(event: PointerEvent) -> Vector {
-  vec2(event.client_x, event.client_y) * max(scene.width / event.width, scene.height / event.height)
+  scene.to_table(
+    vec2(event.client_x, event.client_y),
+    vec2(event.width, event.height),
+    screen.is_upright,
+  )
 }
 
 pub fn press(event: PointerEvent) {
@@ -59,10 +64,10 @@ pub fn release(event: PointerEvent) {
 
 pub fn cancel() { @drag = none }
 
-// A drag doesn't outlast its turn. Nor does it outlast the window's focus, since a button that's
-// let go in another window is never reported.
+// A drag doesn't outlast its turn, or a turn of the screen. Nor does it outlast the window's focus,
+// since a button that's let go in another window is never reported.
 task drop_stale_drags {
-  restart on play.game
+  restart on play.game, screen.is_upright
 
   loop {
     cancel()

@@ -16,10 +16,10 @@ view Page() {
     <header class="masthead">
       <h1>"The Dinner Table Border"</h1>
       <button class="ghost" on.click={@shows_rules = true}>
-        <Icon name={icons.book_open}/>"House rules"
+        <Icon name={icons.book_open}/><span>"House rules"</span>
       </button>
       <button class="ghost" on.click={@is_inviting = true}>
-        <Icon name={icons.utensils}/>"New dinner"
+        <Icon name={icons.utensils}/><span>"New dinner"</span>
       </button>
     </header>
     <Scoreboard/>

@@ -14,3 +14,8 @@
 .reading { font-variant-numeric: tabular-nums; white-space: nowrap; color: #cfc8b2; }
 button { padding-inline: 1.4rem; }
 button[aria-disabled="true"] { opacity: 0.45; }
+
+@media (max-width: 700px) {
+  .controls { grid-template-columns: auto minmax(0, 1fr) 5rem auto; }
+  .controls button { grid-area: 1 / 4 / 3; }
+}

@@ -51,3 +51,8 @@ button > :global(svg) { grid-area: picture; width: 100%; height: auto; }
 .won .points { background: var(--family); color: #fff; }
 .stranded .points { border-style: dashed; text-decoration: line-through; }
 .stranded .name { color: var(--faint-ink); }
+
+@media (orientation: portrait), (max-width: 1000px), (max-height: 500px) {
+  .menu { max-height: none; margin-top: 0.6rem; }
+  ul { display: grid; grid-template-columns: repeat(auto-fill, minmax(14rem, 1fr)); column-gap: 1rem; }
+}

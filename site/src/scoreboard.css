@@ -46,7 +46,7 @@ p, h2 { margin: 0; }
 
 .cut-off-worth {
   position: absolute;
-  bottom: -0.8rem;
+  bottom: -1rem;
   padding: 0 0.5rem;
   border: 2px dashed var(--family);
   border-radius: 1rem;
@@ -54,4 +54,22 @@ p, h2 { margin: 0; }
   font-size: 0.75rem;
   font-weight: 700;
   color: var(--family-dark);
+}
+
+@media (max-width: 760px), (max-height: 500px) {
+  .scoreboard { grid-template-columns: repeat(2, minmax(0, 1fr)); gap: 0.2rem 0.6rem; }
+  .bulletin { grid-area: 2 / 1 / 3 / 3; height: 5rem; padding-top: 0.5rem; }
+  .prompt { font-size: 1.1rem; }
+  .news { font-size: 0.78rem; line-height: 1.2; }
+
+  .plaque { gap: 0.4rem; padding: 0.25rem 0.5rem; outline-width: 3px; }
+  .plaque h2 { font-size: 1rem; }
+  .score { font-size: 2rem; }
+  .hand { width: min(6rem, 24vw); }
+  .cut-off-worth { bottom: -0.8rem; padding-inline: 0.3rem; border-width: 1px; font-size: 0.65rem; line-height: 1.3; }
+}
+
+@media (orientation: landscape) and (max-height: 500px) {
+  .scoreboard { grid-template: auto 1fr auto / 1fr; padding-bottom: 0.6rem; }
+  .bulletin { grid-area: auto; height: auto; }
 }

@@ -60,6 +60,8 @@ view Plaque(family: Family) {
         }
       </svg>
     </div>
-    if @stranded > 0 { <p class="cut-off-worth">"{@stranded} stranded"</p> }
+    if @stranded > 0 {
+      <p class="cut-off-worth">"{@stranded.with_noun("point", "points")} stranded"</p>
+    }
   </div>
 }

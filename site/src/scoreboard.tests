@@ -27,6 +27,6 @@ test "a flick changes the scores, uses a cap, and is reported" {
 test "stranded dishes are shown apart from the score" {
   tab = open_game(raid, turns_taken: 11)
   expect tab.texts(css(".score")) == ["0", "3"]
-  expect tab.texts(css(".cut-off-worth")) == ["15 stranded", "5 stranded"]
+  expect tab.texts(css(".cut-off-worth")) == ["15 points stranded", "5 points stranded"]
   expect tab.texts(css(".prompt")) == ["Country has the last cap"]
 }

@@ -5,6 +5,7 @@ import ./opponent
 import ./picture/scene { Scene }
 import ./picture/shot { Impacts, Tee }
 import ./play
+import ./screen
 
 pub view Stage() {
   <div
@@ -19,6 +20,7 @@ pub view Stage() {
       dinner={play.game.dinner}
       survey={play.survey}
       treaty={play.treaty}
+      is_upright={screen.is_upright}
       pointed_at={menu.pointed_at}
       on.point={menu.point_at(value)}
     >

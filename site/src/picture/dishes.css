@@ -11,6 +11,7 @@
 .stranded .gone-cold { opacity: 0.6; }
 
 .flag { animation: plant 0.25s ease-in; }
+:global(.upright) .flag { transform: rotate(90deg) scale(1.2); }
 .flag text { font: 700 43px var(--font-sans); text-anchor: middle; fill: var(--ink); }
 .pennant { fill: #fffaf0; stroke: var(--family, var(--ink)); stroke-width: 4; stroke-linejoin: round; }
 .won .pennant { fill: var(--family); stroke: #fffaf0; }

@@ -1,0 +1,37 @@
+import test_tabs { css, wait }
+import ./helpers { cap_places, open_game, opening, opening_caps }
+
+with test_tabs
+
+test "on a phone Town sits at the bottom, and a pull down and left goes up and right" {
+  tab = open_game(opening_caps)
+  tab.resize(390, 800)
+  stage = tab.bounding_box(css(".stage"))
+  town = tab.bounding_box(css(".caps .cap.town"))
+  expect town.y > stage.y + stage.height * 0.8 and town.y < 800.0
+
+  // This is 90 mm, for a power of 10, at the angle of a 3-4-5 triangle.
+  scale = stage.height / 2380.0
+  tab.point_at(css(".stage"), 200.0, 200.0)
+  tab.pointer_down()
+  tab.point_at(css(".stage"), 200.0 - 54.0 * scale, 200.0 + 72.0 * scale)
+  tab.pointer_up()
+  wait(700ms)
+  expect cap_places(tab) == opening + ["372 744"]
+  flicked = tab.bounding_box(css(".caps .cap:last-child"))
+  expect flicked.x > town.x and flicked.y < town.y
+}
+
+test "the page and the treaty fit small screens" {
+  (width, height) = each((320, 640), (844, 390), (768, 1024))
+  tab = open_game(opening_caps)
+  tab.resize(width, height)
+  expect not tab.overflows_horizontally(css("html"))
+  stage = tab.bounding_box(css(".stage"))
+  expect stage.y + stage.height <= F64(height)
+
+  ended = open_game(opening_caps, turns_taken: 12)
+  ended.resize(width, height)
+  ended.click("Read the treaty")
+  expect not ended.overflows_horizontally(css("dialog"))
+}
