@@ -38,6 +38,8 @@ html, body { background: #15231c; }
 .masthead { grid-area: masthead; display: flex; align-items: center; gap: 0.3rem; }
 .masthead h1 { margin: 0 auto 0 0; font-size: 1.7rem; font-style: italic; font-weight: 600; color: var(--brass); }
 
+.masthead button[aria-pressed="true"]:not(:hover) { background: none; color: inherit; }
+
 .stage { grid-area: stage; contain: strict; touch-action: none; user-select: none; }
 .stage.ready { cursor: grab; }
 .stage.ready:active { cursor: grabbing; }
@@ -75,7 +77,7 @@ dialog.card-of-paper h2 { font-size: 1.6rem; font-style: italic; }
 
 @media (max-width: 700px) {
   .masthead { gap: 0; }
-  .masthead h1 { font-size: 1.2rem; }
+  .masthead h1 { font-size: min(1.2rem, 4.9vw); }
   .masthead button { padding-inline: 0.6rem; }
   .masthead button span { position: absolute; width: 1px; overflow: hidden; clip-path: inset(50%); white-space: nowrap; }
 }

@@ -6,15 +6,24 @@ import ./house_rules { HouseRules }
 import ./invitation { Invitation }
 import ./menu { Menu }
 import ./scoreboard { Scoreboard }
+import ./sound
 import ./stage { Stage }
 
 view Page() {
   var is_inviting = false
   var shows_rules = false
 
-  <main class="room dark" on.keydown.escape={aiming.cancel()}>
+  <main
+    class="room dark"
+    on.keydown.escape={aiming.cancel()}
+    on.pointerup={sound.wake()}
+    on.keyup={sound.wake()}
+  >
     <header class="masthead">
       <h1>"The Dinner Table Border"</h1>
+      <button class="ghost" aria-pressed={sound.is_on} on.click={sound.toggle()}>
+        <Icon name={if sound.is_on { icons.volume_2 } else { icons.volume_x }}/><span>"Sound"</span>
+      </button>
       <button class="ghost" on.click={@shows_rules = true}>
         <Icon name={icons.book_open}/><span>"House rules"</span>
       </button>

@@ -15,3 +15,10 @@ test "each family starts with five dishes, and the turkey is neutral" {
   expect tab.count(css(".dish.won.town")) == 5 and tab.count(css(".dish.won.country")) == 5
   expect tab.texts(css("#dish-turkey.neutral .flag")) == ["5"]
 }
+
+test "no order of clicks, keys and reloads breaks the page" {
+  set_time_limit(120s)
+  tab = open_tab("/")
+  tab.set_frame_rate(10)
+  tab.run_random_steps(60)
+}

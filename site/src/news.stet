@@ -4,7 +4,8 @@ import ./rules/dinner { Dish }
 import ./rules/survey { Verdict }
 import ./rules/treaty { Treaty }
 
-pub data News { facts: Text, remark: Text? = none }
+// `is_cut` is true if a family still has a dish that it had won, but has lost the way to it.
+pub data News { facts: Text, remark: Text? = none, is_cut: Bool = false }
 
 // `fallen` has the family of each cap that left the table.
 pub fn news_of(before: Treaty, after: Treaty, fallen: [Family]) -> News {
@@ -24,7 +25,11 @@ pub fn news_of(before: Treaty, after: Treaty, fallen: [Family]) -> News {
     }
   }
 
-  News { facts: sentences.join(" "), remark: protest(before, after) }
+  is_cut = after.clauses.any(clause => {
+    clause.verdict is :stranded(family) and before.verdict(clause.dish) == :won(family)
+  })
+
+  News { facts: sentences.join(" "), remark: protest(before, after), is_cut }
 }
 
 fn announce(verdict: Verdict, dishes: Str) -> Text {

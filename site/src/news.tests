@@ -18,7 +18,7 @@ test "a raid is reported for both families" {
     news_of(treaty_with([town(1000, 400)]), treaty_with([town(1000, 400), country(400, 600)]), [])
   expect news.facts
     == "Town is cut off from the turkey and 5 more dishes! Country is cut off from the potatoes and 2 more dishes!"
-  expect news.remark == "“I basted that for six hours,” says Town."
+  expect news.remark == "“I basted that for six hours,” says Town." and news.is_cut
 }
 
 test "a tie is reported" {

@@ -9,6 +9,7 @@ import ./rules/game { Game }
 import ./rules/slide { Flick, Impact, Slide, step_seconds }
 import ./rules/survey { Survey }
 import ./rules/treaty { Treaty }
+import ./sound
 
 // The game is read from here only as the page opens, so each tab plays its own.
 data Saved is Json { game: Game? = none, opponent: Relative? = none }
@@ -47,8 +48,10 @@ pub action shoot(flick: Flick) {
   @game.play(flick)
   save()
   @news = none
+  sound.flick()
   await act_out(moving)
   @news = news_of(before, @game.treaty(), @impacts.filter_map(impact => impact.fallen()))
+  if @news?.is_cut == true { sound.gasp() }
 }
 
 fn act_out(take moving: Slide) {
@@ -66,6 +69,7 @@ fn act_out(take moving: Slide) {
       seconds_owed -= step_seconds
     }
 
+    for impact in moving.impacts[@impacts.size..] { sound.impact(impact) }
     @impacts = copy moving.impacts
   }
 
