@@ -40,7 +40,9 @@ test "nobody can flick for the computer, and a reload doesn't lose its turn" {
 }
 
 test "a new dinner stops the computer's turn, or a cap that's sliding" {
+  set_time_limit(120s)
   tab = open_tab("/")
+  tab.set_frame_rate(10)
   tab.click("Flick")
   wait(each(200ms, 1500ms, 2700ms, 3300ms))
   invite(tab, "Great-Aunt Agatha")

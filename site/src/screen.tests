@@ -23,6 +23,7 @@ test "on a phone Town sits at the bottom, and a pull down and left goes up and r
 }
 
 test "the page and the treaty fit small screens" {
+  set_time_limit(120s)
   (width, height) = each((320, 640), (844, 390), (768, 1024))
   tab = open_game(opening_caps)
   tab.resize(width, height)

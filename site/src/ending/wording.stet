@@ -1,4 +1,5 @@
 // The treaty, in the language of diplomacy.
+import ../rules/dinner { Dish }
 import ../rules/survey { Verdict }
 import ../rules/treaty { Article, Treaty }
 
@@ -8,7 +9,13 @@ pub const preamble = "Whereas the Town and Country branches of this family canno
 
 // Each family has its article even if it won nothing. The others appear only if they're needed.
 pub fn printed_articles(treaty: Treaty) -> List<Article> {
-  claim every article in treaty.articles() { result.has(article) or article.dishes.is_empty() }
+  claim every dish: Dish {
+    result.sum(article => article.dishes.count(listed => listed == dish)) == 1
+  }
+
+  claim every article in result {
+    every dish in article.dishes { treaty.verdict(dish) == article.verdict }
+  }
 
   treaty.articles().filter(article => article.verdict is :won(_) or not article.dishes.is_empty())
 }

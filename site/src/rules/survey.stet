@@ -56,6 +56,12 @@ pub fn Survey.supplies(self, cap: Cap) -> Bool { @territory(cap.family).supplies
 
 // A way to the spot from the seat of whoever holds it.
 pub fn Survey.route_to(self, spot: Spot) -> List<Point>? {
+  claim if result is some(route) {
+    any family: Family {
+      holds(family, spot, @caps) and leads_to(route, spot, family, @caps)
+    }
+  }
+
   @territory(try holder(spot, @caps)).route_to(spot)
 }
 
