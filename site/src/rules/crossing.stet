@@ -49,13 +49,7 @@ pub proof fn commands_the_line_between(
   require between.scale == u * from.scale + v * to.scale
   claim commands(cap, between, rivals)
 
-  blend_is_positive(u, from.x, v, to.x)
-  blend_is_positive(u, from.y, v, to.y)
-  blend_is_positive(u, width * from.scale - from.x, v, width * to.scale - to.x)
-  blend_is_positive(u, height * from.scale - from.y, v, height * to.scale - to.y)
   prove every rival in rivals { gap(between, cap) < gap(between, rival) } by {
-    lead_compares_gaps(cap, rival, from)
-    lead_compares_gaps(cap, rival, to)
     lead_compares_gaps(cap, rival, between)
     prove lead(cap, rival, between) == u * lead(cap, rival, from) + v * lead(cap, rival, to)
     blend_is_positive(u, lead(cap, rival, from), v, lead(cap, rival, to))
@@ -89,8 +83,6 @@ pub fn crossing(a: Spot, b: Spot, rivals: [Spot]) -> Point? {
     scale: 2 * t.bottom,
   }
 
-  prove allows(all[0], t.top, t.bottom) and allows(all[1], t.top, t.bottom)
-  prove allows(all[2], t.top, t.bottom) and allows(all[3], t.top, t.bottom)
   prove every i, rival in rivals {
     gap(point, a) < gap(point, rival) and gap(point, b) < gap(point, rival)
   } by {

@@ -37,8 +37,6 @@ pub fn solve(limits: [Limit]) -> Fraction? {
   (top, bottom) = (high.base - low.base, low.slope - high.slope)
   prove every t: Ratio {
     if all_allow(limits, t.top, t.bottom) { all_allow(limits, top, bottom) }
-  } by {
-    mediant_is_allowed(limits, low, high, t.top, t.bottom)
   }
 
   is_allowed = bottom > 0 and limits.all(limit => limit.base * bottom + limit.slope * top > 0)
@@ -61,31 +59,9 @@ fn tightest(limits: [Limit], sign: Int) -> Limit {
   claim is_tightest(result, limits, sign)
 
   var best = no_limit
-  for at, limit in limits {
-    invariant is_tightest(best, limits[..at], sign)
-
-    if limit.slope * sign > 0 and is_tighter(limit, best, sign) {
-      prove every earlier in limits[..at] {
-        if earlier.slope * sign > 0 { not is_tighter(earlier, limit, sign) }
-      } by {
-        tighter_is_transitive(earlier, limit, best, sign)
-      }
-
-      best = limit
-    }
+  for limit in limits {
+    if limit.slope * sign > 0 and is_tighter(limit, best, sign) { best = limit }
   }
 
   best
-}
-
-proof fn tighter_is_transitive(a: Limit, b: Limit, c: Limit, sign: Int) {
-  require sign == 1 or sign == -1
-  require a.slope * sign > 0 and b.slope * sign > 0 and (c == no_limit or c.slope * sign > 0)
-  claim if is_tighter(a, b, sign) and is_tighter(b, c, sign) { is_tighter(a, c, sign) }
-}
-
-proof fn mediant_is_allowed(limits: [Limit], low: Limit, high: Limit, top: Int, bottom: Int) {
-  require is_tightest(low, limits, 1) and is_tightest(high, limits, -1)
-  require all_allow(limits, top, bottom) and any limit in limits { limit.base <= 0 }
-  claim all_allow(limits, high.base - low.base, low.slope - high.slope)
 }

@@ -79,11 +79,8 @@ proof fn commanding_is_holding(cap: Spot, spot: Spot, family: Family, caps: [Cap
   require commands(cap, Point.of(spot), spots_of(family.rival(), caps))
   claim holds(family, spot, caps)
 
-  prove caps.has(Cap { family, at: cap })
   prove every other in caps {
     if other.family != family { spot.squared_distance(cap) < spot.squared_distance(other.at) }
-  } by {
-    prove spots_of(family.rival(), caps).has(other.at)
   }
 }
 
@@ -108,7 +105,5 @@ pub proof fn nothing_is_stranded_without_a_rival(survey: Survey, family: Family,
   require not survey.caps.is_empty() and every cap in survey.caps { cap.family == family }
   claim survey.verdict(spot) == :won(family)
 
-  prove commands(survey.caps[0].at, Point.of(spot), spots_of(family.rival(), survey.caps))
-  prove spots_of(family, survey.caps).has(survey.caps[0].at)
   prove leads_to([Point.of(family.seat()), Point.of(spot)], spot, family, survey.caps)
 }

@@ -69,10 +69,13 @@ pub fn Territory.new(seat: Spot, take own: List<Spot>, take rivals: List<Spot>) 
   var explored = 0
   while explored < outposts.size {
     invariant every outpost in outposts { is_supplied(outpost, seat, own, rivals) }
+
+    // Each cap that touches the seat is listed.
     invariant every cap in own {
       is_listed(cap, outposts) or not commands(cap, Point.of(seat), rivals)
     }
 
+    // So is each cap that touches an outpost that has been explored.
     invariant every i in 0..explored {
       every cap in own {
         is_listed(cap, outposts) or never_meet(outposts[i].cap, cap, rivals)

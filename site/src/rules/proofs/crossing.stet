@@ -23,8 +23,6 @@ spec fn lead(cap: Spot, other: Spot, point: Point) -> Int {
 proof fn lead_compares_gaps(cap: Spot, other: Spot, point: Point) {
   require point.scale > 0
   claim (gap(point, cap) < gap(point, other)) == (lead(cap, other, point) > 0)
-
-  prove gap(point, other) - gap(point, cap) == point.scale * lead(cap, other, point)
 }
 
 // Walk straight from the shared point to the cap that's further from it. That stays on that cap's
@@ -54,8 +52,6 @@ proof fn shared_point_is_found(a: Spot, b: Spot, rivals: [Spot], all: [Limit], p
     prove every rival in rivals { allows(rival_limit(a, b, rival), t.top, t.bottom) } by {
       meeting_is_clear_of_rival(a, b, rival, point, t.top, t.bottom)
     }
-
-    prove all_allow(all, t.top, t.bottom)
   }
 }
 
@@ -75,11 +71,12 @@ proof fn meeting_is_on_table(a: Spot, b: Spot, point: Point, top: Int, bottom: I
     spec far = if lead(a, b, point) > 0 { b } else { a }
     spec pull = lead(a, b, point).abs()
     spec span = a.squared_distance(b)
-    prove span > 0
     prove (a.x + b.x) * bottom + (a.y - b.y) * top == 2 * (pull * far.x + span * point.x)
     prove (a.y + b.y) * bottom + (b.x - a.x) * top == 2 * (pull * far.y + span * point.y)
-    blend_is_positive(pull, far.x, span, point.x)
+
+    // A blend of two points that are inside an edge is inside it too. That goes for all four edges.
     blend_is_positive(pull, far.y, span, point.y)
+    blend_is_positive(pull, far.x, span, point.x)
     blend_is_positive(pull, width - far.x, span, width * point.scale - point.x)
     blend_is_positive(pull, height - far.y, span, height * point.scale - point.y)
   }
@@ -102,7 +99,6 @@ proof fn meeting_is_clear_of_rival(
     spec pull = lead(a, b, point).abs()
     spec span = a.squared_distance(b)
     spec limit = rival_limit(a, b, rival)
-    prove span > 0
     lead_compares_gaps(far, rival, point)
     prove limit.base * bottom + limit.slope * top
       == pull * far.squared_distance(rival) + span * lead(far, rival, point)
