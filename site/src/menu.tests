@@ -1,18 +1,19 @@
 import test_tabs { css }
 import ./helpers { open_game, opening_caps, raid }
+import ./rules/cloth { town }
 
 with test_tabs
 
 test "the menu lists each dish with its worth and its standing" {
   tab = open_game(raid, turns_taken: 2)
-  (town, country) = ("Cut off from Town", "Cut off from Country")
+  (red, blue) = ("Cut off from Town", "Cut off from Country")
   expect tab.texts(css(".menu .name")) == [
     "Roast turkey", "Cherry pie", "Chocolate cake", "Mashed potatoes", "Sweet corn", "Bread rolls",
     "Deviled eggs", "Gravy", "Cranberry sauce", "Peas", "Sprouts",
   ]
   expect tab.texts(css(".menu .points")) == ["5", "3", "3", "2", "2", "2", "2", "1", "1", "1", "1"]
   expect tab.texts(css(".menu .standing"))
-    == [town, town, town, country, town, country, "Country", country, "Country", town, town]
+    == [red, red, red, blue, red, blue, "Country", blue, "Country", red, red]
 }
 
 test "a dish that's won has a route from the seat, and a stranded one has none" {
@@ -31,4 +32,12 @@ test "the keyboard can point at a dish too" {
   tab.focus(css(".menu .neutral button"))
   expect tab.texts(css(".pointed-at .standing")) == ["Neutral"]
   expect tab.attribute(css(".reach"), "r") == "940"
+}
+
+test "a route bends round a raider, by way of the caps on the flank" {
+  tab = open_game(raid + [town(300, 200)])
+  tab.hover(css(".menu .name", text: "Roast turkey"))
+  expect tab.attribute(css(".route"), "points") == "60,600 180,400 650,300 1000,600"
+  expect tab.attribute(css(".reach"), "cx") == "1000"
+    and tab.attribute(css(".reach"), "cy") == "600"
 }

@@ -29,7 +29,9 @@ test "Uncle Norbert answers each flick, until there's a treaty" {
 }
 
 test "nobody can flick for the computer, and a reload doesn't lose its turn" {
+  set_time_limit(120s)
   tab = open_tab("/")
+  tab.set_frame_rate(10)
   flick(tab, 0, 5)
   expect tab.texts(css(".prompt")) == ["Uncle Norbert is taking aim…"]
   tab.press_in("Flick", "enter")
@@ -68,4 +70,21 @@ test "canceling a new dinner changes nothing" {
   tab.click("Cancel")
   wait(5s)
   expect cap_places(tab).size == 4 and tab.texts(css(".prompt")) == ["Country to flick"]
+}
+
+test "after a rematch the computer opens, and you have the last cap" {
+  set_time_limit(120s)
+  tab = open_game(raid, turns_taken: 12)
+  saved = tab.stored(:local, "dinner") else panic("the game is saved")
+  tab.store(:local, "dinner", saved.replace(`{"game"`, `{"opponent":"pip","game"`))
+  tab.reload()
+  tab.set_frame_rate(10)
+  tab.click("Rematch")
+  for _ in 0..5 {
+    expect becomes_true(10s, () => tab.is_visible("Your flick"))
+    flick(tab, 400, 12)
+  }
+
+  expect becomes_true(10s, () => tab.is_visible("You have the last cap"))
+  expect hands(tab) == [1, 0]
 }

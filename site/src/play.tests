@@ -1,5 +1,6 @@
 import test_tabs { css, open_tab, wait }
-import ./helpers { cap_places, open_game, opening, pull, raid }
+import ./helpers { cap_places, flick, open_game, opening, opening_caps, pull, raid }
+import ./rules/cloth { country }
 
 with test_tabs
 
@@ -28,4 +29,20 @@ test "land that's cut off is drawn in stripes, and its dishes are marked" {
   expect tab.count(css("#dish-pie.stranded.town .strike")) == 1
   expect tab.count(css("#dish-gravy.stranded.country .strike")) == 1
   expect tab.count(css("#dish-eggs.won.country")) == 1 and tab.count(css(".won .strike")) == 0
+}
+
+test "each flag shows what its dish is worth" {
+  tab = open_game(raid)
+  expect tab.texts(css(".dish .flag")) == ["5", "3", "3", "2", "2", "2", "2", "1", "1", "1", "1"]
+}
+
+test "a cap that's knocked off the table takes its territory with it" {
+  tab = open_game(opening_caps + [country(228, 1150)])
+
+  // The intruder has the potatoes and the gravy, and the turkey is still tied.
+  expect tab.texts(css(".score")) == ["6", "12"]
+  flick(tab, 850, 60)
+  expect tab.count(css(".caps .cap.country")) == 1 and tab.count(css(".caps .cap.town")) == 2
+  expect tab.has_text(css(".facts"), "Country loses 1 cap to the floor.")
+  expect tab.texts(css(".score")) == ["15", "8"]
 }

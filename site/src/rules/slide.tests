@@ -63,3 +63,13 @@ test "every slide stops, with each cap on the table or on the floor, and none in
     }
   }
 }
+
+test "a cap can fall off any of the four edges" {
+  (cap, angle) = each(
+    (town(1900, 100), 0),
+    (country(100, 100), 0),
+    (town(100, 100), -850),
+    (town(100, 1100), 850),
+  )
+  expect finished([], cap, angle, 5).caps() == []
+}
