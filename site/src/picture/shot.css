@@ -1,5 +1,5 @@
 .halo { fill: #fffaf0aa; stroke: var(--family-dark); stroke-width: 5; }
-.beckoning { animation: beckon 1.4s ease-in-out infinite; }
+.beckon { fill: none; stroke: var(--family-dark); stroke-width: 6; animation: beckon 1.5s ease-out infinite; }
 
 .guide-edging, .guide { fill: none; stroke-linecap: round; stroke-dasharray: 0 30; }
 .guide-edging { stroke: #fffaf0; stroke-width: 21; }
@@ -10,9 +10,9 @@
 .clink { fill: none; stroke: #fff; stroke-width: 9; opacity: 0; animation: ring 0.45s ease-out; }
 .falling { opacity: 0; animation: tumble 0.8s ease-in; }
 
-.halo, .clink, .falling { transform-box: fill-box; transform-origin: center; }
+.beckon, .clink, .falling { transform-box: fill-box; transform-origin: center; }
 
-@keyframes beckon { 50% { scale: 1.25; opacity: 0.4; } }
+@keyframes beckon { to { scale: 1.9; opacity: 0; } }
 @keyframes ring { from { scale: 0.2; opacity: 1; } }
 @keyframes tumble {
   from, 60% { opacity: 1; }

@@ -18,9 +18,12 @@ pub view Tee(game: Game, aim: Flick?) {
   <g class="tee {cap.family.name}">
     if aim is some(flick) {
       <Guide path={guide_for(game, flick)}/>
-      <Finger at={cap.at.position()} heading={flick.heading(cap.family)} power={flick.power}/>
+      <Wedge at={cap.at.position()} heading={flick.heading(cap.family)} power={flick.power}/>
     }
-    <circle class="halo" class.beckoning={aim is none} cx={cap.at.x} cy={cap.at.y} r="50"/>
+    <circle class="halo" cx={cap.at.x} cy={cap.at.y} r="50"/>
+    if aim is none {
+      <circle class="beckon" cx={cap.at.x} cy={cap.at.y} r="54"/>
+    }
     <BottleCap cap={cap}/>
   </g>
 }
@@ -33,8 +36,8 @@ view Guide(path: [Vector]) {
   if path.last() is some(end) { <circle class="guide-end" cx={end.x} cy={end.y} r="14"/> }
 }
 
-// A wedge behind the cap, which grows with the power.
-view Finger(at: Vector, heading: Vector, power: Int) {
+// It sits behind the cap, and grows with the power.
+view Wedge(at: Vector, heading: Vector, power: Int) {
   live back = cap_radius + 22.0 + F64(power) * 1.6
   live spread = 12.0 + F64(power) * 0.28
 
