@@ -27,6 +27,9 @@ pub fn open_game(caps: List<Cap>, turns_taken: Int = 0) -> BrowserTab {
   tab = open_tab("/")
   game = "\{\"dinner\":{json.encode(plain_dinner())},\"opener\":\"town\",\"caps\":{json.encode(caps)},\"turns_taken\":{turns_taken}}"
   tab.store(:local, "dinner", "\{\"game\":{game}}")
+
+  // Sound needs Chromium, which is slower. The tests that open the page afresh leave it on.
+  tab.store(:local, "sound", "false")
   tab.reload()
   tab
 }
