@@ -51,11 +51,37 @@ fn Survey.territory(self, family: Family) -> read Territory {
   if family == :town { @town } else { @country }
 }
 
-// Is the land round this cap joined to its family's seat?
-pub fn Survey.supplies(self, cap: Cap) -> Bool { @territory(cap.family).supplies(cap.at) }
+// The cap is on the table, and it's nearer to the spot than any of the other family's.
+pub spec fn is_on_land_of(cap: Cap, spot: Spot, caps: [Cap]) -> Bool {
+  caps.has(cap) and every other in caps {
+    other.family == cap.family or spot.squared_distance(cap.at) < spot.squared_distance(other.at)
+  }
+}
 
-// A way to the spot from the seat of whoever holds it.
+// Is the land round this cap joined to its family's seat? If not, it's drawn in stripes.
+pub fn Survey.supplies(self, cap: Cap) -> Bool {
+  claim every spot: Spot {
+    if is_on_land_of(cap, spot, @caps) and @verdict(spot) returns verdict {
+      verdict == if result { :won(cap.family) } else { :stranded(cap.family) }
+    }
+  }
+
+  prove every spot: Spot {
+    if is_on_land_of(cap, spot, @caps) {
+      holds(cap.family, spot, @caps)
+        and spots_of(cap.family, @caps).has(cap.at)
+        and commands(cap.at, Point.of(spot), spots_of(cap.family.rival(), @caps))
+    }
+  } by {
+    land_is_commanded(cap, spot, @caps)
+  }
+
+  @territory(cap.family).supplies(cap.at)
+}
+
+// A way to the spot from the seat of whoever holds it. There's one exactly if the spot is won.
 pub fn Survey.route_to(self, spot: Spot) -> List<Point>? {
+  claim (result is not none) == any family: Family { is_just(:won(family), spot, @caps) }
   claim if result is some(route) {
     any family: Family {
       holds(family, spot, @caps) and leads_to(route, spot, family, @caps)
@@ -72,6 +98,11 @@ pub fn Survey.verdict(self, spot: Spot) -> Verdict {
   if @territory(family).route_to(spot) is none { :stranded(family) } else { :won(family) }
 }
 
+// The thread on the cloth never contradicts a dish's flag.
+pub proof fn only_what_is_won_has_a_route(survey: Survey, spot: Spot) {
+  claim (survey.route_to(spot) is not none) == (survey.verdict(spot) is :won(_))
+}
+
 // Routes are made of points that a cap commands. At a spot, that's the same as the family holding
 // it.
 proof fn commanding_is_holding(cap: Spot, spot: Spot, family: Family, caps: [Cap]) {
@@ -82,6 +113,12 @@ proof fn commanding_is_holding(cap: Spot, spot: Spot, family: Family, caps: [Cap
   prove every other in caps {
     if other.family != family { spot.squared_distance(cap) < spot.squared_distance(other.at) }
   }
+}
+
+proof fn land_is_commanded(cap: Cap, spot: Spot, caps: [Cap]) {
+  require is_on_land_of(cap, spot, caps)
+  claim spots_of(cap.family, caps).has(cap.at)
+  claim commands(cap.at, Point.of(spot), spots_of(cap.family.rival(), caps))
 }
 
 // These two don't mention routes, so they'd catch a slip in what counts as one.

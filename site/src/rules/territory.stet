@@ -113,7 +113,15 @@ fn add_neighbors(
 }
 
 // Is the land round this cap joined to the seat?
-pub fn Territory.supplies(self, cap: Spot) -> Bool { is_listed(cap, @outposts) }
+pub fn Territory.supplies(self, cap: Spot) -> Bool {
+  claim every spot: Spot {
+    if @own.has(cap) and commands(cap, Point.of(spot), @rivals) {
+      if @route_to(spot) returns route { result == (route is not none) }
+    }
+  }
+
+  is_listed(cap, @outposts)
+}
 
 // A route from the seat that never leaves the territory. It's none only if there's no such route.
 pub fn Territory.route_to(self, spot: Spot) -> List<Point>? {
