@@ -18,7 +18,7 @@ pub view Invitation(on.close) {
   <dialog.Dialog class="card-of-paper light" aria-label="New dinner" on.close={on.close()}>
     <form
       on.submit={
-        play.start(:town, @chosen)
+        play.new_dinner(@chosen)
         on.close()
       }
     >

@@ -16,7 +16,7 @@ data Saved is Json { game: Game? = none, opponent: Relative? = none }
 
 live saved = storage.slot("dinner", Saved { opponent: :norbert })
 
-pub var game = @saved.value.game else fresh_game(:town)
+pub var game = @saved.value.game else fresh_game()
 
 // Who the computer plays for Country, or none if two people are playing.
 pub var opponent = @saved.value.opponent
@@ -76,16 +76,18 @@ fn act_out(take moving: Slide) {
   @slide = none
 }
 
-// The last cap is an advantage, so the families take turns to open.
-pub fn rematch() { start(@game.opener.rival(), @opponent) }
+pub fn rematch() { start(@game.rematch(fresh_table()), @opponent) }
 
-pub fn start(opener: Family, guest: Relative?) {
+pub fn new_dinner(guest: Relative?) { start(fresh_game(), guest) }
+
+fn start(take next: Game, guest: Relative?) {
   shoot.stop()
-  (@game, @opponent) = (fresh_game(opener), guest)
+  (@game, @opponent) = (next, guest)
   (@slide, @impacts, @news) = (none, [], none)
   save()
 }
 
-fn fresh_game(opener: Family) -> Game { Game(Dinner.lay(Random.below(1_000_000)), opener) }
+fn fresh_table() -> Dinner { Dinner.lay(Random.below(1_000_000)) }
+fn fresh_game() -> Game { Game(fresh_table(), :town) }
 
 fn save() { @saved.set(Saved { game: @game, opponent: @opponent }) }

@@ -1,6 +1,7 @@
-import test_tabs { css, open_tab, wait }
+import test_tabs { BrowserTab, css, open_tab, wait }
 import ./helpers { cap_places, flick, open_game, opening, opening_caps, pull, raid }
 import ./rules/cloth { country }
+import ./rules/dinner { Dish }
 
 with test_tabs
 
@@ -45,4 +46,35 @@ test "a cap that's knocked off the table takes its territory with it" {
   expect tab.count(css(".caps .cap.country")) == 1 and tab.count(css(".caps .cap.town")) == 2
   expect tab.has_text(css(".facts"), "Country loses 1 cap to the floor.")
   expect tab.texts(css(".score")) == ["15", "8"]
+}
+
+fn layout(tab: BrowserTab) -> List<Text?> {
+  Dish.all.map(dish => tab.attribute(css("#dish-{dish.name}"), "transform"))
+}
+
+test "each rematch swaps who opens, on a newly laid table, even across a reload" {
+  set_time_limit(120s)
+  is_from_treaty = each(false, true)
+  tab = open_game(raid, turns_taken: 12)
+  tab.set_frame_rate(10)
+  var layouts = Set.of([layout(tab)])
+  for opener in ["Country", "Town", "Country"] {
+    if is_from_treaty { tab.click("Read the treaty") }
+    tab.click(css(if is_from_treaty { "dialog button" } else { ".afters button" }, text: "Rematch"))
+    expect tab.texts(css(".prompt")) == ["{opener} to flick"] and cap_places(tab) == opening
+    expect not layouts.has(layout(tab))
+    layouts.add(layout(tab))
+    tab.reload()
+    expect tab.texts(css(".prompt")) == ["{opener} to flick"]
+    for _ in 0..12 { flick(tab, 850, 100) }
+  }
+}
+
+test "Town opens a new dinner, whoever opened the last" {
+  tab = open_game(raid, turns_taken: 12)
+  if each(false, true) { tab.click("Rematch") }
+  before = layout(tab)
+  tab.click("New dinner")
+  tab.click("Lay the table")
+  expect tab.texts(css(".prompt")) == ["Town to flick"] and layout(tab) != before
 }

@@ -20,11 +20,22 @@ pub type Game {
 pub Game is Json
 
 pub fn Game.new(take dinner: Dinner, opener: Family) -> Game {
-  claim result.turn() == opener
-  claim every family: Family { result.caps_left(family) == caps_in_hand }
+  claim result.dinner == dinner and result.opener == opener and result.turn() == opener
+  claim every family: Family { result.caps_left(family) == 6 }
+  claim result.caps == [
+    Cap { family: :town, at: Family.town.seat() },
+    Cap { family: :country, at: Family.country.seat() },
+  ]
 
   caps = Family.all.map(family => Cap { family, at: family.seat() })
   Game { dinner, opener, caps, turns_taken: 0 }
+}
+
+// The last cap is an advantage, so the families take turns to open.
+pub fn Game.rematch(self, take dinner: Dinner) -> Game {
+  claim result.opener != @opener and result == Game(dinner, result.opener)
+
+  Game(dinner, @opener.rival())
 }
 
 // It's none once the last cap has been flicked.
@@ -56,7 +67,7 @@ pub fn Game.launch(self, flick: Flick) -> Slide? { Slide(@dinner, @caps, try @ne
 
 // Takes a whole turn. It does nothing once the game is over.
 pub fn Game.play(edit self, flick: Flick) {
-  claim @dinner == old @dinner
+  claim @dinner == old @dinner and @opener == old @opener
   claim if (old self).turn() is none { identical(self, old self) }
   claim if (old self).turn() is some(family) {
     @turn() != family
