@@ -26,7 +26,7 @@ pub fn impact(impact: Impact) {
       tone(120_000.0 / F64(dish.radius), volume, 0.5)
       tone(278_000.0 / F64(dish.radius), volume / 2.0, 0.25)
     }
-    :hit_cap => tone(2900.0, volume, 0.05)
+    :hit_cap(_) => tone(2900.0, volume, 0.05)
     :fell(_) => for delay in [0.35, 0.52, 0.63, 0.7, 0.75] {
       tone(1500.0 + delay * 900.0, 0.16 - delay / 6.0, 0.06, delay: delay)
     }

@@ -33,6 +33,8 @@ pub fn Spot.position(self) -> Vector { vec2(F64(@x), F64(@y)) }
 // A bottle cap that's on the table.
 pub data Cap is Json { family: Family, at: Spot }
 
+pub fn cap_count(family: Family, caps: [Cap]) -> Int { caps.count(cap => cap.family == family) }
+
 // Town sits at the left end of the table, and Country at the right.
 pub table Family.seat(self) -> Spot {
   :town    => Spot { x: 60, y: 600 }

@@ -1,8 +1,8 @@
 // One dinner, from the first flick to the last.
 import json { Json }
-import ./cloth { Cap, Family, Spot }
+import ./cloth { Cap, Family, Spot, cap_count }
 import ./dinner { Dinner }
-import ./slide { Flick, Slide }
+import ./slide { Flick, Slide, falls, was_hit }
 import ./survey { Survey, is_just }
 import ./treaty { Treaty }
 
@@ -65,6 +65,18 @@ pub fn Game.next_cap(self) -> Cap? {
 // The start of what this flick would do.
 pub fn Game.launch(self, flick: Flick) -> Slide? { Slide(@dinner, @caps, try @next_cap(), flick) }
 
+// The same slide, once every cap has stopped.
+pub fn Game.outcome(self, flick: Flick) -> Slide? {
+  claim (result is none) == (@turn() is none)
+  claim if result is some(slide) and @next_cap() is some(flicked) {
+    slide.is_over() and slide.lineup() == @caps + [flicked]
+  }
+
+  var slide = try @launch(flick)
+  slide.finish()
+  slide
+}
+
 // Takes a whole turn. It does nothing once the game is over.
 pub fn Game.play(edit self, flick: Flick) {
   claim @dinner == old @dinner and @opener == old @opener
@@ -75,8 +87,18 @@ pub fn Game.play(edit self, flick: Flick) {
       and @caps_left(family.rival()) == (old self).caps_left(family.rival())
   }
 
-  var slide = @launch(flick) else return
-  slide.finish()
+  // The table is as the slide left it. So it gains the flicked cap, and loses only what fell, and
+  // a cap that wasn't hit is just where it was.
+  claim if (old self).outcome(flick) returns some(slide) {
+    @caps == slide.caps()
+      and every family: Family {
+        cap_count(family, @caps) + falls(family, slide.impacts)
+          == cap_count(family, old @caps) + Int((old self).turn() == family)
+      }
+      and every i, cap in old @caps { was_hit(i, slide.impacts) or @caps.has(cap) }
+  }
+
+  slide = @outcome(flick) else return
   @caps = slide.caps()
   @turns_taken += 1
 }

@@ -31,3 +31,17 @@ test "the next cap waits beside one that has stopped on the tee" {
   game.play(tap)
   expect game.next_cap() == town(180, 670)
 }
+
+test "all fourteen caps can stay on the table, each where it stopped" {
+  var game = Game(plain_dinner(), :town)
+  for angle in [-800, -500, -200, 200, 500, 800] {
+    for family in Family.all {
+      before = copy game.caps
+      game.play(Flick { angle, power: 8 })
+      expect game.caps[..before.size] == before
+      expect game.caps[before.size..].map(cap => cap.family) == [family]
+    }
+  }
+
+  expect game.caps.size == 14
+}

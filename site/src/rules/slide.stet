@@ -2,8 +2,10 @@
 // in steps of a fixed length, so a flick ends the same way on any screen, and in the computer's
 // head.
 import vectors { vec2 }
-import ./cloth { Cap, Family, Spot, Vector, height, width }
+import ./cloth { Cap, Family, Spot, Vector, cap_count, height, width }
 import ./dinner { Dinner, Dish }
+
+part proofs/slide
 
 pub const cap_radius = 30.0
 pub const step_seconds = 1.0 / 240.0
@@ -28,7 +30,8 @@ pub fn Flick.heading(self, family: Family) -> Vector {
   vec2(radians.cos(), radians.sin()) * if family == :town { 1.0 } else { -1.0 }
 }
 
-pub type Mishap = hit_plate(Dish) | hit_cap | fell(Family)
+// `hit_cap` has the struck cap's place in the slide's lineup.
+pub type Mishap = hit_plate(Dish) | hit_cap(struck: Int) | fell(Family)
 
 // Something to see and hear.
 pub data Impact { mishap: Mishap, position: Vector, speed: F64 }
@@ -37,21 +40,55 @@ pub fn Impact.fallen(self) -> Family? {
   if @mishap is :fell(family) { family } else { none }
 }
 
-data Puck { family: Family, position: Vector, velocity: Vector = vec2(0.0, 0.0) }
+// A cap in motion. One that has fallen is left where it went over the edge.
+data Puck { start: Cap, position: Vector, velocity: Vector }
 data Rim { dish: Dish, center: Vector, radius: F64 }
 
+fn Puck.at_rest(cap: Cap) -> Puck {
+  Puck { start: cap, position: cap.at.position(), velocity: vec2(0.0, 0.0) }
+}
+
+fn Puck.cap(self) -> Cap { Cap { family: @start.family, at: nearest_spot(@position) } }
+
+pub spec fn was_hit(index: Int, impacts: [Impact]) -> Bool {
+  any impact in impacts { impact.mishap == :hit_cap(index) }
+}
+
+pub spec fn falls(family: Family, impacts: [Impact]) -> Int {
+  impacts.count(impact => impact.mishap == :fell(family))
+}
+
+// The last puck is the one that was flicked.
+spec fn only_the_hit_have_moved(pucks: [Puck], impacts: [Impact]) -> Bool {
+  every i in 0..pucks.size - 1 {
+    was_hit(i, impacts) or identical(pucks[i], Puck.at_rest(pucks[i].start))
+  }
+}
+
+spec fn off_table(family: Family, pucks: [Puck]) -> Int {
+  pucks.count(puck => puck.start.family == family and not puck.is_on_table())
+}
+
 pub type Slide { pucks: List<Puck>, rims: List<Rim>, pub readonly impacts: List<Impact> = [] }
+  claim only_the_hit_have_moved(@pucks, @impacts)
+  claim every family: Family { falls(family, @impacts) == off_table(family, @pucks) }
+  claim every impact in @impacts {
+    (x, y) = (impact.position.x, impact.position.y)
+    if impact.mishap is :fell(_) { not (0.0 < x < F64(width) and 0.0 < y < F64(height)) }
+  }
+  claim every puck in @pucks { puck.is_on_table() or not puck.is_moving() }
+  claim every method { @lineup() == (old self).lineup() }
+
+// The caps as they stood at the start, with the flicked one last.
+pub spec fn Slide.lineup(self) -> [Cap] { @pucks.map(puck => puck.start) }
 
 // Starts `flicked` on its way among the caps that are already there.
 pub fn Slide.new(dinner: Dinner, caps: [Cap], flicked: Cap, flick: Flick) -> Slide {
-  speed = (2.0 * friction * reach_per_power * F64(flick.power)).sqrt()
-  var pucks = caps.map(cap => Puck { family: cap.family, position: cap.at.position() })
-  pucks.push(Puck {
-    family: flicked.family,
-    position: flicked.at.position(),
-    velocity: flick.heading(flicked.family) * speed,
-  })
+  claim result.lineup() == caps + [flicked] and result.impacts.is_empty()
 
+  speed = (2.0 * friction * reach_per_power * F64(flick.power)).sqrt()
+  var pucks = caps.map(cap => Puck.at_rest(cap))
+  pucks.push(Puck { ..Puck.at_rest(flicked), velocity: flick.heading(flicked.family) * speed })
   rims = dinner.plates.map(plate => Rim {
     dish: plate.dish,
     center: plate.at.position(),
@@ -63,7 +100,27 @@ pub fn Slide.new(dinner: Dinner, caps: [Cap], flicked: Cap, flick: Flick) -> Sli
 
 // The caps that are still on the table, in the order that they were flicked.
 pub fn Slide.caps(self) -> List<Cap> {
-  @pucks.map(puck => Cap { family: puck.family, at: nearest_spot(puck.position) })
+  // A cap leaves only by falling, and none changes sides.
+  claim every family: Family {
+    cap_count(family, result) + falls(family, @impacts) == cap_count(family, @lineup())
+  }
+
+  claim every puck in @pucks {
+    if puck.is_on_table() {
+      result.has(Cap { ..puck.start, at: nearest_spot(puck.position) })
+    }
+  }
+
+  // A cap stays put unless it's flicked or hit.
+  claim every i in 0..@lineup().size - 1 { was_hit(i, @impacts) or result.has(@lineup()[i]) }
+
+  prove every i in 0..@pucks.size - 1 {
+    was_hit(i, @impacts) or (@pucks[i].is_on_table() and @pucks[i].cap() == @pucks[i].start)
+  } by {
+    resting_is_exact(@pucks[i].start)
+  }
+
+  @pucks.filter(puck => puck.is_on_table()).map(puck => puck.cap())
 }
 
 fn nearest_spot(position: Vector) -> Spot {
@@ -85,7 +142,7 @@ pub fn Slide.trace(edit self, distance: F64) -> List<Vector> {
   var path: List<Vector> = [@pucks[flicked].position], covered = 0.0
   while covered < distance and @pucks[flicked].is_moving() {
     @step()
-    if @pucks.size <= flicked { break }
+    if not @pucks[flicked].is_on_table() { break }
     covered += (@pucks[flicked].position - path[path.size - 1]).length()
     path.push(@pucks[flicked].position)
   }
@@ -95,31 +152,32 @@ pub fn Slide.trace(edit self, distance: F64) -> List<Vector> {
 
 pub fn Slide.step(edit self) {
   for i in 0..@pucks.size {
-    if not @pucks[i].is_moving() { continue }
-    @pucks[i].glide()
-    for other in 0..@pucks.size {
-      if other != i { @collide(i, other) }
-    }
-
-    for rim in @rims {
-      if @pucks[i].bounce_off(rim) is some(impact) { @impacts.push(impact) }
-    }
+    if @pucks[i].is_moving() { @advance(i) }
   }
-
-  if not @pucks.all(puck => puck.is_on_table()) { @drop_the_fallen() }
 }
 
-fn Slide.drop_the_fallen(edit self) {
-  for puck in @pucks {
-    if puck.is_on_table() { continue }
-    @impacts.push(Impact {
-      mishap: :fell(puck.family),
-      position: puck.position,
-      speed: puck.velocity.length(),
-    })
+fn Slide.advance(edit self, index: Int) {
+  proved require 0 <= index < @pucks.size and @pucks[index].is_moving()
+
+  var puck = @pucks[index]
+  puck.glide()
+  for other in 0..@pucks.size {
+    if other == index { continue }
+    if puck.strike(edit @pucks[other], other) is some(impact) { @impacts.push(impact) }
   }
 
-  @pucks.retain(puck => puck.is_on_table())
+  for rim in @rims {
+    if puck.bounce_off(rim) is some(impact) { @impacts.push(impact) }
+  }
+
+  if not puck.is_on_table() { @impacts.push(puck.fall()) }
+  @pucks[index] = puck
+}
+
+fn Puck.fall(edit self) -> Impact {
+  speed = @velocity.length()
+  @velocity = vec2(0.0, 0.0)
+  Impact { mishap: :fell(@start.family), position: @position, speed }
 }
 
 // A cap tips off once its center is over the edge.
@@ -158,15 +216,15 @@ fn Puck.bounce_off(edit self, rim: Rim) -> Impact? {
 
 // The moving cap is the one that backs out of an overlap, so that it can't press the other into a
 // plate.
-fn Slide.collide(edit self, moving: Int, struck: Int) {
-  target = @pucks[struck].position
-  along = contact(@pucks[moving].position, target, 2.0 * cap_radius) else return
-  @pucks[moving].position = target - along * (2.0 * cap_radius)
-  closing = (@pucks[moving].velocity - @pucks[struck].velocity).dot(along)
-  if closing <= 0.0 { return }
+fn Puck.strike(edit self, edit struck: Puck, index: Int) -> Impact? {
+  along = try contact(@position, struck.position, 2.0 * cap_radius)
+  if not struck.is_on_table() { return none }
+  @position = struck.position - along * (2.0 * cap_radius)
+  closing = (@velocity - struck.velocity).dot(along)
+  if closing <= 0.0 { return none }
 
   push = along * (closing * (1.0 + cap_bounce) / 2.0)
-  @pucks[moving].velocity -= push
-  @pucks[struck].velocity += push
-  @impacts.push(Impact { mishap: :hit_cap, position: target - along * cap_radius, speed: closing })
+  @velocity -= push
+  struck.velocity += push
+  Impact { mishap: :hit_cap(index), position: struck.position - along * cap_radius, speed: closing }
 }

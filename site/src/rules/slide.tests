@@ -1,3 +1,4 @@
+import random
 import ./cloth { country, town }
 import ./dinner { plain_dinner }
 
@@ -39,7 +40,7 @@ test "a cap that goes over the edge is gone, whether it was flicked or hit" {
 
   takeout = finished([country(1940, 600)], town(1700, 600), 0, 20)
   expect takeout.caps().map(cap => cap.family) == [:town]
-  expect takeout.impacts.map(impact => impact.mishap) == [:hit_cap, :fell(:country)]
+  expect takeout.impacts.map(impact => impact.mishap) == [:hit_cap(0), :fell(:country)]
 }
 
 test "every slide stops, with each cap on the table or on the floor, and none in a dish" (
@@ -72,4 +73,56 @@ test "a cap can fall off any of the four edges" {
     (town(100, 1100), 850),
   )
   expect finished([], cap, angle, 5).caps() == []
+}
+
+test "the guide carries on after the cap has knocked another off" {
+  var slide =
+    Slide(plain_dinner(), [country(200, 1195)], town(100, 1140), Flick { angle: 0, power: 60 })
+  path = slide.trace(400.0)
+  expect slide.impacts.map(impact => impact.mishap) == [:hit_cap(0), :fell(:country)]
+  expect (path[path.size - 1] - path[0]).length() > 380.0
+}
+
+test "a cap that has fallen is in nobody's way" {
+  // The second cap leaves the table close to where the first did.
+  chaser = finished([country(1995, 600)], town(1700, 580), 0, 100)
+  expect chaser.impacts.map(impact => impact.mishap) == [:hit_cap(0), :fell(:country), :fell(:town)]
+}
+
+// Caps in rows just in front of Town's tee, with gaps too small to pass through.
+pub fn huddle(seed: Int) -> List<Cap> {
+  var rng = random.new(seed)
+  List.filled_by(12, i => Cap {
+    family: Family.all[i % 2],
+    at: Spot {
+      x: 245 + i / 4 * 64 + rng.below(5),
+      y: 490 + i % 4 * 64 + i / 4 * 16 + rng.below(5),
+    },
+  })
+}
+
+// The proofs take a slide's word for what was hit, so this watches where the caps really go.
+test "a cap starts to move only when a moving one touches it, and none jumps" (
+  seed: u8,
+  flick: Flick,
+) {
+  var slide = Slide(plain_dinner(), huddle(seed), town(180, 600), flick)
+  while not slide.is_over() {
+    before = copy slide
+    slide.step()
+    for i, puck in slide.pucks {
+      was = before.pucks[i]
+
+      // The hardest flick covers just over 11 mm in a step.
+      expect (puck.position - was.position).length() < 12.0
+      if was.is_moving() or puck == was { continue }
+      expect slide.impacts[before.impacts.size..].any(impact => impact.mishap == :hit_cap(i))
+    }
+
+    for impact in slide.impacts[before.impacts.size..] {
+      if impact.mishap is not :hit_cap(_) { continue }
+      near = before.pucks.filter(puck => (puck.position - impact.position).length() < 30.0 + 12.0)
+      expect near.size >= 2
+    }
+  }
 }
