@@ -24,6 +24,13 @@ pub const opening: List<Text> = ["60 600", "1940 600"]
 
 // Opens the page on `plain_dinner`, partway through a game that Town opened.
 pub fn open_game(caps: List<Cap>, turns_taken: Int = 0) -> BrowserTab {
+  tab = open_saved(caps, turns_taken)
+  expect cap_places(tab) == caps.map(cap => "{cap.at.x} {cap.at.y}")
+  tab
+}
+
+// The same, for a saved game that the page may refuse.
+pub fn open_saved(caps: List<Cap>, turns_taken: Int) -> BrowserTab {
   tab = open_tab("/")
   game = "\{\"dinner\":{json.encode(plain_dinner())},\"opener\":\"town\",\"caps\":{json.encode(caps)},\"turns_taken\":{turns_taken}}"
   tab.store(:local, "dinner", "\{\"game\":{game}}")

@@ -35,7 +35,7 @@ test "the keyboard can point at a dish too" {
 }
 
 test "a route bends round a raider, by way of the caps on the flank" {
-  tab = open_game(raid + [town(300, 200)])
+  tab = open_game(raid + [town(300, 200)], turns_taken: 3)
   tab.hover(css(".menu .name", text: "Roast turkey"))
   expect tab.attribute(css(".route"), "points") == "60,600 180,400 650,300 1000,600"
   expect tab.attribute(css(".reach"), "cx") == "1000"

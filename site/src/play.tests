@@ -1,6 +1,6 @@
 import test_tabs { BrowserTab, css, open_tab, wait }
-import ./helpers { cap_places, flick, open_game, opening, opening_caps, pull, raid }
-import ./rules/cloth { country }
+import ./helpers { cap_places, flick, open_game, open_saved, opening, opening_caps, pull, raid }
+import ./rules/cloth { country, town }
 import ./rules/dinner { Dish }
 
 with test_tabs
@@ -18,7 +18,10 @@ test "a reload keeps the table, and can't take back a shot that's still sliding"
 
 test "a saved game that breaks the rules gives way to a fresh one" {
   expect cap_places(open_game(raid, turns_taken: 12)).size == 4
-  expect cap_places(open_game(raid, turns_taken: 13)) == opening
+  expect cap_places(open_saved(raid, 13)) == opening
+
+  // Country has a second cap, but hasn't flicked one yet.
+  expect cap_places(open_saved(raid, 1)) == opening
 }
 
 test "land that's cut off is drawn in stripes, and its dishes are marked" {
@@ -33,12 +36,12 @@ test "land that's cut off is drawn in stripes, and its dishes are marked" {
 }
 
 test "each flag shows what its dish is worth" {
-  tab = open_game(raid)
+  tab = open_game(raid, turns_taken: 2)
   expect tab.texts(css(".dish .flag")) == ["5", "3", "3", "2", "2", "2", "2", "1", "1", "1", "1"]
 }
 
 test "a cap that's knocked off the table takes its territory with it" {
-  tab = open_game(opening_caps + [country(228, 1150)])
+  tab = open_game(opening_caps + [country(228, 1150)], turns_taken: 2)
 
   // The intruder has the potatoes and the gravy, and the turkey is still tied.
   expect tab.texts(css(".score")) == ["6", "12"]
@@ -77,4 +80,12 @@ test "Town opens a new dinner, whoever opened the last" {
   tab.click("New dinner")
   tab.click("Lay the table")
   expect tab.texts(css(".prompt")) == ["Town to flick"] and layout(tab) != before
+}
+
+test "a cap that has had to move aside is flicked from where it's shown" {
+  blockers = [town(180, 420), town(180, 500), country(180, 635), country(180, 775)]
+  tab = open_game(opening_caps + blockers, turns_taken: 4)
+  expect tab.attribute(css(".tee .cap.town"), "transform") == "translate(180 880)"
+  flick(tab, 0, 5)
+  expect cap_places(tab) == opening + ["180 420", "180 500", "180 635", "180 775", "300 880"]
 }

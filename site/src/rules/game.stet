@@ -1,9 +1,10 @@
 // One dinner, from the first flick to the last.
 import json { Json }
-import ./cloth { Cap, Family, Spot, cap_count }
+import ./cloth { Cap, Family, cap_count }
 import ./dinner { Dinner }
 import ./slide { Flick, Slide, falls, was_hit }
 import ./survey { Survey, is_just }
+import ./tee { place_to_wait }
 import ./treaty { Treaty }
 
 // Each family has this many to flick, besides the one that starts on its seat.
@@ -16,6 +17,10 @@ pub type Game {
   pub readonly turns_taken: Size,
 }
   claim @turns_taken <= 2 * caps_in_hand
+
+  // A family never has more than the cap from its seat and those that it has flicked.
+  claim cap_count(@opener, @caps) <= 1 + (@turns_taken + 1) / 2
+  claim cap_count(@opener.rival(), @caps) <= 1 + @turns_taken / 2
 
 pub Game is Json
 
@@ -55,11 +60,14 @@ pub fn Game.caps_left(self, family: Family) -> Int {
 pub fn Game.next_cap(self) -> Cap? {
   claim result?.family == @turn()
 
+  // It's clear of every cap on the table, each of which is 60 mm across.
+  claim if result is some(waiting) {
+    every cap in @caps { cap.at.squared_distance(waiting.at) > 60 * 60 }
+  }
+
   family = try @turn()
-  tee = family.tee()
-  places = [0, 70, -70, 140, -140, 210, -210].map(aside => Spot { x: tee.x, y: tee.y + aside })
-  free = places.first_where(place => @caps.all(cap => cap.at.squared_distance(place) > 62 * 62))
-  Cap { family, at: free else tee }
+  proof no_more_than_both_counts(@caps)
+  Cap { family, at: place_to_wait(family, @caps) }
 }
 
 // The start of what this flick would do.
@@ -108,4 +116,8 @@ pub fn Game.treaty(self) -> Treaty {
   claim every plate in @dinner.plates { is_just(result.verdict(plate.dish), plate.at, @caps) }
 
   Treaty(@dinner, Survey(@caps))
+}
+
+proof fn no_more_than_both_counts(caps: [Cap]) {
+  claim caps.size == cap_count(:town, caps) + cap_count(:country, caps)
 }

@@ -1,4 +1,4 @@
-import ./cloth { country, town }
+import ./cloth { Spot, country, town }
 import ./dinner { plain_dinner }
 
 const tap = Flick { angle: 300, power: 10 }
@@ -44,4 +44,23 @@ test "all fourteen caps can stay on the table, each where it stopped" {
   }
 
   expect game.caps.size == 14
+}
+
+fn game_with(caps: List<Cap>) -> Game {
+  Game { dinner: plain_dinner(), opener: :town, caps, turns_taken: 10 }
+}
+
+test "the next cap finds room when all seven places round the tee are blocked" {
+  blockers: List<Cap> = [town(180, 420), town(180, 500), country(180, 635), country(180, 775)]
+  expect game_with(blockers).next_cap() == town(180, 880)
+}
+
+test "the next cap waits a row further back when its whole row is blocked" {
+  row = List.filled_by(9, i => Cap {
+    family: Family.all[i % 2],
+    at: Spot { x: 180, y: 75 + i * 140 },
+  })
+
+  expect game_with(row).next_cap() == town(50, 600)
+  expect game_with(row + [town(60, 600)]).next_cap() == town(50, 670)
 }
