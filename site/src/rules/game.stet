@@ -2,6 +2,7 @@
 import json { Json }
 import ./cloth { Cap, Family, cap_count }
 import ./dinner { Dinner }
+import ./room { are_apart }
 import ./slide { Flick, Slide, falls, was_hit }
 import ./survey { Survey, is_just }
 import ./tee { place_to_wait }
@@ -27,6 +28,7 @@ pub Game is Json
 pub fn Game.new(take dinner: Dinner, opener: Family) -> Game {
   claim result.dinner == dinner and result.opener == opener and result.turn() == opener
   claim every family: Family { result.caps_left(family) == 6 }
+  claim are_apart(result.caps)
   claim result.caps == [
     Cap { family: :town, at: Family.town.seat() },
     Cap { family: :country, at: Family.country.seat() },
@@ -80,6 +82,8 @@ pub fn Game.outcome(self, flick: Flick) -> Slide? {
     slide.is_over() and slide.lineup() == @caps + [flicked]
   }
 
+  claim if result is some(slide) and are_apart(@caps) { are_apart(slide.caps()) }
+
   var slide = try @launch(flick)
   slide.finish()
   slide
@@ -105,6 +109,9 @@ pub fn Game.play(edit self, flick: Flick) {
       }
       and every i, cap in old @caps { was_hit(i, slide.impacts) or @caps.has(cap) }
   }
+
+  // This isn't a claim of the type, since a game that was saved before it held should still open.
+  claim if are_apart(old @caps) { are_apart(@caps) }
 
   slide = @outcome(flick) else return
   @caps = slide.caps()

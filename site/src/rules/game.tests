@@ -1,3 +1,4 @@
+import random
 import ./cloth { Spot, country, town }
 import ./dinner { plain_dinner }
 
@@ -63,4 +64,43 @@ test "the next cap waits a row further back when its whole row is blocked" {
 
   expect game_with(row).next_cap() == town(50, 600)
   expect game_with(row + [town(60, 600)]).next_cap() == town(50, 670)
+}
+
+fn expect_nothing_overlaps(game: Game) {
+  for i, cap in game.caps {
+    for other in game.caps[..i] { expect cap.at.squared_distance(other.at) >= 60 * 60 }
+    for plate in game.dinner.plates {
+      expect cap.at.squared_distance(plate.at) >= (plate.dish.radius + 30).pow(2)
+    }
+  }
+}
+
+test "a cap that's squeezed between others comes to rest clear of them" {
+  // These once ended with two caps 58 mm apart.
+  flicks = [
+    (524, 4), (-1, 75), (216, 2), (99, 93), (382, 2), (-5, 77), (-791, 2), (-321, 93), (599, 2),
+    (161, 72), (-453, 3),
+  ]
+
+  var game = Game(plain_dinner(), :town)
+  for (angle, power) in flicks {
+    game.play(Flick { angle, power })
+    expect_nothing_overlaps(game)
+  }
+}
+
+test "nothing overlaps after any flick of a crowded game" (seed: Int, opener: Family) {
+  var rng = random.new(seed), game = Game(Dinner.lay(seed), opener)
+  hardest = [4, 20, 100][rng.below(3)]
+  while game.turn() is not none {
+    flick = Flick { angle: rng.between(-300, 300), power: rng.between(1, hardest) }
+    var shown = game.launch(flick) else panic("there's a turn to take")
+    for _ in 0..480 { shown.step() }
+    game.play(flick)
+    expect_nothing_overlaps(game)
+
+    // No cap hops from where the page showed it stop.
+    expect shown.is_over() and shown.caps().size == game.caps.size
+    for i, cap in shown.caps() { expect cap.at.squared_distance(game.caps[i].at) <= 2 * 2 }
+  }
 }

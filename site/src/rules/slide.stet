@@ -3,7 +3,8 @@
 // head.
 import vectors { vec2 }
 import ./cloth { Cap, Family, Spot, Vector, cap_count, height, width }
-import ./dinner { Dinner, Dish }
+import ./dinner { Dinner, Dish, Plate }
+import ./room { are_apart, nearest_room }
 
 part proofs/slide
 
@@ -13,6 +14,9 @@ pub const step_seconds = 1.0 / 240.0
 const friction = 1500.0
 const plate_bounce = 0.8
 const cap_bounce = 0.9
+
+// Caps bounce this far short of touching, so that rounding their places seldom closes the gap.
+const daylight = 1.5
 
 // How far a cap slides for each point of power, if it hits nothing.
 pub const reach_per_power = 24.0
@@ -42,7 +46,7 @@ pub fn Impact.fallen(self) -> Family? {
 
 // A cap in motion. One that has fallen is left where it went over the edge.
 data Puck { start: Cap, position: Vector, velocity: Vector }
-data Rim { dish: Dish, center: Vector, radius: F64 }
+data Rim { plate: Plate, center: Vector, radius: F64 }
 
 fn Puck.at_rest(cap: Cap) -> Puck {
   Puck { start: cap, position: cap.at.position(), velocity: vec2(0.0, 0.0) }
@@ -50,8 +54,10 @@ fn Puck.at_rest(cap: Cap) -> Puck {
 
 fn Puck.cap(self) -> Cap { Cap { family: @start.family, at: nearest_spot(@position) } }
 
-pub spec fn was_hit(index: Int, impacts: [Impact]) -> Bool {
-  any impact in impacts { impact.mishap == :hit_cap(index) }
+pub fn was_hit(index: Int, impacts: [Impact]) -> Bool {
+  claim result == any impact in impacts { impact.mishap == :hit_cap(index) }
+
+  impacts.any(impact => impact.mishap == :hit_cap(index))
 }
 
 pub spec fn falls(family: Family, impacts: [Impact]) -> Int {
@@ -90,7 +96,7 @@ pub fn Slide.new(dinner: Dinner, caps: [Cap], flicked: Cap, flick: Flick) -> Sli
   var pucks = caps.map(cap => Puck.at_rest(cap))
   pucks.push(Puck { ..Puck.at_rest(flicked), velocity: flick.heading(flicked.family) * speed })
   rims = dinner.plates.map(plate => Rim {
-    dish: plate.dish,
+    plate,
     center: plate.at.position(),
     radius: F64(plate.dish.radius),
   })
@@ -133,7 +139,76 @@ fn nearest_spot(position: Vector) -> Spot {
 pub fn Slide.is_over(self) -> Bool { not @pucks.any(puck => puck.is_moving()) }
 
 pub fn Slide.finish(edit self) {
+  claim @is_over()
+  claim if are_apart(@lineup()) { are_apart(@caps()) }
+
   while not @is_over() { @step() }
+
+  // The smallest nudges come first, so a cap that's boxed in waits for its neighbors to give way.
+  for reach in 1..width + height {
+    if @settle_all(reach) { return }
+  }
+
+  panic("a game's caps and plates can't cover the table")
+}
+
+fn Slide.settle_all(edit self, reach: Int) -> Bool {
+  proved require @is_over()
+  claim @is_over()
+  claim if result and are_apart(@lineup()) { are_apart(@caps()) }
+
+  var is_settled = true
+  for i in 0..@pucks.size {
+    invariant @is_over()
+    invariant if is_settled {
+      every j in 0..i {
+        if @was_disturbed(j) { is_clear(j, @pucks) }
+      }
+    }
+
+    if @was_disturbed(i) and @pucks[i].is_on_table() and not @settle(i, reach) {
+      is_settled = false
+    }
+  }
+
+  if is_settled {
+    proof settled_caps_are_apart(self)
+  }
+
+  is_settled
+}
+
+fn Slide.was_disturbed(self, index: Int) -> Bool {
+  index == @pucks.size - 1 or was_hit(index, @impacts)
+}
+
+// Puts a cap that has stopped on a whole millimeter, clear of everything else. Returns false if
+// there's no such place within reach.
+fn Slide.settle(edit self, index: Int, reach: Int) -> Bool {
+  proved require 0 <= index < @pucks.size and @was_disturbed(index) and @pucks[index].is_on_table()
+  claim if result { is_clear(index, @pucks) }
+  claim identical(@impacts, old @impacts)
+  claim identical(@pucks, (old @pucks).with_item_at(index, Puck {
+    ..(old @pucks)[index],
+    position: @pucks[index].position,
+  }))
+
+  claim @pucks[index].is_on_table()
+
+  var others = List<Spot>()
+  for i, puck in @pucks {
+    invariant every j in 0..i {
+      if j != index and @pucks[j].is_on_table() { others.has(@pucks[j].cap().at) }
+    }
+
+    if i != index and puck.is_on_table() { others.push(puck.cap().at) }
+  }
+
+  at = nearest_room(@pucks[index].cap().at, reach, others, @rims.map(rim => rim.plate))
+    else return false
+  proof resting_is_exact(Cap { family: :town, at })
+  @pucks[index].position = at.position()
+  true
 }
 
 // Where the flicked cap goes, until it has covered this distance, stopped or fallen.
@@ -202,13 +277,13 @@ fn contact(from: Vector, to: Vector, reach: F64) -> Vector? {
 }
 
 fn Puck.bounce_off(edit self, rim: Rim) -> Impact? {
-  outward = try contact(rim.center, @position, rim.radius + cap_radius)
-  @position = rim.center + outward * (rim.radius + cap_radius)
+  outward = try contact(rim.center, @position, rim.radius + cap_radius + daylight)
+  @position = rim.center + outward * (rim.radius + cap_radius + daylight)
   closing = -@velocity.dot(outward)
   if closing <= 0.0 { return none }
   @velocity += outward * (closing * (1.0 + plate_bounce))
   Impact {
-    mishap: :hit_plate(rim.dish),
+    mishap: :hit_plate(rim.plate.dish),
     position: rim.center + outward * rim.radius,
     speed: closing,
   }
@@ -217,11 +292,13 @@ fn Puck.bounce_off(edit self, rim: Rim) -> Impact? {
 // The moving cap is the one that backs out of an overlap, so that it can't press the other into a
 // plate.
 fn Puck.strike(edit self, edit struck: Puck, index: Int) -> Impact? {
-  along = try contact(@position, struck.position, 2.0 * cap_radius)
+  along = try contact(@position, struck.position, 2.0 * cap_radius + daylight)
   if not struck.is_on_table() { return none }
-  @position = struck.position - along * (2.0 * cap_radius)
+  @position = struck.position - along * (2.0 * cap_radius + daylight)
   closing = (@velocity - struck.velocity).dot(along)
-  if closing <= 0.0 { return none }
+
+  // Friction would stop a gentler push within a step. Caps in a jam could hand one round for ever.
+  if closing <= friction * step_seconds { return none }
 
   push = along * (closing * (1.0 + cap_bounce) / 2.0)
   @velocity -= push

@@ -29,7 +29,7 @@ test "a cap bounces back off the turkey" {
 test "a cap that's hit squarely takes the other's speed" {
   caps = finished([country(400, 600)], town(180, 600), 0, 20).caps()
   expect caps.map(cap => cap.family) == [:country, :town]
-  expect (caps[0].at.x - (400 + 289)).abs() <= 4 and (caps[1].at.x - 341).abs() <= 1
+  expect (caps[0].at.x - (400 + 289)).abs() <= 4 and (caps[1].at.x - 339).abs() <= 1
 }
 
 test "a cap that goes over the edge is gone, whether it was flicked or hit" {
@@ -59,7 +59,7 @@ test "every slide stops, with each cap on the table or on the floor, and none in
     caps = slide.caps()
     for cap in caps {
       for plate in dinner.plates {
-        expect cap.at.squared_distance(plate.at) >= (plate.dish.radius + 29).pow(2)
+        expect cap.at.squared_distance(plate.at) >= (plate.dish.radius + 30).pow(2)
       }
     }
   }
@@ -125,4 +125,24 @@ test "a cap starts to move only when a moving one touches it, and none jumps" (
       expect near.size >= 2
     }
   }
+}
+
+test "a jam of caps comes to a stop" {
+  jam = [
+    (478, 222), (420, 202), (447, 147), (538, 220), (460, 88), (422, 40), (508, 146), (496, 40),
+    (394, 118), (382, 250), (397, 309), (336, 137), (513, 275),
+  ]
+
+  caps = jam.map(((x, y)) => country(x, y))
+  var slide = Slide(Dinner.lay(121), caps, town(180, 600), Flick { angle: -479, power: 15 })
+  for _ in 0..480 { slide.step() }
+  expect slide.is_over()
+}
+
+test "a cap that stops inside another is nudged clear, and the other stays put" {
+  var slide =
+    Slide(plain_dinner(), [country(300, 600)], town(242, 600), Flick { angle: 0, power: 1 })
+  slide.pucks[1].velocity = vec2(0.0, 0.0)
+  slide.finish()
+  expect slide.caps() == [country(300, 600), town(240, 600)]
 }

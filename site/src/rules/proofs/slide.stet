@@ -1,4 +1,4 @@
-// What the proofs in slide.stet need to know about floats.
+// The lemmas behind slide.stet. None of this is built into the page.
 part of slide
 
 fn is_exact(n: Int, size: Int) -> Bool {
@@ -27,4 +27,48 @@ proof fn resting_is_exact(cap: Cap) {
 
   prove is_table_exact
   prove is_exact(cap.at.x, width) and is_exact(cap.at.y, height)
+}
+
+spec fn is_clear(index: Int, pucks: [Puck]) -> Bool {
+  every i, other in pucks {
+    if i != index
+        and 0 <= index < pucks.size
+        and pucks[index].is_on_table()
+        and other.is_on_table() {
+      pucks[index].cap().at.squared_distance(other.cap().at) >= 60 * 60
+    }
+  }
+}
+
+// Of any two caps, either one has been settled clear of the other, or neither has moved.
+proof fn settled_caps_are_apart(slide: Slide) {
+  spec pucks = slide.pucks
+
+  require every i in 0..pucks.size {
+    if slide.was_disturbed(i) { is_clear(i, pucks) }
+  }
+
+  claim if are_apart(slide.lineup()) { are_apart(caps_of(pucks)) }
+
+  if are_apart(slide.lineup()) {
+    prove every i in 0..pucks.size {
+      if not slide.was_disturbed(i) { pucks[i].cap() == slide.lineup()[i] }
+    } by {
+      resting_is_exact(pucks[i].start)
+    }
+
+    prove every i in 0..pucks.size { is_clear(i, pucks) }
+    clear_pucks_are_apart(pucks)
+  }
+}
+
+spec fn caps_of(pucks: [Puck]) -> [Cap] {
+  pucks.filter(puck => puck.is_on_table()).map(puck => puck.cap())
+}
+
+proof fn clear_pucks_are_apart(pucks: [Puck]) {
+  require every i in 0..pucks.size { is_clear(i, pucks) }
+  claim are_apart(caps_of(pucks))
+
+  if pucks.size > 0 { clear_pucks_are_apart(pucks[..pucks.size - 1]) }
 }
