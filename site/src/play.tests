@@ -89,3 +89,36 @@ test "a cap that has had to move aside is flicked from where it's shown" {
   flick(tab, 0, 5)
   expect cap_places(tab) == opening + ["180 420", "180 500", "180 635", "180 775", "300 880"]
 }
+
+test "two tabs play separate games, and the latest flick is the one that's saved" {
+  first = open_game(opening_caps)
+  second = open_tab("/")
+
+  // Both caps slide at once. The first tab's is flicked sooner, but stops later.
+  for (tab, power) in [(first, "20"), (second, "5")] {
+    tab.type("Power", power)
+    tab.click("Flick")
+  }
+
+  wait(2s)
+  expect cap_places(first) == opening + ["660 600"] and cap_places(second) == opening + ["300 600"]
+  expect cap_places(open_tab("/")) == opening + ["300 600"]
+
+  flick(first, 0, 10)
+  expect cap_places(second) == opening + ["300 600"]
+  second.reload()
+  expect cap_places(second) == opening + ["660 600", "1580 600"]
+}
+
+test "a game goes on when the browser has no room to save it" {
+  tab = open_game(opening_caps)
+  tab.set_storage_full(true)
+  flick(tab, 0, 5)
+  expect cap_places(tab) == opening + ["300 600"] and tab.texts(css(".score")) == ["15", "8"]
+}
+
+test "a game that was saved with two caps overlapping still opens, and they stay put" {
+  tab = open_game(opening_caps + [town(300, 200), country(359, 200)], turns_taken: 2)
+  flick(tab, 0, 5)
+  expect cap_places(tab) == opening + ["300 200", "359 200", "300 600"]
+}
