@@ -68,6 +68,7 @@ pub fn Territory.new(seat: Spot, take own: List<Spot>, take rivals: List<Spot>) 
 
   var explored = 0
   while explored < outposts.size {
+    // Each outpost has a route from the seat.
     invariant every outpost in outposts { is_supplied(outpost, seat, own, rivals) }
 
     // Each cap that touches the seat is listed.

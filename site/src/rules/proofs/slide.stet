@@ -57,7 +57,6 @@ proof fn settled_caps_are_apart(slide: Slide) {
       resting_is_exact(pucks[i].start)
     }
 
-    prove every i in 0..pucks.size { is_clear(i, pucks) }
     clear_pucks_are_apart(pucks)
   }
 }

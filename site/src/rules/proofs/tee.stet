@@ -7,8 +7,9 @@ proof fn some_place_is_free(family: Family, caps: [Cap]) {
   claim any place in waiting_places(family) { not is_blocked(place, caps) }
 
   spec spread = if family == :town { town_spread } else { country_spread }
+
+  // These are every other place in each of the two rows.
   prove spread.size == 18 and is_spread(spread)
-  prove every place in spread { waiting_places(family).has(place) }
   each_cap_blocks_one(spread, caps)
 }
 
