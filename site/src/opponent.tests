@@ -80,6 +80,7 @@ test "after a rematch the computer opens, and you have the last cap" {
   tab.reload()
   tab.set_frame_rate(10)
   tab.click("Rematch")
+  expect tab.texts(css(".player")) == ["You", "Cousin Pip"]
   for _ in 0..5 {
     expect becomes_true(10s, () => tab.is_visible("Your flick"))
     flick(tab, 400, 12)

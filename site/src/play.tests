@@ -122,3 +122,16 @@ test "a game that was saved with two caps overlapping still opens, and they stay
   flick(tab, 0, 5)
   expect cap_places(tab) == opening + ["300 200", "359 200", "300 600"]
 }
+
+test "a slide takes as long, and ends in the same place, at any frame rate" {
+  tab = open_game(opening_caps)
+  tab.set_frame_rate(each(20, 60, 144))
+  tab.type("Power", "20")
+  tab.click("Flick")
+
+  // Friction takes 0.8 s to stop a cap in 480 mm.
+  wait(750ms)
+  expect tab.is_visible("The border is moving…")
+  wait(200ms)
+  expect tab.is_visible("Country to flick") and cap_places(tab) == opening + ["660 600"]
+}

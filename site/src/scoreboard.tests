@@ -1,5 +1,5 @@
 import test_tabs { css, open_tab, wait }
-import ./helpers { open_game, opening_caps, raid }
+import ./helpers { flick, open_game, opening_caps, raid }
 
 with test_tabs
 
@@ -29,4 +29,12 @@ test "stranded dishes are shown apart from the score" {
   expect tab.texts(css(".score")) == ["0", "3"]
   expect tab.texts(css(".cut-off-worth")) == ["15 points stranded", "5 points stranded"]
   expect tab.texts(css(".prompt")) == ["Country has the last cap"]
+}
+
+test "the news says whose cap fell, and only for that flick" {
+  tab = open_game(opening_caps)
+  for family in ["Town", "Country"] {
+    flick(tab, 850, 100)
+    expect tab.texts(css(".facts")) == ["No dish changes hands. {family} loses 1 cap to the floor."]
+  }
 }

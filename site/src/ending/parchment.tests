@@ -1,7 +1,7 @@
 import random
 import test_tabs { BrowserTab, css, wait }
 import ../helpers { cap_places, flick, open_game, opening, opening_caps, raid }
-import ../rules/cloth { Cap, Family, Spot }
+import ../rules/cloth { Cap, Family, Spot, country, town }
 import ../rules/dinner { Dish }
 
 with test_tabs
@@ -36,6 +36,32 @@ test "stranded dishes have their own articles" {
   expect tab.texts(css(".article.stranded.town h3"))
     == ["III. Stranded in Town territory, for no points"]
   expect tab.count(css(".annex .pin.stranded")) == 9
+}
+
+test "the treaty is as fair to Town when the raid is theirs" {
+  // This is `raid` with the table turned round, so each dish swaps with the other of its pair.
+  tab = open_treaty(opening_caps + [country(1000, 800), town(1600, 600)])
+  expect tab.texts(css(".outcome")) == ["Town prevails, 3 to 0"]
+  expect tab.texts(css(".article h3")) == [
+    "I. Won by Town, for 3 points",
+    "II. Won by Country, for 0 points",
+    "III. Stranded in Town territory, for no points",
+    "IV. Stranded in Country territory, for no points",
+  ]
+  expect tab.texts(css(".article.won li")) == ["Bread rolls", "Gravy"]
+  expect tab.texts(css(".penalty"))
+    == ["Country shall do the washing-up, and be gracious about it."]
+  expect tab.texts(css(".signature small")) == ["with some smugness", "under protest"]
+}
+
+test "the treaty's map shows the table as it ended" {
+  tab = open_treaty(raid)
+  for part in [".border", ".joined.town", ".joined.country", ".cut-off.town", ".cut-off.country"] {
+    on_table = tab.attribute(css(".scene {part}"), "d") else ""
+    expect on_table != "" and tab.attribute(css(".annex {part}"), "d") == on_table
+  }
+
+  expect tab.count(css(".annex .cap")) == 4
 }
 
 test "a draw is a draw, and can be copied" {
