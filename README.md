@@ -32,18 +32,25 @@ Where the brief is silent, the page decides:
   family's dishes are stranded.
 - Any gap joins two pieces of territory, however thin, even under a plate. A tied point doesn't.
 - Each family starts with a cap on its seat, and flicks six more. The cap that's waiting holds
-  nothing until it's flicked. A cap falls once its center is over the edge.
+  nothing until it's flicked. If others are in its way, it moves aside, or failing that, a row back.
+- A cap leaves the table only by falling, which it does once its center is over the edge. It keeps
+  its family, and stays put unless it's hit.
+- Caps come to rest clear of each other and of the plates. One that stops in a squeeze is nudged to
+  the nearest place with room.
+- While caps slide, the scores, flags, stripes, routes and menu card follow the border that's drawn.
 - A cap's place is rounded to the millimeter, on a table of 2000 by 1200. From there on, the rules
   use only whole numbers and exact fractions.
 - Each table is laid at random, but is the same from both seats. Town opens a new dinner, and a
   rematch swaps who opens, since the last cap is an advantage.
 - The game is saved in the browser as each cap is flicked, so a reload can't take back a shot. Two
-  tabs play separate games, and the latest flick is the one that's saved.
+  tabs play separate games, and the latest flick is the one that's saved. A saved game that has
+  more turns than a game can, or more caps than were flicked, gives way to a fresh one.
 
 ## What's proved
 
-These hold for any number of caps, anywhere on the table. They say nothing of a call that panics or
-never ends.
+No proof says anything of a call that panics or never ends.
+
+**The verdicts,** for any number of caps, anywhere on the table:
 
 - A family holds a spot exactly when it has a cap that's nearer than all of the other family's.
   Otherwise the spot is neutral.
@@ -54,16 +61,40 @@ never ends.
   table wins everything.
 - A score is the sum of the points of that family's won dishes, and the winner has the higher score.
 - The treaty's articles, as they're handed to the page, name each dish exactly once, under its verdict.
-- The families flick in turns, six caps each, and a flick after the last changes nothing.
+- A dish has a route to draw exactly when it's won. A cap's land is marked for stripes exactly when
+  its spots are stranded, and otherwise they're won.
+
+These stop at the answers that are handed to the views.
+
+**The game,** for any flicks:
+
+- It starts with one cap on each seat. The families flick in turns, six caps each, and a flick after
+  the last changes nothing. A rematch is a fresh game that the other family opens.
+- A turn adds the flicked cap, and takes away only caps whose centers went over the edge. No cap
+  changes family, and one that wasn't hit is exactly where it was. The proof takes the slide's word
+  for which caps were hit, and doesn't say where a moving cap goes.
+- The waiting cap always has a place, and overlaps no cap on the table.
+- No two caps overlap at the start, and if none do before a flick, none do after it. That's so
+  because every cap that moved is checked as it stops, and nudged if need be. That there's room to
+  nudge it into is only tested.
+
+## What's checked as it runs
+
+- A saved game is checked as it's read: its turns, its count of caps, their being on the table, and
+  its list of dishes. It isn't checked for overlaps, which games from earlier versions may have.
+- A flick would panic, and the turn not be taken, if a cap had no room to rest anywhere.
 
 ## What's only tested
 
-- The sliding, the bouncing, and taking a fallen cap off the table. So the proofs cover the verdicts
-  for a list of caps, and tests cover which caps are on that list.
+- How caps slide and bounce, that a hit is a real touch, that a cap over the edge does fall, and
+  that every slide stops.
+- That no cap, resting or waiting, is in a plate, and that a nudge is too small to see. In a jam
+  that's set up by hand, tighter than play packs caps, it can be a hop.
 - That the cloth is painted as the rules say, and that the flags, scores, menu card, routes, news and
-  treaty on the page show the right things.
+  treaty on the page show the right things. Some slides are read back frame by frame.
+- That the Rematch buttons start a rematch, and that Town opens a new dinner.
 - That each table is fair and uncrowded, and that the older relatives usually beat the younger.
-- Dragging, touch, the keyboard, saving and small screens.
+- Dragging, touch, the keyboard, saving, two tabs at once and small screens.
 
 How the sounds sound is neither proved nor tested.
 
@@ -71,7 +102,7 @@ How the sounds sound is neither proved nor tested.
 
 | In site/src | |
 |-|-|
-| rules/ | The game, with no vars or views. Read cloth, crossing, territory, survey and treaty, in that order. |
+| rules/ | The game, with no vars or views. Read cloth, crossing, territory, survey and treaty, in that order, for the verdicts. Then slide, room, tee and game, for the turns. |
 | picture/ | The SVG drawings. |
 | ending/ | The treaty's wording and its parchment. |
 | play, aiming, opponent | The page's state: the game, a person's drag and the computer's turn. |
