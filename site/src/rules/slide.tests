@@ -102,10 +102,7 @@ pub fn huddle(seed: Int) -> List<Cap> {
 }
 
 // The proofs take a slide's word for what was hit, so this watches where the caps really go.
-test "a cap starts to move only when a moving one touches it, and none jumps" (
-  seed: u8,
-  flick: Flick,
-) {
+fn expect_real_hits(seed: Int, flick: Flick) {
   var slide = Slide(plain_dinner(), huddle(seed), town(180, 600), flick)
   while not slide.is_over() {
     before = copy slide
@@ -121,10 +118,23 @@ test "a cap starts to move only when a moving one touches it, and none jumps" (
 
     for impact in slide.impacts[before.impacts.size..] {
       if impact.mishap is not :hit_cap(_) { continue }
-      near = before.pucks.filter(puck => (puck.position - impact.position).length() < 30.0 + 12.0)
+
+      // The striker is a radius and the daylight away, and came at most one step to get there.
+      near = before.pucks.filter(puck => (puck.position - impact.position).length() < 31.5 + 11.2)
       expect near.size >= 2
     }
   }
+}
+
+test "a cap starts to move only when a moving one touches it, and none jumps" (
+  seed: u8,
+  flick: Flick,
+) {
+  expect_real_hits(seed, flick)
+}
+
+test "the hardest flick can hit a cap at the very end of a step" {
+  expect_real_hits(42, Flick { angle: 5, power: 100 })
 }
 
 test "a jam of caps comes to a stop" {
