@@ -35,6 +35,16 @@ test "a double click on Flick takes one turn" {
   expect cap_places(tab) == opening + ["420 600"]
 }
 
+test "a double click takes one turn even if the cap stops between the clicks" {
+  tab = open_game(opening_caps)
+  tab.type("Power", "1")
+  tab.click("Flick")
+  wait(250ms)
+  tab.click("Flick")
+  wait(2s)
+  expect cap_places(tab) == opening + ["204 600"]
+}
+
 test "the sliders follow a pull, and keep it once it's flicked" {
   tab = open_game(opening_caps)
   pull(tab, -192.0, -144.0)
