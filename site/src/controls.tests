@@ -1,3 +1,4 @@
+import random
 import test_tabs { css, wait }
 import ./helpers { cap_places, open_game, opening, opening_caps, pull }
 
@@ -43,6 +44,24 @@ test "a double click takes one turn even if the cap stops between the clicks" {
   tab.click("Flick")
   wait(2s)
   expect cap_places(tab) == opening + ["204 600"]
+}
+
+// Two presses count as a double click if they're up to half a second apart.
+test "however soon the caps stop, presses within half a second take one turn" {
+  set_time_limit(120s)
+  var rng = random.new(each(0..15))
+  is_keyboard = each(false, true)
+  tab = open_game(opening_caps)
+  tab.set_frame_rate(20)
+  tab.type("Aim", "{rng.between(-170, 170) * 5}")
+  tab.type("Power", "{rng.between(1, 100)}")
+  for _ in 0..=5 {
+    if is_keyboard { tab.press_in("Flick", "enter") } else { tab.click("Flick") }
+    wait(100ms)
+  }
+
+  expect tab.attribute(css(".town .hand"), "aria-label") == "5 caps left"
+  expect tab.attribute(css(".country .hand"), "aria-label") == "6 caps left"
 }
 
 test "the sliders follow a pull, and keep it once it's flicked" {
