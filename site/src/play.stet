@@ -54,10 +54,14 @@ pub action shoot(flick: Flick) {
   if @news?.is_cut == true { sound.gasp() }
 }
 
+// A flick is shown for longer than a double click lasts, so that the second click can't take the
+// next player's turn.
+const shortest_showing_seconds = 0.6
+
 fn act_out(take moving: Slide) {
   @impacts = []
-  var last_frame: F64? = none, seconds_owed = 0.0
-  while not moving.is_over() {
+  var last_frame: F64? = none, seconds_owed = 0.0, seconds_shown = 0.0
+  while not moving.is_over() or seconds_shown < shortest_showing_seconds {
     @slide = copy moving
     now = await Window.next_frame()
 
@@ -67,6 +71,7 @@ fn act_out(take moving: Slide) {
     while seconds_owed >= step_seconds {
       moving.step()
       seconds_owed -= step_seconds
+      seconds_shown += step_seconds
     }
 
     for impact in moving.impacts[@impacts.size..] { sound.impact(impact) }
