@@ -33,6 +33,13 @@ test "the next cap waits beside one that has stopped on the tee" {
   expect game.next_cap() == town(180, 670)
 }
 
+test "Country's next cap moves to its own right, as Town's does" {
+  var game = Game(plain_dinner(), :country)
+  game.play(Flick { angle: 0, power: 1 })
+  game.play(tap)
+  expect game.next_cap() == country(1820, 530)
+}
+
 test "all fourteen caps can stay on the table, each where it stopped" {
   var game = Game(plain_dinner(), :town)
   for angle in [-800, -500, -200, 200, 500, 800] {
