@@ -111,3 +111,28 @@ test "nothing overlaps after any flick of a crowded game" (seed: Int, opener: Fa
     for i, cap in shown.caps() { expect cap.at.squared_distance(game.caps[i].at) <= 2 * 2 }
   }
 }
+
+// The same cap, had the players changed ends.
+fn from_other_end(cap: Cap) -> Cap {
+  Cap { family: cap.family.rival(), at: Spot { x: 2000 - cap.at.x, y: 1200 - cap.at.y } }
+}
+
+test "a flick does the same from either seat" (seed: Int, opener: Family) {
+  var rng = random.new(seed), game = Game(Dinner.lay(seed), opener)
+  hardest = [4, 20, 100][rng.below(3)]
+  while game.next_cap() is some(waiting) {
+    var swapped = Game { ..game, opener: opener.rival(), caps: game.caps.map(from_other_end) }
+    expect swapped.next_cap() == from_other_end(waiting)
+    expect swapped.treaty().score(:town) == game.treaty().score(:country)
+
+    flick = Flick { angle: rng.between(-600, 600), power: rng.between(1, hardest) }
+    game.play(flick)
+    swapped.play(flick)
+    expect swapped.caps.map(cap => cap.family) == game.caps.map(cap => cap.family.rival())
+
+    // Half a millimeter can be rounded either way, and a nudge of one can go either way too.
+    for i, cap in game.caps {
+      expect swapped.caps[i].at.squared_distance(from_other_end(cap).at) <= 2 * 2
+    }
+  }
+}
