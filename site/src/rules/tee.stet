@@ -8,6 +8,7 @@ fn is_blocked(place: Spot, caps: [Cap]) -> Bool {
   caps.any(cap => cap.at.squared_distance(place) <= 62 * 62)
 }
 
+// These are to the right of whoever flicks, so that the two seats play alike.
 const asides = [
   0, 70, -70, 140, -140, 210, -210, 280, -280, 350, -350, 420, -420, 490, -490, 560, -560,
 ]
@@ -15,9 +16,9 @@ const asides = [
 // The tee comes first, then the places beside it, and then a row behind those.
 fn waiting_places(family: Family) -> List<Spot> {
   tee = family.tee()
-  behind = tee.x + if family == :town { -130 } else { 130 }
-  asides.map(aside => Spot { x: tee.x, y: tee.y + aside })
-    + asides.map(aside => Spot { x: behind, y: tee.y + aside })
+  forward = if family == :town { 1 } else { -1 }
+  asides.map(aside => Spot { x: tee.x, y: tee.y + aside * forward })
+    + asides.map(aside => Spot { x: tee.x - 130 * forward, y: tee.y + aside * forward })
 }
 
 pub fn place_to_wait(family: Family, caps: [Cap]) -> Spot {

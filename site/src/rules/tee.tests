@@ -8,7 +8,7 @@ test "no place to wait is in a dish, or hangs over the edge" (seed: Int, family:
   }
 }
 
-test "Country's places to wait are Town's, at the other end" {
+test "Country's places to wait are Town's, with the table turned round" {
   expect waiting_places(:country)
-    == waiting_places(:town).map(place => Spot { ..place, x: 2000 - place.x })
+    == waiting_places(:town).map(place => Spot { x: 2000 - place.x, y: 1200 - place.y })
 }
