@@ -1,6 +1,7 @@
 import json
 import test_tabs { BrowserTab, becomes_true, css, open_tab }
 import ./rules/cloth { Cap, country, town }
+import ./rules/computer { Relative }
 import ./rules/dinner { plain_dinner }
 
 // Where the caps on the table are drawn, such as "60 600", from the oldest to the newest.
@@ -23,17 +24,17 @@ pub fn pull(tab: BrowserTab, x: F64, y: F64) {
 pub const opening: List<Text> = ["60 600", "1940 600"]
 
 // Opens the page on `plain_dinner`, partway through a game that Town opened.
-pub fn open_game(caps: List<Cap>, turns_taken: Int = 0) -> BrowserTab {
-  tab = open_saved(caps, turns_taken)
+pub fn open_game(caps: List<Cap>, turns_taken: Int = 0, guest: Relative? = none) -> BrowserTab {
+  tab = open_saved(caps, turns_taken, guest: guest)
   expect cap_places(tab) == caps.map(cap => "{cap.at.x} {cap.at.y}")
   tab
 }
 
 // The same, for a saved game that the page may refuse.
-pub fn open_saved(caps: List<Cap>, turns_taken: Int) -> BrowserTab {
+pub fn open_saved(caps: List<Cap>, turns_taken: Int, guest: Relative? = none) -> BrowserTab {
   tab = open_tab("/")
   game = "\{\"dinner\":{json.encode(plain_dinner())},\"opener\":\"town\",\"caps\":{json.encode(caps)},\"turns_taken\":{turns_taken}}"
-  tab.store(:local, "dinner", "\{\"game\":{game}}")
+  tab.store(:local, "dinner", "\{\"game\":{game},\"opponent\":{json.encode(guest)}}")
 
   // Sound needs Chromium, which is slower. The tests that open the page afresh leave it on.
   tab.store(:local, "sound", "false")

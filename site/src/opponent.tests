@@ -1,5 +1,6 @@
 import test_tabs { BrowserTab, becomes_true, css, open_tab, wait }
 import ./helpers { cap_places, flick, open_game, opening, raid }
+import ./rules/computer { Relative }
 
 with test_tabs
 
@@ -74,10 +75,7 @@ test "canceling a new dinner changes nothing" {
 
 test "after a rematch the computer opens, and you have the last cap" {
   set_time_limit(120s)
-  tab = open_game(raid, turns_taken: 12)
-  saved = tab.stored(:local, "dinner") else panic("the game is saved")
-  tab.store(:local, "dinner", saved.replace(`{"game"`, `{"opponent":"pip","game"`))
-  tab.reload()
+  tab = open_game(raid, turns_taken: 12, guest: Relative.pip)
   tab.set_frame_rate(10)
   tab.click("Rematch")
   expect tab.texts(css(".player")) == ["You", "Cousin Pip"]

@@ -1,5 +1,7 @@
-import test_tabs { css, wait }
-import ./helpers { cap_places, open_game, opening, opening_caps }
+import test_tabs { BrowserTab, css, wait }
+import ./helpers { cap_places, flick, open_game, opening, opening_caps }
+import ./rules/cloth { country, town }
+import ./rules/computer { Relative }
 
 with test_tabs
 
@@ -35,4 +37,22 @@ test "the page and the treaty fit small screens" {
   ended.resize(width, height)
   ended.click("Read the treaty")
   expect not ended.overflows_horizontally(css("dialog"))
+}
+
+// This is the longest news of 720,000 random flicks, under the longest prompt.
+fn open_longest_news() -> BrowserTab {
+  caps = [country(1940, 600), town(98, 646), country(881, 1175), town(1378, 367), country(581, 340)]
+  tab = open_game(caps, turns_taken: 8, guest: Relative.agatha)
+  tab.set_frame_rate(10)
+  flick(tab, 85, 85)
+  expect tab.texts(css(".prompt")) == ["Great-Aunt Agatha is taking aim…"]
+  expect tab.texts(css(".news"))[0].size > 200
+  tab
+}
+
+test "on a tablet, the prompt isn't printed over the title" {
+  set_time_limit(120s)
+  tab = open_longest_news()
+  tab.resize(1024, 768)
+  expect not tab.bounding_box(css(".prompt")).overlaps(tab.bounding_box(css("h1")))
 }
