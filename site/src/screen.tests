@@ -56,3 +56,23 @@ test "on a tablet, the prompt isn't printed over the title" {
   tab.resize(1024, 768)
   expect not tab.bounding_box(css(".prompt")).overlaps(tab.bounding_box(css("h1")))
 }
+
+test "at any size of window, the longest news stays clear of everything round it" {
+  set_time_limit(120s)
+  tab = open_longest_news()
+  var crowded = List<Text>()
+  for height in [390, 640, 1024] {
+    for width in [320, 390, 568, 700, 768, 844, 940, 1001, 1024, 1180, 1240, 1600] {
+      // No screen is this small both ways.
+      if width < 568 and height < 568 { continue }
+      tab.resize(width, height)
+      words = tab.bounding_boxes(css(".bulletin p"))
+      others = tab.bounding_boxes(css(".masthead > *, .plaque, .cut-off-worth, .stage"))
+      if words.any(box => others.any(other => box.overlaps(other))) {
+        crowded.push("{width} by {height}")
+      }
+    }
+  }
+
+  expect crowded == [] and tab.texts(css(".news"))[0].size > 200
+}
