@@ -3,7 +3,8 @@
   display: grid;
   grid-template-columns: auto minmax(0, 1fr) auto;
   align-items: center;
-  gap: 1rem;
+  gap: 0.2rem 1rem;
+  container-type: inline-size;
 }
 
 p, h2 { margin: 0; }
@@ -28,7 +29,7 @@ p, h2 { margin: 0; }
   transition: outline-color 0.3s;
 }
 
-.plaque.country { flex-direction: row-reverse; text-align: right; }
+.plaque.country { grid-column: -2; flex-direction: row-reverse; text-align: right; }
 .plaque.has-turn { outline-color: var(--family-light); }
 .plaque h2 { font-size: 1.1rem; line-height: 1.1; color: var(--family-dark); }
 .player { font-size: 0.75rem; line-height: 1.2; color: var(--faint-ink); }
@@ -56,9 +57,14 @@ p, h2 { margin: 0; }
   color: var(--family-dark);
 }
 
+/* Where the news wouldn't fit between the plaques, it goes below their tags. */
+@container (max-width: 57rem) {
+  .bulletin { grid-area: 2 / 1 / 3 / -1; padding-top: 0.8rem; }
+}
+
 @media (max-width: 760px), (max-height: 500px) {
   .scoreboard { grid-template-columns: repeat(2, minmax(0, 1fr)); gap: 0.2rem 0.6rem; }
-  .bulletin { grid-area: 2 / 1 / 3 / 3; height: 5rem; padding-top: 0.5rem; }
+  .bulletin { height: 5.8rem; padding-top: 0.6rem; }
   .prompt { font-size: 1.1rem; }
   .news { font-size: 0.78rem; line-height: 1.2; }
 
