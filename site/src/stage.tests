@@ -1,5 +1,5 @@
 import test_tabs { css, open_blank_tab, open_tab, wait }
-import ./helpers { cap_places, opening, pull }
+import ./helpers { cap_places, open_game, opening, opening_caps, pull }
 
 with test_tabs
 
@@ -26,6 +26,15 @@ test "a click, or a pull that's brought back, flicks nothing" {
   tab.pointer_up()
   pull(tab, -200.0, 0.0)
   tab.point_at(css(".stage"), 302.0, 250.0)
+  tab.pointer_up()
+  wait(1s)
+  expect cap_places(tab) == opening and tab.count(css(".tee.town")) == 1
+}
+
+test "a press that never moves flicks nothing, even if the window changes size under it" {
+  tab = open_game(opening_caps)
+  pull(tab, 0.0, 0.0)
+  tab.resize(1280, 700)
   tab.pointer_up()
   wait(1s)
   expect cap_places(tab) == opening and tab.count(css(".tee.town")) == 1
