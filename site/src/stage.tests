@@ -1,5 +1,8 @@
-import test_tabs { css, open_blank_tab, open_tab, wait }
+import random
+import test_tabs { BrowserTab, css, open_blank_tab, open_tab, wait }
+import vectors { vec2 }
 import ./helpers { cap_places, open_game, opening, opening_caps, pull }
+import ./rules/cloth { Vector }
 
 with test_tabs
 
@@ -38,6 +41,32 @@ test "a press that never moves flicks nothing, even if the window changes size u
   tab.pointer_up()
   wait(1s)
   expect cap_places(tab) == opening and tab.count(css(".tee.town")) == 1
+}
+
+// Drags from a point of the window, which may change size on the way, and reads the sliders.
+fn aim_by_dragging(tab: BrowserTab, from: Vector, shift: Vector, size: (Int, Int)) -> List<Text> {
+  tab.point_at(css("html"), from.x, from.y)
+  tab.pointer_down()
+  tab.resize(size.0, size.1)
+  tab.point_at(css("html"), from.x + shift.x, from.y + shift.y)
+  readings = tab.texts(css(".reading"))
+  tab.press("escape")
+  tab.pointer_up()
+  readings
+}
+
+test "only the pointer's movement aims a flick, wherever it starts and whatever the window did" {
+  set_time_limit(120s)
+  var rng = random.new(1)
+  tab = open_game(opening_caps)
+  for _ in 0..8 {
+    size = (rng.between(900, 1500), rng.between(600, 850))
+    from = vec2(F64(rng.between(200, 600)), F64(rng.between(250, 450)))
+    shift = vec2(F64(rng.between(-100, -40)), F64(rng.between(-100, 100)))
+    while_resizing = aim_by_dragging(tab, from, shift, size)
+    expect while_resizing != ["straight", "30%"]
+    expect while_resizing == aim_by_dragging(tab, vec2(400.0, 350.0), shift, size)
+  }
 }
 
 test "Escape calls off a pull" {
