@@ -7,6 +7,7 @@ import ./rules/cloth { Vector }
 import ./rules/slide { Angle, Flick, Power }
 import ./screen
 
+// `start` is in the window's pixels, since the table's scale can change during a drag.
 data Drag { pointer: Int, start: Vector, flick: Flick? = none }
 
 var drag: Drag? = none
@@ -26,14 +27,7 @@ pub fn flick_as_dialed() {
   if play.is_persons_turn { play.shoot(@dialed) }
 }
 
-// Where an event happened, in the table's millimeters. Only the differences between these are used.
-fn position_of(event: PointerEvent) -> Vector {
-  scene.to_table(
-    vec2(event.client_x, event.client_y),
-    vec2(event.width, event.height),
-    screen.is_upright,
-  )
-}
+fn position_of(event: PointerEvent) -> Vector { vec2(event.client_x, event.client_y) }
 
 pub fn press(event: PointerEvent) {
   if not play.is_persons_turn or event.button != 0 { return }
@@ -47,7 +41,9 @@ pub fn press(event: PointerEvent) {
 pub fn move(event: PointerEvent) {
   family = play.turn else return
   if edit @drag is some(drag) and drag.pointer == event.id {
-    drag.flick = flick_for(position_of(event) - drag.start, family)
+    box = vec2(event.width, event.height)
+    moved = scene.to_table(position_of(event) - drag.start, box, screen.is_upright)
+    drag.flick = flick_for(moved, family)
   }
 }
 
