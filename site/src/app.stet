@@ -7,7 +7,10 @@ import ./invitation { Invitation }
 import ./menu { Menu }
 import ./scoreboard { Scoreboard }
 import ./sound
+import ./speaker { Speaker, WebAudio }
 import ./stage { Stage }
+
+with Speaker = WebAudio {}
 
 view Page() {
   var is_inviting = false

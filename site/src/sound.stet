@@ -1,7 +1,7 @@
 // The noises of the table, which are all made from plain tones.
-import browser
 import storage
 import ./rules/slide { Impact }
+import ./speaker { Speaker, Tone }
 
 live setting = storage.slot("sound", true)
 
@@ -9,11 +9,9 @@ pub live is_on = @setting.value
 
 pub fn toggle() { @setting.set(not @is_on) }
 
-var audio: AudioContext? = none
-
 // A browser allows sound only after a press, so the page calls this on each one.
 pub fn wake() {
-  if @audio is none and @is_on and window.supports("AudioContext") { @audio = AudioContext() }
+  if @is_on { Speaker.switch_on() }
 }
 
 pub fn flick() { tone(240.0, 0.25, 0.06) }
@@ -40,15 +38,5 @@ pub fn gasp() {
 }
 
 fn tone(frequency: F64, volume: F64, seconds: F64, delay: F64 = 0.0) {
-  if not @is_on { return }
-  context = @audio else return
-  start = context.current_time + delay
-  oscillator = OscillatorNode(context, frequency: frequency, type: :triangle)
-  envelope = GainNode(context)
-  envelope.gain.set_value_at_time(volume, start)
-  envelope.gain.exponential_ramp_to_value_at_time(0.001, start + seconds)
-  oscillator.connect(envelope)
-  envelope.connect(context.destination)
-  oscillator.start(start)
-  oscillator.stop(start + seconds)
+  if @is_on { Speaker.play(Tone { frequency, volume, seconds, delay }) }
 }
