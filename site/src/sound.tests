@@ -1,4 +1,4 @@
-import test_tabs { becomes_true, open_tab }
+import test_tabs { BrowserTab, becomes_true, css, open_blank_tab, open_tab }
 import ./helpers { open_game, opening_caps, pull }
 import ./rules/computer { Relative }
 
@@ -36,4 +36,39 @@ test "the computer's flick can be heard once the sound is turned on"
   tab.click("Sound")
   expect becomes_true(10s, () => tab.is_visible("Your flick"))
   expect flicks_heard() == 1
+}
+
+type Way = drag | finger | click | enter
+
+fn take_turn(tab: BrowserTab, way: Way) {
+  match way {
+    :drag => {
+      pull(tab, -65.0, 0.0)
+      tab.pointer_up()
+    }
+    :finger => {
+      tab.finger_down(css(".stage"), 300.0, 250.0)
+      tab.finger_move(css(".stage"), 200.0, 250.0)
+      tab.finger_up()
+    }
+    :click => tab.click("Flick")
+    :enter => tab.press_in("Flick", "enter")
+  }
+}
+
+test "however a flick is made, it's heard exactly if sound is on"
+    with test_tabs, Speaker = Listener {} {
+  set_time_limit(120s)
+  (was_on, is_toggled) = (each(true, false), each(false, true))
+  tab = open_blank_tab()
+  tab.store(:local, "sound", "{was_on}")
+  tab.visit("/")
+  if is_toggled { tab.click("Sound") }
+  take_turn(tab, each(Way.all))
+  expect tab.is_visible("The border is moving…")
+  if was_on != is_toggled {
+    expect flicks_heard() == 1
+  } else {
+    expect Speaker.play.calls.is_empty()
+  }
 }
