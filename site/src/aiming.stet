@@ -6,6 +6,7 @@ import ./play
 import ./rules/cloth { Vector }
 import ./rules/slide { Angle, Flick, Power }
 import ./screen
+import ./sound
 
 // `start` is in the window's pixels, since the table's scale can change during a drag.
 data Drag { pointer: Int, start: Vector, flick: Flick? = none }
@@ -24,6 +25,7 @@ pub fn dial_power(power: Power) { (@dialed.power, @is_dialing) = (power, true) }
 
 pub fn flick_as_dialed() {
   cancel()
+  sound.wake()
   if play.is_persons_turn { play.shoot(@dialed) }
 }
 

@@ -7,9 +7,13 @@ live setting = storage.slot("sound", true)
 
 pub live is_on = @setting.value
 
-pub fn toggle() { @setting.set(not @is_on) }
+pub fn toggle() {
+  @setting.set(not @is_on)
+  wake()
+}
 
-// A browser allows sound only after a press, so the page calls this on each one.
+// A browser allows sound only after a press, so the page calls this as each one ends. A handler
+// that needs sound at once calls it first.
 pub fn wake() {
   if @is_on { Speaker.switch_on() }
 }
