@@ -1,5 +1,5 @@
 import test_tabs { BrowserTab, becomes_true, css, open_tab, wait }
-import ./helpers { cap_places, flick, open_game, opening, raid }
+import ./helpers { cap_places, flick, open_game, opening, opening_caps, raid }
 import ./rules/computer { Relative }
 
 with test_tabs
@@ -86,4 +86,21 @@ test "after a rematch the computer opens, and you have the last cap" {
 
   expect becomes_true(10s, () => tab.is_visible("You have the last cap"))
   expect hands(tab) == [1, 0]
+}
+
+// One flick is too much a matter of luck to tell the relatives apart, but their thinking isn't.
+test "the computer weighs as many ideas as the relative who was invited" {
+  // It pauses and winds up for 2 s in all, and thinks for 1, 6 or 60 frames. The test's own steps
+  // draw a few frames too.
+  (guest, too_soon, in_time) = each(
+    (Relative.pip, 1s, 2600ms),
+    (Relative.norbert, 2600ms, 5100ms),
+    (Relative.agatha, 28s, 32100ms),
+  )
+  tab = open_game(opening_caps, turns_taken: 1, guest: guest)
+  tab.set_frame_rate(2)
+  wait(too_soon)
+  expect hands(tab) == [5, 6]
+  wait(in_time - too_soon)
+  expect hands(tab) == [5, 5]
 }
