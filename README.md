@@ -17,6 +17,25 @@ one has been tried only in Chromium. It needs Node 22.15 or later to build.
     stet prove
     stet release        # writes the site to site/dist
 
+## Questions for the owner
+
+The brief doesn't settle these.
+
+1. **Should a second tab be able to replace the saved game?** There's one save, and any tab's flick,
+   rematch or new dinner replaces it without warning. The computer's flick counts, so just looking at
+   an old tab can lose the game from one that has since been closed. A second tab also lets someone
+   take back a shot. Instead, every tab could follow the one game, or each could have its own save.
+2. **Should Rematch wait until the treaty has been seen?** It appears as the last cap stops, 1.5 s
+   before the treaty, and on a phone it's partly where Flick was. A stray tap then clears the result
+   for good.
+3. **Should the aiming dots stop halfway along the real slide?** The house rules say that they show
+   the first half. They show half of what the cap would travel if it hit nothing, so for about one in
+   eleven flicks that lose no cap, they go all the way to where it stops.
+4. **Should the Aim slider be as fine as a drag?** A drag aims to a tenth of a degree, and a keyboard
+   to half of one, which is 13 mm at the far end. A finer step would take five times the key presses.
+5. **Should a tap on a dish show its way home?** By touch, only the menu card does, and on a phone
+   that's below the table, so the route can be off the screen.
+
 ## The rules
 
 From [the brief](SPEC.md):
@@ -32,7 +51,10 @@ Where the brief is silent, the page decides:
   family's dishes are stranded.
 - Any gap joins two pieces of territory, however thin, even under a plate. A tied point doesn't.
 - Each family starts with a cap on its seat, and flicks six more. The cap that's waiting holds
-  nothing until it's flicked. If others are in its way, it moves aside, or failing that, a row back.
+  nothing until it's flicked. If others are in its way, it moves aside, trying its family's right
+  first, or failing that, a row back.
+- The next turn begins once the caps have stopped, and at least 0.6 s after the flick, so a double
+  click takes one turn.
 - A cap leaves the table only by falling, which it does once its center is over the edge. It keeps
   its family, and stays put unless it's hit.
 - Caps come to rest clear of each other and of the plates. One that stops in a squeeze is nudged to
@@ -42,9 +64,11 @@ Where the brief is silent, the page decides:
   use only whole numbers and exact fractions.
 - Each table is laid at random, but is the same from both seats. Town opens a new dinner, and a
   rematch swaps who opens, since the last cap is an advantage.
-- The game is saved in the browser as each cap is flicked, so a reload can't take back a shot. Two
-  tabs play separate games, and the latest flick is the one that's saved. A saved game that has
-  more turns than a game can, or more caps than were flicked, gives way to a fresh one.
+- The game is saved in the browser as each cap is flicked, so a reload can't take back a shot. If the
+  browser has no room for it, the page says so, and play goes on unsaved.
+- Two tabs play separate games, and the one that's saved has the latest flick, rematch or new dinner.
+- A saved game that has more turns than a game can, or more caps than were flicked, gives way to a
+  fresh one.
 
 ## What's proved
 
@@ -81,7 +105,8 @@ These stop at the answers that are handed to the views.
 ## What's checked as it runs
 
 - A saved game is checked as it's read: its turns, its count of caps, their being on the table, and
-  its list of dishes. It isn't checked for overlaps, which games from earlier versions may have.
+  its list of dishes. It isn't checked for overlaps, which games from earlier versions may have, or
+  for where its plates stand.
 - A flick would panic, and the turn not be taken, if a cap had no room to rest anywhere.
 
 ## What's only tested
@@ -93,10 +118,13 @@ These stop at the answers that are handed to the views.
 - That the cloth is painted as the rules say, and that the flags, scores, menu card, routes, news and
   treaty on the page show the right things. Some slides are read back frame by frame.
 - That the Rematch buttons start a rematch, and that Town opens a new dinner.
-- That each table is fair and uncrowded, and that the older relatives usually beat the younger.
-- Dragging, touch, the keyboard, saving, two tabs at once and small screens.
+- That each table is fair and uncrowded, and that a flick does the same from either seat, to within
+  2 mm of rounding.
+- That the older relatives usually beat the younger, and that the page plays the one you invited.
+- Dragging, touch, the keyboard, double clicks, saving, two tabs at once and small screens.
+- That a flick makes a sound exactly if sound is on.
 
-How the sounds sound is neither proved nor tested.
+The other sounds, and how any of them sound, are neither proved nor tested.
 
 ## The code
 
