@@ -32,7 +32,7 @@ The brief doesn't settle these.
    the first half. They show half of what the cap would travel if it hit nothing, so for about one in
    eleven flicks that lose no cap, they go all the way to where it stops.
 4. **Should the Aim slider be as fine as a drag?** A drag aims to a tenth of a degree, and a keyboard
-   to half of one, which is 13 mm at the far end. A finer step would take five times the key presses.
+   to half of one, which is 15 mm at the far seat. A finer step would take five times the key presses.
 5. **Should a tap on a dish show its way home?** By touch, only the menu card does, and on a phone
    that's below the table, so the route can be off the screen.
 
