@@ -6,8 +6,9 @@ border moves as the caps slide, and one deep shot can cut off half the dinner. T
 out a treaty.
 
 **To play,** drag back anywhere on the table and let go. A swipe forward works too, and so do the
-two sliders, for a keyboard. Point at a dish to see its way home. You start against Uncle Norbert,
-and *New dinner* offers an easier relative, a harder one, or a second player on the same screen.
+two sliders, for a keyboard. Point at a dish, or tap it, to see its way home. You start against Uncle
+Norbert, and *New dinner* offers an easier relative, a harder one, or a second player on the same
+screen.
 
 It's a page of HTML and SVG with no server, written in Stet. Stet's pages are experimental, and this
 one has been tried only in Chromium. It needs Node 22.15 or later to build.
@@ -17,25 +18,6 @@ one has been tried only in Chromium. It needs Node 22.15 or later to build.
     stet prove
     stet release        # writes the site to site/dist
 
-## Questions for the owner
-
-The brief doesn't settle these.
-
-1. **Should a second tab be able to replace the saved game?** There's one save, and any tab's flick,
-   rematch or new dinner replaces it without warning. The computer's flick counts, so just looking at
-   an old tab can lose the game from one that has since been closed. A second tab also lets someone
-   take back a shot. Instead, every tab could follow the one game, or each could have its own save.
-2. **Should Rematch wait until the treaty has been seen?** It appears as the last cap stops, 1.5 s
-   before the treaty, and on a phone it's partly where Flick was. A stray tap then clears the result
-   for good.
-3. **Should the aiming dots stop halfway along the real slide?** The house rules say that they show
-   the first half. They show half of what the cap would travel if it hit nothing, so for about one in
-   eleven flicks that lose no cap, they go all the way to where it stops.
-4. **Should the Aim slider be as fine as a drag?** A drag aims to a tenth of a degree, and a keyboard
-   to half of one, which is 15 mm at the far seat. A finer step would take five times the key presses.
-5. **Should a tap on a dish show its way home?** By touch, only the menu card does, and on a phone
-   that's below the table, so the route can be off the screen.
-
 ## The rules
 
 From [the brief](SPEC.md):
@@ -44,7 +26,26 @@ From [the brief](SPEC.md):
 2. A dish that's cut off from its owner's seat scores nothing.
 3. The treaty lists every dish exactly once, as won, stranded or neutral.
 
-Where the brief is silent, the page decides:
+From the owner, since then:
+
+4. No tab can undo a flick that has been saved, and only Rematch and *New dinner* replace a game. The
+   one limit is that a browser has no lock on its storage. So if two tabs flick within a few
+   milliseconds of each other, one flick stands, and both end up showing it.
+5. Rematch never clears a game whose treaty that tab hasn't shown. It's offered only once the treaty
+   has come out there, by itself or by *Read the treaty*, and that starts over after a reload. A
+   double click, a double tap or a repeated Enter on Flick or *Read the treaty* never starts one.
+6. Every tab of one browser follows the one saved game and its opponent, and jumps to where the caps
+   stop. A hidden tab catches up before anyone can flick in it. A drag, a slide, the computer's aiming
+   or news that belonged to the earlier position is dropped, and spends no cap. The computer takes
+   each turn once, in whichever tab is ready first.
+7. The aiming dots run half as far as the cap would go if it hit nothing, so that their length shows
+   the power. A cap that hits something may stop where they end.
+8. The Aim slider moves by half a degree, and a drag aims to a tenth.
+9. A tap on a dish shows its way home, on either player's turn and after the game. That stays until a
+   tap elsewhere on the table, the next flick or a new game. A drag that starts on a dish still flicks.
+10. The treaty's buttons stay in view while its text and map scroll.
+
+Where neither says, the page decides:
 
 - A dish goes by the center of its plate, and is worth 1, 2, 3 or 5 points. The higher total wins.
 - A seat is one spot, the gold coaster. It can be taken or tied like any other, and then all of that
@@ -66,7 +67,6 @@ Where the brief is silent, the page decides:
   rematch swaps who opens, since the last cap is an advantage.
 - The game is saved in the browser as each cap is flicked, so a reload can't take back a shot. If the
   browser has no room for it, the page says so, and play goes on unsaved.
-- Two tabs play separate games, and the one that's saved has the latest flick, rematch or new dinner.
 - A saved game that has more turns than a game can, or more caps than were flicked, gives way to a
   fresh one.
 
