@@ -2,7 +2,7 @@ import json
 import test_tabs { BrowserTab, becomes_true, css, open_tab }
 import ./rules/cloth { Cap, country, town }
 import ./rules/computer { Relative }
-import ./rules/dinner { plain_dinner }
+import ./rules/dinner { Dish, plain_dinner }
 
 // Where the caps on the table are drawn, such as "60 600", from the oldest to the newest.
 pub fn cap_places(tab: BrowserTab) -> List<Text> {
@@ -53,4 +53,20 @@ pub fn flick(tab: BrowserTab, angle: Int, power: Int) {
   tab.type("Power", "{power}")
   tab.click("Flick")
   expect becomes_true(5s, () => not tab.is_visible("The border is moving…"))
+}
+
+// How many caps Town and Country have left to flick.
+pub fn hands(tab: BrowserTab) -> List<Int> {
+  [tab.count(css(".town .hand .emblem")), tab.count(css(".country .hand .emblem"))]
+}
+
+pub fn invite(tab: BrowserTab, name: Str) {
+  tab.click("New dinner")
+  tab.click(css("label b", text: name))
+  tab.click("Lay the table")
+}
+
+// Where each dish stands.
+pub fn layout(tab: BrowserTab) -> List<Text?> {
+  Dish.all.map(dish => tab.attribute(css("#dish-{dish.name}"), "transform"))
 }

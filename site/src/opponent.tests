@@ -1,18 +1,8 @@
-import test_tabs { BrowserTab, becomes_true, css, open_tab, wait }
-import ./helpers { cap_places, flick, open_game, opening, opening_caps, raid }
+import test_tabs { becomes_true, css, open_tab, wait }
+import ./helpers { cap_places, flick, hands, invite, open_game, opening, opening_caps, raid }
 import ./rules/computer { Relative }
 
 with test_tabs
-
-fn hands(tab: BrowserTab) -> List<Int> {
-  [tab.count(css(".town .hand .emblem")), tab.count(css(".country .hand .emblem"))]
-}
-
-fn invite(tab: BrowserTab, name: Str) {
-  tab.click("New dinner")
-  tab.click(css("label b", text: name))
-  tab.click("Lay the table")
-}
 
 test "Uncle Norbert answers each flick, until there's a treaty" {
   set_time_limit(120s)

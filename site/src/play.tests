@@ -1,7 +1,6 @@
-import test_tabs { BrowserTab, css, open_tab, wait }
-import ./helpers { cap_places, flick, open_game, open_saved, opening, opening_caps, pull, raid }
+import test_tabs { css, open_tab, wait }
+import ./helpers { cap_places, flick, layout, open_game, open_saved, opening, opening_caps, pull, raid }
 import ./rules/cloth { country, town }
-import ./rules/dinner { Dish }
 
 with test_tabs
 
@@ -51,10 +50,6 @@ test "a cap that's knocked off the table takes its territory with it" {
   expect tab.texts(css(".score")) == ["15", "8"]
 }
 
-fn layout(tab: BrowserTab) -> List<Text?> {
-  Dish.all.map(dish => tab.attribute(css("#dish-{dish.name}"), "transform"))
-}
-
 test "each rematch swaps who opens, on a newly laid table, even across a reload" {
   set_time_limit(120s)
   is_from_treaty = each(false, true)
@@ -88,26 +83,6 @@ test "a cap that has had to move aside is flicked from where it's shown" {
   expect tab.attribute(css(".tee .cap.town"), "transform") == "translate(180 880)"
   flick(tab, 0, 5)
   expect cap_places(tab) == opening + ["180 420", "180 500", "180 635", "180 775", "300 880"]
-}
-
-test "two tabs play separate games, and the latest flick is the one that's saved" {
-  first = open_game(opening_caps)
-  second = open_tab("/")
-
-  // Both caps slide at once. The first tab's is flicked sooner, but stops later.
-  for (tab, power) in [(first, "20"), (second, "5")] {
-    tab.type("Power", power)
-    tab.click("Flick")
-  }
-
-  wait(2s)
-  expect cap_places(first) == opening + ["660 600"] and cap_places(second) == opening + ["300 600"]
-  expect cap_places(open_tab("/")) == opening + ["300 600"]
-
-  flick(first, 0, 10)
-  expect cap_places(second) == opening + ["300 600"]
-  second.reload()
-  expect cap_places(second) == opening + ["660 600", "1580 600"]
 }
 
 test "a game goes on when the browser has no room to save it" {

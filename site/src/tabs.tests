@@ -1,0 +1,89 @@
+// Several tabs of one browser, which all follow the one saved game.
+import test_tabs { BrowserTab, becomes_true, css, open_tab, wait }
+import ./helpers {
+  cap_places, flick, hands, invite, layout, open_game, opening, opening_caps, pull,
+}
+import ./rules/computer { Relative }
+
+with test_tabs
+
+fn prompt(tab: BrowserTab) -> Text { tab.texts(css(".prompt"))[0] }
+
+test "two people can take their turns in different tabs" {
+  first = open_game(opening_caps)
+  second = open_tab("/")
+  flick(first, 0, 5)
+  expect cap_places(second) == opening + ["300 600"] and prompt(second) == "Country to flick"
+  expect first.count(css(".facts")) == 1
+
+  flick(second, 0, 10)
+  for tab in [first, second, open_tab("/")] {
+    expect cap_places(tab) == opening + ["300 600", "1580 600"]
+    expect tab.texts(css(".score")) == ["9", "14"] and prompt(tab) == "Town to flick"
+  }
+
+  expect first.count(css(".facts")) == 0
+}
+
+test "a drag that's held in one tab can't take back a cap that fell in another" {
+  set_time_limit(120s)
+  first = open_game(opening_caps)
+  second = open_tab("/")
+  pull(second, -65.0, 0.0)
+  expect second.count(css(".guide")) == 1
+  flick(first, 850, 100)
+  second.pointer_up()
+  wait(1s)
+  for tab in [first, second] {
+    expect cap_places(tab) == opening and hands(tab) == [5, 6]
+    tab.reload()
+    expect cap_places(tab) == opening and hands(tab) == [5, 6]
+  }
+}
+
+test "looking at an old tab doesn't let the computer flick there" {
+  set_time_limit(120s)
+  first = open_game(opening_caps, guest: Relative.pip)
+  first.set_frame_rate(10)
+  flick(first, 0, 5)
+  first.hide()
+
+  second = open_tab("/")
+  second.set_frame_rate(10)
+  for left in [5, 4, 3] {
+    expect becomes_true(10s, () => prompt(second) == "Your flick")
+    expect hands(second) == [left, left]
+    if left > 3 { flick(second, left * 100, 20) }
+  }
+
+  caps = cap_places(second)
+  second.close()
+  first.show()
+  wait(10s)
+  expect cap_places(first) == caps and hands(first) == [3, 3] and prompt(first) == "Your flick"
+  first.reload()
+  expect cap_places(first) == caps and hands(first) == [3, 3] and prompt(first) == "Your flick"
+}
+
+test "the computer answers once in two tabs, and a new dinner sends it home from both" {
+  set_time_limit(120s)
+  tabs = [open_game(opening_caps, guest: Relative.norbert), open_tab("/")]
+  for tab in tabs { tab.set_frame_rate(10) }
+  flick(tabs[0], 0, 5)
+  wait(10s)
+  expect cap_places(tabs[0]) == cap_places(tabs[1])
+  for tab in tabs { expect hands(tab) == [5, 5] }
+
+  old_table = layout(tabs[0])
+  invite(tabs[1], "A real relative")
+  expect layout(tabs[0]) == layout(tabs[1]) and layout(tabs[0]) != old_table
+  for tab in tabs {
+    expect prompt(tab) == "Town to flick" and cap_places(tab) == opening
+  }
+
+  flick(tabs[0], 0, 5)
+  wait(10s)
+  for tab in tabs {
+    expect prompt(tab) == "Country to flick" and hands(tab) == [5, 6]
+  }
+}
