@@ -1,9 +1,13 @@
 // Several tabs of one browser, which all follow the one saved game.
+import json { Json }
+import random
 import test_tabs { BrowserTab, becomes_true, css, open_tab, wait }
 import ./helpers {
   cap_places, flick, hands, invite, layout, open_game, opening, opening_caps, pull,
 }
 import ./rules/computer { Relative }
+import ./rules/game { Game }
+import ./rules/slide { Flick }
 
 with test_tabs
 
@@ -85,5 +89,63 @@ test "the computer answers once in two tabs, and a new dinner sends it home from
   wait(10s)
   for tab in tabs {
     expect prompt(tab) == "Country to flick" and hands(tab) == [5, 6]
+  }
+}
+
+data Save is Json { game: Game }
+
+fn saved_game(tab: BrowserTab) -> Game {
+  json.decode<Save>(tab.stored(:local, "dinner") else panic("nothing is saved")).game
+}
+
+// Saves a game without telling this tab, as happens while a browser has it frozen.
+fn save_unheard(tab: BrowserTab, game: Game) {
+  tab.store(:local, "dinner", json.encode(Save { game }), is_heard: false)
+}
+
+fn shows(tab: BrowserTab, game: Game) -> Bool {
+  cap_places(tab) == game.caps.map(cap => "{cap.at.x} {cap.at.y}")
+    and hands(tab) == [game.caps_left(:town), game.caps_left(:country)]
+    and layout(tab) == game.dinner.plates.map(plate => some("translate({plate.at.x} {plate.at.y})"))
+}
+
+type Step = flick | flick_unheard | look_away | reload | new_dinner
+
+test "whatever three tabs do, the save has every flick since the last new dinner, and all show it" {
+  set_time_limit(120s)
+  var rng = random.new(each(0..6))
+  tabs = [open_game(opening_caps), open_tab("/"), open_tab("/")]
+  for tab in tabs { tab.set_frame_rate(5) }
+  var game = saved_game(tabs[0])
+  for _ in 0..12 {
+    tab = tabs[rng.below(3)]
+    shot = Flick { angle: rng.between(-170, 170) * 5, power: rng.between(1, 40) }
+    step = if rng.below(2) == 0 { Step.flick } else { Step.all[rng.below(Step.all.size)] }
+    match step {
+      :flick => {
+        flick(tab, shot.angle, shot.power)
+        game.play(shot)
+      }
+      // The tabs are then out of date, so their own flicks mustn't count.
+      :flick_unheard => {
+        game.play(shot)
+        save_unheard(tab, game)
+        for stale in tabs.filter(other => not shows(other, game)) { flick(stale, 0, 50) }
+      }
+      :look_away => {
+        for other in tabs { other.hide() }
+        game.play(shot)
+        save_unheard(tab, game)
+        for other in tabs { other.show() }
+      }
+      :reload => tab.reload()
+      :new_dinner => {
+        invite(tab, "A real relative")
+        game = Game(saved_game(tab).dinner, :town)
+      }
+    }
+
+    expect saved_game(tab) == game
+    expect tabs.all(other => shows(other, game))
   }
 }
