@@ -66,7 +66,10 @@ Where neither says, the page decides:
 - Each table is laid at random, but is the same from both seats. Town opens a new dinner, and a
   rematch swaps who opens, since the last cap is an advantage.
 - The game is saved in the browser as each cap is flicked, so a reload can't take back a shot. If the
-  browser has no room for it, the page says so, and play goes on unsaved.
+  browser has no room for it, the page says so, and play goes on unsaved in that tab, until another
+  tab does save a game.
+- Opening the page saves nothing, so until the very first flick or new dinner, each tab has a table
+  of its own. A flick or a rematch in a tab that turns out to be behind only brings it up to date.
 - A saved game that has more turns than a game can, or more caps than were flicked, gives way to a
   fresh one.
 

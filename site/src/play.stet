@@ -11,10 +11,15 @@ import ./rules/survey { Survey }
 import ./rules/treaty { Treaty }
 import ./sound
 
-// The game is read from here only as the page opens, so each tab plays its own.
+// The one game that every tab follows.
 data Saved is Json { game: Game? = none, opponent: Relative? = none }
 
-live saved = storage.slot("dinner", Saved { opponent: :norbert })
+const save_key = "dinner"
+
+live saved = storage.slot(save_key, Saved { opponent: :norbert })
+
+// What this tab last read or saved. If the browser can't save, `game` goes on ahead of it.
+var last_known = @saved.value
 
 pub var game = @saved.value.game else fresh_game()
 
@@ -43,6 +48,8 @@ pub live is_over = @slide is none and @game.turn() is none
 pub action shoot(flick: Flick) {
   skip if running
 
+  // If the game has moved on, this flick was aimed at a table that's gone.
+  if catch_up() { return }
   moving = @game.launch(flick) else return
   before = @game.treaty()
   @game.play(flick)
@@ -81,18 +88,46 @@ fn act_out(take moving: Slide) {
   @slide = none
 }
 
-pub fn rematch() { start(@game.rematch(fresh_table()), @opponent) }
+pub fn rematch() {
+  if catch_up() { return }
+  show(@game.rematch(fresh_table()), @opponent)
+  save()
+}
 
-pub fn new_dinner(guest: Relative?) { start(fresh_game(), guest) }
+pub fn new_dinner(guest: Relative?) {
+  show(fresh_game(), guest)
+  save()
+}
 
-fn start(take next: Game, guest: Relative?) {
+fn show(take next: Game, guest: Relative?) {
   shoot.stop()
   (@game, @opponent) = (next, guest)
   (@slide, @impacts, @news) = (none, [], none)
-  save()
 }
 
 fn fresh_table() -> Dinner { Dinner.lay(Random.below(1_000_000)) }
 fn fresh_game() -> Game { Game(fresh_table(), :town) }
 
-fn save() { @saved.set(Saved { game: @game, opponent: @opponent }) }
+fn save() {
+  @saved.set(Saved { game: @game, opponent: @opponent })
+  if not @saved.has_failed { @last_known = @saved.value }
+}
+
+// Shows the game that another tab has saved, and returns false if there's nothing new. It reads the
+// storage itself, since a slot can miss a save, and takes no more once one of its own has failed.
+fn catch_up() -> Bool {
+  text = Storage.get(:local, save_key) else return false
+  latest = json.try_decode<Saved>(text) else return false
+  if latest == @last_known { return false }
+  show(latest.game else return false, latest.opponent)
+  @last_known = latest
+  true
+}
+
+// A browser may not tell a hidden tab of a save, so it also looks whenever it's shown.
+task follow_other_tabs {
+  loop {
+    _ = catch_up()
+    await Window.wait_for(["storage", "visibilitychange"])
+  }
+}

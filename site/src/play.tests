@@ -1,5 +1,7 @@
 import test_tabs { css, open_tab, wait }
-import ./helpers { cap_places, flick, layout, open_game, open_saved, opening, opening_caps, pull, raid }
+import ./helpers {
+  cap_places, flick, layout, open_game, open_saved, opening, opening_caps, pull, raid,
+}
 import ./rules/cloth { country, town }
 
 with test_tabs

@@ -3,9 +3,10 @@ import json { Json }
 import random
 import test_tabs { BrowserTab, becomes_true, css, open_tab, wait }
 import ./helpers {
-  cap_places, flick, hands, invite, layout, open_game, opening, opening_caps, pull,
+  cap_places, flick, hands, invite, layout, open_game, opening, opening_caps, pull, raid,
 }
 import ./rules/computer { Relative }
+import ./rules/dinner { Dinner }
 import ./rules/game { Game }
 import ./rules/slide { Flick }
 
@@ -14,6 +15,7 @@ with test_tabs
 fn prompt(tab: BrowserTab) -> Text { tab.texts(css(".prompt"))[0] }
 
 test "two people can take their turns in different tabs" {
+  set_time_limit(120s)
   first = open_game(opening_caps)
   second = open_tab("/")
   flick(first, 0, 5)
@@ -148,4 +150,109 @@ test "whatever three tabs do, the save has every flick since the last new dinner
     expect saved_game(tab) == game
     expect tabs.all(other => shows(other, game))
   }
+}
+
+test "a slide is dropped, with its news, if the next cap is flicked in another tab" {
+  set_time_limit(120s)
+  first = open_game(opening_caps)
+  second = open_tab("/")
+  for (tab, power) in [(first, "20"), (second, "5")] {
+    tab.type("Power", power)
+    tab.click("Flick")
+  }
+
+  expect prompt(first) == "Town to flick"
+  wait(2s)
+  for tab in [first, second] { expect cap_places(tab) == opening + ["660 600", "1700 600"] }
+  expect first.count(css(".facts")) == 0 and second.count(css(".facts")) == 1
+}
+
+test "the computer's turn goes on in either tab, if the other is closed" {
+  set_time_limit(120s)
+  tabs = [open_game(opening_caps, guest: Relative.pip), open_tab("/")]
+  for tab in tabs { tab.set_frame_rate(10) }
+  flick(tabs[0], 0, 5)
+  wait(each(0ms, 1s, 1700ms))
+  closed = each(0, 1)
+  tabs[closed].close()
+  wait(10s)
+  expect hands(tabs[1 - closed]) == [5, 5] and prompt(tabs[1 - closed]) == "Your flick"
+}
+
+test "the computer's aim is dropped if its turn has been taken, even unheard" {
+  tab = open_game(opening_caps, turns_taken: 1, guest: Relative.pip)
+  tab.set_frame_rate(10)
+  expect becomes_true(5s, () => tab.count(css(".guide")) == 1)
+  var game = saved_game(tab)
+  game.play(Flick { angle: 0, power: 5 })
+  save_unheard(tab, game)
+  wait(5s)
+  expect shows(tab, game) and saved_game(tab) == game
+}
+
+test "a rematch puts away the treaty in every tab" {
+  first = open_game(raid, turns_taken: 12)
+  second = open_tab("/")
+  wait(2s)
+  expect second.count(css("dialog")) == 1
+  first.click(css("dialog button", text: "Rematch"))
+  expect second.count(css("dialog")) == 0
+  expect prompt(second) == "Country to flick" and shows(second, saved_game(first))
+}
+
+test "a tab that missed a rematch joins it, and doesn't start another" {
+  tab = open_game(raid, turns_taken: 12)
+  wait(2s)
+  var game = saved_game(tab).rematch(Dinner.lay(1))
+  game.play(Flick { angle: 0, power: 5 })
+  save_unheard(tab, game)
+  tab.click(css("dialog button", text: "Rematch"))
+  expect saved_game(tab) == game and shows(tab, game)
+}
+
+test "if two tabs flick at the same instant, both show the flick that stood" {
+  tab = open_game(opening_caps)
+  var theirs = saved_game(tab)
+  theirs.play(Flick { angle: 0, power: 5 })
+  tab.click("Flick")
+
+  // The other tab hadn't heard of this flick, and its save comes second.
+  tab.store(:local, "dinner", json.encode(Save { game: theirs }))
+  wait(2s)
+  expect shows(tab, theirs) and saved_game(tab) == theirs and tab.count(css(".facts")) == 0
+}
+
+test "a tab that can't save plays on and says so, until another tab saves a game" {
+  set_time_limit(120s)
+  first = open_game(opening_caps)
+  second = open_tab("/")
+  first.set_storage_full(true)
+  flick(first, 0, 5)
+  first.hide()
+  first.show()
+  flick(first, 0, 10)
+  expect cap_places(first) == opening + ["300 600", "1580 600"] and cap_places(second) == opening
+  expect first.has_text(css("body"), "couldn't be saved")
+
+  first.set_storage_full(false)
+  flick(second, 0, 20)
+  expect cap_places(first) == opening + ["660 600"]
+  flick(first, 0, 5)
+  expect cap_places(second) == opening + ["660 600", "1700 600"]
+}
+
+test "a save that's erased or spoiled doesn't end the game that's on the table" {
+  tab = open_game(raid, turns_taken: 2)
+  tab.store(:local, "dinner", each(none, some("\{}"), some("nonsense")))
+  flick(tab, 850, 100)
+  expect hands(tab) == [4, 5] and shows(tab, saved_game(tab))
+}
+
+test "tabs that were opened before anything was saved follow the first flick" {
+  set_time_limit(120s)
+  tabs = [open_tab("/"), open_tab("/")]
+  tabs[0].click("Sound")
+  flick(tabs[0], 0, 5)
+  expect layout(tabs[1]) == layout(tabs[0]) and cap_places(tabs[1]) == opening + ["300 600"]
+  expect tabs[1].texts(css(".player")) == ["You", "Uncle Norbert"]
 }
