@@ -70,6 +70,7 @@ Where neither says, the page decides:
   tab does save a game.
 - Opening the page saves nothing, so until the very first flick or new dinner, each tab has a table
   of its own. A flick or a rematch in a tab that turns out to be behind only brings it up to date.
+- The computer's luck comes from the position, so it makes the same flick in whichever tab it plays.
 - A saved game that has more turns than a game can, or more caps than were flicked, gives way to a
   fresh one.
 

@@ -1,4 +1,6 @@
 // The computer's turns. It always plays for Country.
+import crc
+import json
 import ./play
 import ./rules/computer { Plan }
 import ./rules/slide { Flick }
@@ -15,7 +17,10 @@ task take_turn {
   restart on play.game, play.opponent
 
   @aim = none
-  var plan = Plan(play.opponent else return, Random.below(1_000_000))
+
+  // Its luck comes from the game, so tabs that take this turn at the same instant flick alike.
+  luck = crc.crc32(0, json.encode(play.game))
+  var plan = Plan(play.opponent else return, luck)
 
   // The pause leaves time to read the news.
   await sleep(1200ms)

@@ -1,7 +1,7 @@
 // Several tabs of one browser, which all follow the one saved game.
 import json { Json }
 import random
-import test_tabs { BrowserTab, becomes_true, css, open_tab, wait }
+import test_tabs { BrowserTab, becomes_true, css, open_blank_tab, open_tab, wait }
 import ./helpers {
   cap_places, flick, hands, invite, layout, open_game, opening, opening_caps, pull, raid,
 }
@@ -255,4 +255,21 @@ test "tabs that were opened before anything was saved follow the first flick" {
   flick(tabs[0], 0, 5)
   expect layout(tabs[1]) == layout(tabs[0]) and cap_places(tabs[1]) == opening + ["300 600"]
   expect tabs[1].texts(css(".player")) == ["You", "Uncle Norbert"]
+}
+
+// Tabs that hear of a flick together have their answers ready together, too soon to hear each
+// other.
+test "the computer makes the same flick in any tab that has the same game" {
+  set_time_limit(120s)
+  here = open_game(raid, turns_taken: 3, guest: Relative.pip)
+  there = open_blank_tab(browser: "unheard")
+  there.store(:local, "dinner", here.stored(:local, "dinner"))
+  there.store(:local, "sound", "false")
+  there.visit("/")
+
+  // This tab has then had more thoughts than the other.
+  there.reload()
+  for tab in [here, there] { tab.set_frame_rate(10) }
+  wait(10s)
+  expect hands(here) == [4, 4] and saved_game(here) == saved_game(there)
 }
