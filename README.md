@@ -65,6 +65,8 @@ Where neither says, the page decides:
   use only whole numbers and exact fractions.
 - Each table is laid at random, but is the same from both seats. Town opens a new dinner, and a
   rematch swaps who opens, since the last cap is an advantage.
+- Rematch stands to the left of wherever Flick and *Read the treaty* were, and a press outside the
+  treaty doesn't put it away in the 0.6 s that it takes to unroll.
 - The game is saved in the browser as each cap is flicked, so a reload can't take back a shot. If the
   browser has no room for it, the page says so, and play goes on unsaved in that tab, until another
   tab does save a game.

@@ -7,8 +7,10 @@ import ./rules/slide { widest_angle }
 pub view Controls() {
   if play.is_over {
     <div class="afters">
-      <button on.click={parchment.open()}>"Read the treaty"</button>
-      <button class="primary" on.click={play.rematch()}>"Rematch"</button>
+      if parchment.has_been_shown {
+        <button class="primary" on.click={play.rematch()}>"Rematch"</button>
+      }
+      <button class="read" on.click={parchment.unroll()}>"Read the treaty"</button>
     </div>
   } else {
     <Sliders/>

@@ -66,6 +66,11 @@ pub fn invite(tab: BrowserTab, name: Str) {
   tab.click("Lay the table")
 }
 
+pub fn start_rematch(tab: BrowserTab) {
+  tab.click("Read the treaty")
+  tab.click(css("dialog button", text: "Rematch"))
+}
+
 // Where each dish stands.
 pub fn layout(tab: BrowserTab) -> List<Text?> {
   Dish.all.map(dish => tab.attribute(css("#dish-{dish.name}"), "transform"))

@@ -1,6 +1,7 @@
 import test_tabs { css, open_tab, wait }
 import ./helpers {
   cap_places, flick, layout, open_game, open_saved, opening, opening_caps, pull, raid,
+  start_rematch,
 }
 import ./rules/cloth { country, town }
 
@@ -59,7 +60,8 @@ test "each rematch swaps who opens, on a newly laid table, even across a reload"
   tab.set_frame_rate(10)
   var layouts = Set.of([layout(tab)])
   for opener in ["Country", "Town", "Country"] {
-    if is_from_treaty { tab.click("Read the treaty") }
+    tab.click("Read the treaty")
+    if not is_from_treaty { tab.click("See the table") }
     tab.click(css(if is_from_treaty { "dialog button" } else { ".afters button" }, text: "Rematch"))
     expect tab.texts(css(".prompt")) == ["{opener} to flick"] and cap_places(tab) == opening
     expect not layouts.has(layout(tab))
@@ -72,7 +74,7 @@ test "each rematch swaps who opens, on a newly laid table, even across a reload"
 
 test "Town opens a new dinner, whoever opened the last" {
   tab = open_game(raid, turns_taken: 12)
-  if each(false, true) { tab.click("Rematch") }
+  if each(false, true) { start_rematch(tab) }
   before = layout(tab)
   tab.click("New dinner")
   tab.click("Lay the table")

@@ -8,8 +8,9 @@ fn rematch_buttons(tab: BrowserTab) -> Int { tab.count(css("button", text: "Rema
 
 // Taps a point of the window, whatever is there.
 fn tap_at(tab: BrowserTab, x: F64, y: F64) {
-  page = tab.bounding_box(css("html"))
-  tab.finger_down(css("html"), x - page.x, y - page.y)
+  front = css(if tab.count(css("dialog")) == 0 { "html" } else { "dialog" })
+  box = tab.bounding_box(front)
+  tab.finger_down(front, x - box.x, y - box.y)
   tab.finger_up()
 }
 
@@ -123,11 +124,11 @@ test "presses that go on and on neither start a rematch, nor put the treaty away
   tab.focus(button)
   box = tab.bounding_box(button)
   (x, y) = (box.x + 5.0, box.y + box.height - 5.0)
+  tab.point_at(css("html"), x, y)
   var was_treaty_out = List<Bool>()
   for _ in 0..18 {
     match press {
       :click => {
-        tab.point_at(css("html"), x, y)
         tab.pointer_down()
         tab.pointer_up()
       }

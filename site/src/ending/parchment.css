@@ -51,10 +51,10 @@ h2 { font-size: 2.1rem; font-style: italic; line-height: 1.15; outline: none; }
 
 @keyframes stamp { from { scale: 3; opacity: 0; } }
 
-.choices { grid-area: choices; display: flex; flex-wrap: wrap; justify-content: end; gap: 0.5rem; font-family: var(--font-sans); }
+.choices { grid-area: choices; display: flex; flex-wrap: wrap; gap: 0.5rem; font-family: var(--font-sans); }
+.choices .ghost { margin-left: auto; }
 
 @media (max-width: 700px) {
   .parchment { grid-template: "heading" "articles" "annex" "choices" / minmax(0, 1fr); padding: 1rem; }
   h2 { font-size: 1.5rem; }
-  .choices { justify-content: center; }
 }

@@ -6,28 +6,45 @@ import ../picture/dishes { Thumbnail, verdict_class }
 import ../picture/scene { Chart }
 import ../play
 import ../rules/cloth { Family }
+import ../rules/game { Game }
 import ../rules/treaty { Article }
 import ./wording
 
 var is_open = false
-var has_been_read = false
 
-pub fn open() { (@is_open, @has_been_read) = (true, true) }
+// The latest game whose treaty this tab has shown.
+var shown: Game? = none
+
+pub live has_been_shown = @shown == play.game
+
+// This runs for as long as the parchment takes to unroll, and a press outside can't close it
+// meanwhile, since that was meant for whatever was there before.
+pub action unroll() {
+  restart if running
+
+  (@is_open, @shown) = (true, play.game)
+  await sleep(600ms)
+}
 
 // The pause lets everyone see where the last cap ended up.
 task bring_out {
-  restart on play.is_over
+  restart on play.is_over, play.game
 
-  (@is_open, @has_been_read) = (false, false)
+  @is_open = false
   if play.is_over {
     await sleep(1500ms)
-    if not @has_been_read { open() }
+    if not @has_been_shown { unroll() }
   }
 }
 
 pub view Parchment() {
   if not (@is_open and play.is_over) { return }
-  <dialog.Dialog class="parchment light" aria-label={wording.title} on.close={@is_open = false}>
+  <dialog.Dialog
+    class="parchment light"
+    aria-label={wording.title}
+    on.close={if not unroll.running { @is_open = false }}
+    on.keydown.escape={@is_open = false}
+  >
     <div class="heading">
       <h2 tabindex="-1" autofocus>{wording.title}</h2>
       <p class="outcome">{wording.outcome(play.treaty)}</p>
@@ -47,9 +64,10 @@ pub view Parchment() {
       </div>
     </div>
     <div class="choices">
-      <CopyButton/>
-      <button on.click={@is_open = false}>"See the table"</button>
+      // Rematch is at the left, away from any late press on Flick or Read the treaty.
       <button class="primary" on.click={play.rematch()}>"Rematch"</button>
+      <button on.click={@is_open = false}>"See the table"</button>
+      <CopyButton/>
     </div>
   </dialog.Dialog>
 }

@@ -115,3 +115,18 @@ test "a rematch clears the table, and the other family opens" {
   tab.reload()
   expect cap_places(tab) == opening
 }
+
+test "Escape puts the treaty away at once, and a click outside does once it has unrolled" {
+  tab = open_game(raid, turns_taken: 12)
+  tab.click("Read the treaty")
+  tab.press("escape")
+  expect tab.count(css("dialog")) == 0 and tab.is_focused("Read the treaty")
+
+  tab.hover(css("h1"))
+  tab.press("enter")
+  wait(700ms)
+  expect tab.count(css("dialog")) == 1
+  tab.pointer_down()
+  tab.pointer_up()
+  expect tab.count(css("dialog")) == 0
+}
