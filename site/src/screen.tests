@@ -1,5 +1,5 @@
-import test_tabs { BrowserTab, css, wait }
-import ./helpers { cap_places, flick, open_game, opening, opening_caps }
+import test_tabs { BoundingBox, BrowserTab, css, wait }
+import ./helpers { cap_places, flick, open_game, opening, opening_caps, raid }
 import ./rules/cloth { country, town }
 import ./rules/computer { Relative }
 
@@ -36,7 +36,42 @@ test "the page and the treaty fit small screens" {
   ended = open_game(opening_caps, turns_taken: 12)
   ended.resize(width, height)
   ended.click("Read the treaty")
-  expect not ended.overflows_horizontally(css("dialog"))
+  wait(2s)
+  expect not ended.overflows_horizontally(css("dialog, .pane"))
+}
+
+fn bottom(box: BoundingBox) -> F64 { box.y + box.height }
+
+test "the treaty's buttons stay on a phone's screen, while each dish and the map scroll into view" {
+  set_time_limit(120s)
+  (width, height) = each((390, 800), (320, 640), (800, 390), (568, 320))
+  tab = open_game(raid, turns_taken: 12)
+  tab.resize(width, height)
+  tab.click("Read the treaty")
+  buttons = tab.bounding_boxes(css("dialog button"))
+  pane = tab.bounding_box(css(".pane"))
+  expect buttons.size == 3 and pane.y >= 0.0
+  for box in buttons {
+    expect box.x >= 0.0 and box.x + box.width <= F64(width)
+    expect box.y >= bottom(pane) and bottom(box) <= F64(height)
+  }
+
+  // The hint is in view while there's more, and ends up below the text, where it's clipped off.
+  wait(2s)
+  hint = tab.bounding_box(css(".more"))
+  expect (bottom(hint) - bottom(pane)).abs() < 1.0
+    and hint.overlaps(tab.bounding_box(css(".terms")))
+  var seen = Set<Int>()
+  for _ in 0..30 {
+    for i, box in tab.bounding_boxes(css(".article li, .annex > svg")) {
+      if box.y >= pane.y and bottom(box) <= hint.y { seen.add(i) }
+    }
+
+    tab.scroll_by(css(".pane"), 0.0, pane.height / 8.0)
+  }
+
+  expect seen.size == 12 and tab.bounding_boxes(css("dialog button")) == buttons
+  expect bottom(tab.bounding_box(css(".terms"))) <= hint.y + 1.0
 }
 
 // This is the longest news of 720,000 random flicks, under the longest prompt.

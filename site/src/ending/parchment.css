@@ -1,14 +1,11 @@
 .parchment {
+  --margin: 2.2rem;
   display: grid;
-  grid-template:
-    "heading  heading" auto
-    "articles annex" auto
-    "choices  choices" auto
-    / minmax(0, 3fr) minmax(0, 2fr);
-  gap: 0.9rem 1.8rem;
+  grid-template: minmax(0, 1fr) auto / minmax(0, 1fr);
+  gap: 0;
   width: min(54rem, 100vw - 1rem);
   max-width: none;
-  padding: 1.6rem 2.2rem;
+  padding: 0;
   border: 6px double #8a6420;
   border-radius: 0.3rem;
   background: radial-gradient(ellipse at 50% 40%, #fdf6e3 55%, #ecd9ab);
@@ -22,7 +19,34 @@
   to { clip-path: inset(0); }
 }
 
-h2, h3, p, ul, li { margin: 0; }
+h2, h3, p, ul, li, .pane, .choices { margin: 0; }
+
+/* Only the text and the map scroll, so the buttons stay in view. */
+.pane { --hint-height: 1.7rem; scroll-padding-bottom: var(--hint-height); }
+@media screen { .pane { overflow: hidden auto; } }
+
+/* The hint sticks to the foot of the pane until it reaches its own place, which is clipped off. */
+.sheet { clip-path: inset(0 0 calc(var(--hint-height) + 1px)); }
+
+.more {
+  position: sticky;
+  bottom: 0;
+  display: flex;
+  align-items: center;
+  justify-content: center;
+  gap: 0.3rem;
+  height: var(--hint-height);
+  background: linear-gradient(#ecd9abd0, #ecd9ab 45%);
+  font: 600 0.85rem var(--font-sans);
+  color: #66430b;
+}
+
+.terms {
+  display: grid;
+  grid-template: "heading heading" "articles annex" / minmax(0, 3fr) minmax(0, 2fr);
+  gap: 1.4rem 1.8rem;
+  padding: 1.6rem var(--margin) 0.2rem;
+}
 
 .heading { grid-area: heading; padding-bottom: 0.8rem; border-bottom: 1px solid #b9a173; text-align: center; }
 h2 { font-size: 2.1rem; font-style: italic; line-height: 1.15; outline: none; }
@@ -51,10 +75,21 @@ h2 { font-size: 2.1rem; font-style: italic; line-height: 1.15; outline: none; }
 
 @keyframes stamp { from { scale: 3; opacity: 0; } }
 
-.choices { grid-area: choices; display: flex; flex-wrap: wrap; gap: 0.5rem; font-family: var(--font-sans); }
+.choices {
+  display: flex;
+  flex-wrap: wrap;
+  gap: 0.3rem 0.5rem;
+  padding: 0.7rem var(--margin);
+  border-top: 1px solid #b9a173;
+  font-family: var(--font-sans);
+}
+
 .choices .ghost { margin-left: auto; }
 
 @media (max-width: 700px) {
-  .parchment { grid-template: "heading" "articles" "annex" "choices" / minmax(0, 1fr); padding: 1rem; }
+  .parchment { --margin: 1rem; }
+  .terms { grid-template: "heading" "articles" "annex" / minmax(0, 1fr); padding-top: 1rem; }
+  .annex > :global(svg) { max-width: 80svh; margin-inline: auto; }
+  .choices button { padding-inline: 0.55rem; }
   h2 { font-size: 1.5rem; }
 }

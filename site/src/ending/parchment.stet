@@ -45,6 +45,23 @@ pub view Parchment() {
     on.close={if not unroll.running { @is_open = false }}
     on.keydown.escape={@is_open = false}
   >
+    <div class="pane">
+      <div class="sheet">
+        <Terms/>
+        <p class="more" aria-hidden="true">"More below"<Icon name={icons.chevron_down}/></p>
+      </div>
+    </div>
+    <div class="choices">
+      // Rematch is at the left, away from any late press on Flick or Read the treaty.
+      <button class="primary" on.click={play.rematch()}>"Rematch"</button>
+      <button on.click={@is_open = false}>"See the table"</button>
+      <CopyButton/>
+    </div>
+  </dialog.Dialog>
+}
+
+view Terms() {
+  <div class="terms">
     <div class="heading">
       <h2 tabindex="-1" autofocus>{wording.title}</h2>
       <p class="outcome">{wording.outcome(play.treaty)}</p>
@@ -63,13 +80,7 @@ pub view Parchment() {
         for family in Family.all { <Signature family={family}/> }
       </div>
     </div>
-    <div class="choices">
-      // Rematch is at the left, away from any late press on Flick or Read the treaty.
-      <button class="primary" on.click={play.rematch()}>"Rematch"</button>
-      <button on.click={@is_open = false}>"See the table"</button>
-      <CopyButton/>
-    </div>
-  </dialog.Dialog>
+  </div>
 }
 
 view Provision(index: Int, article: Article) {
