@@ -29,7 +29,12 @@ pub fn flick_as_dialed() {
   if play.is_persons_turn { play.shoot(@dialed) }
 }
 
-fn position_of(event: PointerEvent) -> Vector { vec2(event.client_x, event.client_y) }
+pub fn position_of(event: PointerEvent) -> Vector { vec2(event.client_x, event.client_y) }
+
+// How far the pointer has come from `start`, in the table's millimeters.
+pub fn movement(start: Vector, event: PointerEvent) -> Vector {
+  scene.to_table(position_of(event) - start, vec2(event.width, event.height), screen.is_upright)
+}
 
 pub fn press(event: PointerEvent) {
   if not play.is_persons_turn or event.button != 0 { return }
@@ -43,9 +48,7 @@ pub fn press(event: PointerEvent) {
 pub fn move(event: PointerEvent) {
   family = play.turn else return
   if edit @drag is some(drag) and drag.pointer == event.id {
-    box = vec2(event.width, event.height)
-    moved = scene.to_table(position_of(event) - drag.start, box, screen.is_upright)
-    drag.flick = flick_for(moved, family)
+    drag.flick = flick_for(movement(drag.start, event), family)
   }
 }
 

@@ -6,10 +6,12 @@ import ./rules/slide { Flick, widest_angle }
 const slack = 40.0
 const full_pull = 540.0
 
+pub fn is_tap(drag: Vector) -> Bool { drag.length() <= slack }
+
 // Some people pull back, as with a catapult, and some swipe forward. A cap only ever leaves the
 // seat forward, so both mean the same shot.
 pub fn flick_for(drag: Vector, family: Family) -> Flick? {
-  if drag.length() <= slack { return none }
+  if is_tap(drag) { return none }
   forward = if family == :town { 1.0 } else { -1.0 }
   is_swipe = drag.x * forward > 0.0
   aim = drag * if is_swipe { forward } else { -forward }

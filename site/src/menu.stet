@@ -1,12 +1,8 @@
 // The menu card, which says who has each dish. Pointing at one shows its route on the table.
 import ./picture/dishes { Thumbnail, verdict_class }
 import ./play
-import ./rules/dinner { Dish }
+import ./pointing { point_at }
 import ./rules/survey { Verdict }
-
-pub var pointed_at: Dish? = none
-
-pub fn point_at(dish: Dish?) { @pointed_at = dish }
 
 pub view Menu() {
   <aside class="menu light" aria-label="The dishes">
@@ -16,7 +12,7 @@ pub view Menu() {
         <li class={verdict_class(clause.verdict)}>
           <button
             class="plain"
-            class.pointed-at={@pointed_at == clause.dish}
+            class.pointed-at={pointing.shown == clause.dish}
             on.pointerenter={point_at(clause.dish)}
             on.pointerleave={if not event.touch { point_at(none) }}
             on.focus={point_at(clause.dish)}

@@ -1,19 +1,28 @@
 // The table as something to play on.
 import ./aiming
-import ./menu
 import ./opponent
 import ./picture/scene { Scene }
 import ./picture/shot { Impacts, Tee }
 import ./play
+import ./pointing
 import ./screen
 
 pub view Stage() {
   <div
     class="stage"
     class.ready={play.is_persons_turn}
-    on.pointerdown={aiming.press(event)}
-    on.pointermove={aiming.move(event)}
-    on.pointerup={aiming.release(event)}
+    on.pointerdown={
+      aiming.press(event)
+      pointing.press(event)
+    }
+    on.pointermove={
+      aiming.move(event)
+      pointing.move(event)
+    }
+    on.pointerup={
+      aiming.release(event)
+      pointing.release(event)
+    }
     on.pointercancel={aiming.cancel()}
   >
     <Scene
@@ -21,8 +30,9 @@ pub view Stage() {
       survey={play.survey}
       treaty={play.treaty}
       is_upright={screen.is_upright}
-      pointed_at={menu.pointed_at}
-      on.point={menu.point_at(value)}
+      pointed_at={pointing.shown}
+      on.point={pointing.point_at(value)}
+      on.press={pointing.press_dish(value)}
     >
       <Impacts impacts={play.impacts}/>
       if play.turn is not none {

@@ -28,10 +28,11 @@ pub view Thumbnail(dish: Dish) {
   </svg>
 }
 
-pub view PlacedDish(plate: Plate, verdict: Verdict, on.point: Dish?) {
+pub view PlacedDish(plate: Plate, verdict: Verdict, on.point: Dish?, on.press) {
   <g
     on.pointerenter={on.point(plate.dish)}
     on.pointerleave={on.point(none)}
+    on.pointerdown={on.press()}
     class="dish {verdict_class(verdict)}"
     id="dish-{plate.dish.name}"
     transform="translate({plate.at.x} {plate.at.y})"

@@ -35,6 +35,7 @@ pub view Scene(
   is_upright: Bool,
   pointed_at: Dish?,
   on.point: Dish?,
+  on.press: Dish,
   children: view(),
 ) {
   <svg
@@ -54,7 +55,7 @@ pub view Scene(
         <Route plate={dinner.plates[Int(dish)]} survey={survey}/>
       }
       for plate in dinner.plates {
-        <PlacedDish plate={plate} verdict={treaty.verdict(plate.dish)} on.point={on.point(value)}/>
+        <PlacedDish plate={plate} verdict={treaty.verdict(plate.dish)} on.point={on.point(value)} on.press={on.press(plate.dish)}/>
       }
       <g class="caps">
         for i, cap in survey.caps key i { <BottleCap cap={cap}/> }

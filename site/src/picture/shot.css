@@ -10,6 +10,9 @@
 .clink { fill: none; stroke: #fff; stroke-width: 9; opacity: 0; animation: ring 0.45s ease-out; }
 .falling { opacity: 0; animation: tumble 0.8s ease-in; }
 
+/* These can lie over a dish, and the marks stay there unseen once they have faded. */
+.tee, .clink, .falling { pointer-events: none; }
+
 .beckon, .clink, .falling { transform-box: fill-box; transform-origin: center; }
 
 @keyframes beckon { to { scale: 1.9; opacity: 0; } }

@@ -1,0 +1,120 @@
+import test_tabs { BrowserTab, becomes_true, css, open_tab, wait }
+import ./helpers { flick, hands, invite, open_game, opening_caps, raid }
+import ./rules/computer { Relative }
+
+with test_tabs
+
+// These take places on the table, in millimeters.
+fn put_finger(tab: BrowserTab, x: F64, y: F64) { tab.finger_down(css(".scene"), x, y) }
+
+fn tap(tab: BrowserTab, x: F64, y: F64) {
+  put_finger(tab, x, y)
+  tab.finger_up()
+}
+
+fn shows_route_to_eggs(tab: BrowserTab) -> Bool {
+  tab.count(css(".route")) == 1
+    and tab.attribute(css(".route"), "points") == "1940,600 1500,780"
+    and tab.texts(css(".pointed-at .name")) == ["Deviled eggs"]
+}
+
+fn shows_nothing(tab: BrowserTab) -> Bool { tab.count(css(".reach, .route, .pointed-at")) == 0 }
+
+test "a tap on a dish shows its way home, until a tap elsewhere on the table" {
+  set_time_limit(120s)
+  tab = open_game(raid, turns_taken: 2)
+  if each(false, true) { tab.resize(390, 800) }
+  tab.tap(css("#dish-eggs .foot"))
+  wait(2s)
+  expect shows_route_to_eggs(tab)
+  tab.tap(css("#dish-turkey .foot"))
+  expect tab.count(css(".route")) == 0 and tab.attribute(css(".reach"), "r") == "200"
+  tab.finger_down(css(".stage"), 195.0, 120.0)
+  tab.finger_up()
+  expect shows_nothing(tab) and hands(tab) == [5, 5]
+}
+
+test "a tap works on the computer's turn and after the game, until a flick or a new game" {
+  set_time_limit(120s)
+  playing = open_game(raid, turns_taken: 3, guest: Relative.pip)
+  playing.set_frame_rate(10)
+  tap(playing, 1500.0, 780.0)
+  expect shows_route_to_eggs(playing) and hands(playing) == [4, 5]
+  expect becomes_true(10s, () => hands(playing) == [4, 4])
+  expect shows_nothing(playing)
+  playing.close()
+
+  ended = open_game(raid, turns_taken: 12)
+  ended.click("Read the treaty")
+  ended.click("See the table")
+  tap(ended, 1500.0, 780.0)
+  expect shows_route_to_eggs(ended)
+  invite(ended, "A real relative")
+  expect shows_nothing(ended)
+}
+
+test "a flick in this tab or another clears a tap" {
+  set_time_limit(120s)
+  tab = open_game(raid, turns_taken: 2)
+  tap(tab, 1500.0, 780.0)
+  expect shows_route_to_eggs(tab)
+  flick(if each(false, true) { open_tab("/") } else { tab }, 850, 100)
+  expect shows_nothing(tab)
+}
+
+test "a drag that starts on a dish flicks, and only a finger that stays put is a tap" {
+  set_time_limit(120s)
+  tab = open_game(raid, turns_taken: 2)
+  put_finger(tab, 1500.0, 780.0)
+  tab.finger_move(css(".scene"), 1480.0, 790.0)
+  tab.finger_up()
+  expect shows_route_to_eggs(tab)
+
+  // One drag is brought back, and one touch is interrupted.
+  put_finger(tab, 1000.0, 600.0)
+  tab.finger_move(css(".scene"), 800.0, 600.0)
+  tab.finger_move(css(".scene"), 1000.0, 600.0)
+  tab.finger_up()
+  put_finger(tab, 1000.0, 600.0)
+  tab.cancel_touch()
+  expect shows_route_to_eggs(tab) and hands(tab) == [5, 5]
+
+  put_finger(tab, 1000.0, 600.0)
+  tab.finger_move(css(".scene"), 900.0, 600.0)
+  tab.finger_up()
+  expect shows_nothing(tab) and hands(tab) == [4, 5]
+}
+
+test "a tap on the table takes over from one on the menu card" {
+  tab = open_game(raid, turns_taken: 2)
+  tab.tap(css(".menu .name", text: "Roast turkey"))
+  expect tab.texts(css(".pointed-at .name")) == ["Roast turkey"]
+  tap(tab, 1500.0, 780.0)
+  expect shows_route_to_eggs(tab)
+  tab.tap(css(".menu .name", text: "Roast turkey"))
+  tap(tab, 1750.0, 1000.0)
+  expect shows_nothing(tab)
+}
+
+test "a tap reaches a dish through the mark of a cap that hit it" {
+  set_time_limit(120s)
+  tab = open_game(opening_caps)
+  flick(tab, 0, 60)
+  wait(1s)
+  mark = tab.bounding_box(css(".clink"))
+  stage = tab.bounding_box(css(".stage"))
+  tab.finger_down(
+    css(".stage"),
+    mark.x + mark.width - stage.x - 2.0,
+    mark.y + mark.height / 2.0 - stage.y,
+  )
+  tab.finger_up()
+  expect tab.texts(css(".pointed-at .name")) == ["Roast turkey"]
+}
+
+test "a mouse's click leaves nothing shown once it has moved away" {
+  tab = open_game(raid, turns_taken: 2)
+  tab.click(css("#dish-eggs .foot"))
+  tab.hover(css("h1"))
+  expect shows_nothing(tab)
+}
