@@ -1,10 +1,11 @@
 import random
 import test_tabs { css, wait }
 import ./helpers { cap_places, open_game, opening, opening_caps, pull }
+import ./rules/cloth { country }
 
 with test_tabs
 
-test "the sliders aim a flick, and the guide shows the first half of it" {
+test "the sliders aim a flick, and the dots run half as far as a clear slide" {
   tab = open_game(opening_caps)
   tab.type("Aim", "-300")
   tab.type("Power", "10")
@@ -16,6 +17,21 @@ test "the sliders aim a flick, and the guide shows the first half of it" {
   tab.click("Flick")
   wait(1s)
   expect cap_places(tab) == opening + ["388 480"]
+}
+
+test "the dots are as long if there's a cap in the way, so they can end where the slide does" {
+  tab = open_game(opening_caps + [country(400, 600)], turns_taken: 2)
+  tab.type("Power", "20")
+  end = ["cx", "cy"].map(axis => tab.attribute(css(".guide-end"), axis)?.to_float()?.round())
+  expect end == [339.0, 600.0]
+  tab.click("Flick")
+  wait(2s)
+  expect cap_places(tab).last() == "339 600"
+  tab.click("House rules")
+  expect tab.has_text(
+    css("dialog"),
+    "The dots run half as far as the cap would go if it hit nothing.",
+  )
 }
 
 test "a turn can be taken with the keyboard alone" {

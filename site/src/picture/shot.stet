@@ -5,7 +5,7 @@ import ../rules/slide { Flick, Impact, cap_radius, reach_per_power }
 import ./bottle_cap { BottleCap, CapFace }
 import ./patches { pair }
 
-// The guide shows only the first half of a slide, so that the rest is left to the eye.
+// The guide runs half as far as the cap would go if it hit nothing, so its length shows the power.
 fn guide_for(game: Game, flick: Flick) -> List<Vector> {
   var slide = game.launch(flick) else return []
   slide.trace(reach_per_power * F64(flick.power) / 2.0)
