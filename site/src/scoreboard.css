@@ -76,6 +76,6 @@ p, h2 { margin: 0; }
 }
 
 @media (orientation: landscape) and (max-height: 500px) {
-  .scoreboard { grid-template: auto 1fr auto / 1fr; padding-bottom: 0.6rem; }
+  .scoreboard { grid-template: auto 1fr auto / 1fr; padding-block: 0.5rem 0.6rem; }
   .bulletin { grid-area: auto; height: auto; }
 }

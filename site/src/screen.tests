@@ -111,3 +111,15 @@ test "at any size of window, the longest news stays clear of everything round it
 
   expect crowded == [] and tab.texts(css(".news"))[0].size > 200
 }
+
+test "on a phone that's held sideways, there's a gap between the title and Town's plaque" {
+  set_time_limit(120s)
+  tab = open_game(opening_caps)
+  for (width, height) in [(568, 320), (667, 375), (800, 390), (932, 430)] {
+    tab.resize(width, height)
+
+    // The plaque has an outline of 3 pixels on its turn.
+    expect tab.bounding_box(css(".plaque.town")).y - 3.0
+      >= bottom(tab.bounding_box(css("h1"))) + 8.0
+  }
+}
