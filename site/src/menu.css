@@ -49,7 +49,8 @@ button > :global(svg) { grid-area: picture; width: 100%; height: auto; }
 }
 
 .won .points { background: var(--family); color: #fff; }
-.stranded .points { border-style: dashed; text-decoration: line-through; }
+.stranded .points { position: relative; border-style: dashed; background: #e6e0d4; }
+.points svg { position: absolute; top: -0.4rem; right: -0.5rem; width: 1rem; height: 1rem; }
 .stranded .name { color: var(--faint-ink); }
 
 @media (orientation: portrait), (max-width: 1000px), (max-height: 500px) {

@@ -1,5 +1,5 @@
 // The menu card, which says who has each dish. Pointing at one shows its route on the table.
-import ./picture/dishes { Thumbnail, verdict_class }
+import ./picture/dishes { Strike, Thumbnail, verdict_class }
 import ./play
 import ./pointing { point_at }
 import ./rules/survey { Verdict }
@@ -22,7 +22,12 @@ pub view Menu() {
             <Thumbnail dish={clause.dish}/>
             <span class="name">{clause.dish.label}</span>
             <span class="standing">{standing(clause.verdict)}</span>
-            <span class="points">"{clause.dish.points}"</span>
+            <span class="points">
+              "{clause.dish.points}"
+              if clause.verdict is :stranded(_) {
+                <svg viewBox="-25 -25 50 50" aria-hidden="true"><Strike/></svg>
+              }
+            </span>
           </button>
         </li>
       }

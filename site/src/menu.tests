@@ -1,4 +1,4 @@
-import test_tabs { css }
+import test_tabs { css, wait }
 import ./helpers { open_game, opening_caps, raid }
 import ./rules/cloth { town }
 
@@ -40,4 +40,14 @@ test "a route bends round a raider, by way of the caps on the flank" {
   expect tab.attribute(css(".route"), "points") == "60,600 180,400 650,300 1000,600"
   expect tab.attribute(css(".reach"), "cx") == "1000"
     and tab.attribute(css(".reach"), "cy") == "600"
+}
+
+test "each stranded number has a cross, on its flag and the menu card, that leaves it in full view" {
+  tab = open_game(raid, turns_taken: 2)
+  wait(1s)
+  expect tab.count(css(".menu .stranded .strike")) == 9 and tab.count(css(".menu .strike")) == 9
+  numbers = tab.bounding_boxes(css(".stranded .flag text"))
+  crosses = tab.bounding_boxes(css(".flag .strike"))
+  expect crosses.size == 9
+  for i, cross in crosses { expect not cross.overlaps(numbers[i]) }
 }

@@ -18,7 +18,9 @@
 .won .flag text { fill: #fff; }
 .pick { stroke: var(--ink); stroke-width: 6; stroke-linecap: round; }
 .foot { fill: #fffaf0; stroke: var(--ink); stroke-width: 4; }
-.strike { stroke: var(--family); stroke-width: 6; stroke-linecap: round; }
+.stranded .pennant { fill: #e6e0d4; }
+.strike { fill: var(--ink); stroke: #fffaf0; stroke-width: 3; }
+.strike path { stroke-width: 6.5; stroke-linecap: round; }
 
 /* It drops in rather than growing, since scaling text lays it out again on every frame. */
 @keyframes plant { from { translate: 0 -45px; opacity: 0.2; } }

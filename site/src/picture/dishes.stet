@@ -56,8 +56,13 @@ view Flag(points: Int, is_struck_out: Bool) {
     <path class="pick" d="M0 0V-82"/>
     <circle class="foot" r="7"/>
     <text x="28" y="-38">"{points}"</text>
-    if is_struck_out { <path class="strike" d="M8-36 48-70"/> }
+    if is_struck_out { <g transform="translate(70 -53)"><Strike/></g> }
   </g>
+}
+
+// It stands beside a number that doesn't count, since a line through so small a digit would hide it.
+pub view Strike() {
+  <g class="strike"><circle r="23"/><path d="M-9-9 9 9M9-9-9 9"/></g>
 }
 
 // A dish on a small map, where there's no room for a flag.
