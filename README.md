@@ -60,6 +60,8 @@ Where neither says, the page decides:
   its family, and stays put unless it's hit.
 - Caps come to rest clear of each other and of the plates. One that stops in a squeeze is nudged to
   the nearest place with room.
+- A stranded dish's number has a cross beside it, on its flag and the menu card.
+- A finger or a pen taps, if it moves less than the shortest drag that flicks. A mouse only points.
 - While caps slide, the scores, flags, stripes, routes and menu card follow the border that's drawn.
 - A cap's place is rounded to the millimeter, on a table of 2000 by 1200. From there on, the rules
   use only whole numbers and exact fractions.
@@ -127,7 +129,11 @@ These stop at the answers that are handed to the views.
 - That each table is fair and uncrowded, and that a flick does the same from either seat, to within
   2 mm of rounding.
 - That the older relatives usually beat the younger, and that the page plays the one you invited.
-- Dragging, touch, the keyboard, double clicks, saving, two tabs at once and small screens.
+- That every tab follows the saved game and none undoes a flick, with three tabs taking drawn steps.
+  Flicks at the same instant are tested by writing the second save by hand.
+- That Rematch waits for the treaty, and is out of line with Flick and *Read the treaty* at eleven
+  sizes of window.
+- Dragging, taps, the keyboard, double clicks, saving, the aiming dots and small screens.
 - That a flick makes a sound exactly if sound is on.
 
 The other sounds, and how any of them sound, are neither proved nor tested.
@@ -139,7 +145,7 @@ The other sounds, and how any of them sound, are neither proved nor tested.
 | rules/ | The game, with no vars or views. Read cloth, crossing, territory, survey and treaty, in that order, for the verdicts. Then slide, room, tee and game, for the turns. |
 | picture/ | The SVG drawings. |
 | ending/ | The treaty's wording and its parchment. |
-| play, aiming, opponent | The page's state: the game, a person's drag and the computer's turn. |
+| play, aiming, pointing, opponent | The page's state: the game and its save, a person's drag, the dish that's shown and the computer's turn. |
 | The rest | The views round the table, the news and the sounds. |
 
 The page uses Stet's look, icons and dialogs, and leaves these parts:
