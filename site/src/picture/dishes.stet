@@ -60,7 +60,8 @@ view Flag(points: Int, is_struck_out: Bool) {
   </g>
 }
 
-// It stands beside a number that doesn't count, since a line through so small a digit would hide it.
+// It stands beside a number that doesn't count, since a line through so small a digit would hide
+// it.
 pub view Strike() {
   <g class="strike"><circle r="23"/><path d="M-9-9 9 9M9-9-9 9"/></g>
 }

@@ -55,7 +55,12 @@ pub view Scene(
         <Route plate={dinner.plates[Int(dish)]} survey={survey}/>
       }
       for plate in dinner.plates {
-        <PlacedDish plate={plate} verdict={treaty.verdict(plate.dish)} on.point={on.point(value)} on.press={on.press(plate.dish)}/>
+        <PlacedDish
+          plate={plate}
+          verdict={treaty.verdict(plate.dish)}
+          on.point={on.point(value)}
+          on.press={on.press(plate.dish)}
+        />
       }
       <g class="caps">
         for i, cap in survey.caps key i { <BottleCap cap={cap}/> }
