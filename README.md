@@ -10,6 +10,10 @@ two sliders, for a keyboard. Point at a dish, or tap it, to see its way home. Yo
 Norbert, and *New dinner* offers an easier relative, a harder one, or a second player on the same
 screen.
 
+**For a match,** choose *A weekend* (two dinners) or *The holidays* (four) under *New dinner*. Each
+table is played twice, so each family has the last cap on it once, and the higher total takes the
+match. A dish that nobody wins comes back as a leftover, worth a point more.
+
 It's a page of HTML and SVG with no server, written in Stet. Stet's pages are experimental, and this
 one has been tried only in Chromium. It needs Node 22.15 or later to build.
 
@@ -28,9 +32,9 @@ From [the brief](SPEC.md):
 
 From the owner, since then:
 
-4. No tab can undo a flick that has been saved, and only Rematch and *New dinner* replace a game. The
-   one limit is that a browser has no lock on its storage. So if two tabs flick within a few
-   milliseconds of each other, one flick stands, and both end up showing it.
+4. No tab can undo a flick that has been saved, and only Rematch and *New dinner* replace a game or a
+   match. The one limit is that a browser has no lock on its storage. So if two tabs flick within a
+   few milliseconds of each other, one flick stands, and both end up showing it.
 5. Rematch never clears a game whose treaty that tab hasn't shown. It's offered only once the treaty
    has come out there, by itself or by *Read the treaty*, and that starts over after a reload. A
    double click, a double tap or a repeated Enter on Flick or *Read the treaty* never starts one.
@@ -45,9 +49,36 @@ From the owner, since then:
    tap elsewhere on the table, the next flick or a new game. A drag that starts on a dish still flicks.
 10. The treaty's buttons stay in view while its text and map scroll.
 
+And for matches:
+
+11. *New dinner* asks how long, with any opponent, and offers the current length first. One dinner has
+    no standings or leftovers, and is what a first visit or a save from before matches opens as.
+12. Town opens a new match, and the families take turns to open its dinners. The second dinner is on
+    the first one's table, the third on a fresh one, and the fourth on the third's. Each starts with
+    just the seats' caps, and six each to flick.
+13. A dish is worth its usual points, plus one for each dinner in a row, just before this one in the
+    match, that left it stranded or neutral. Only a won dish scores. The flags, menu card, scores,
+    stranded points, treaty and computer all use this dinner's worths. The flags and menu card mark a
+    leftover, and the treaty notes its worth. Plates keep their size. Nothing carries into another match.
+14. A family's total is the sum of its scores in this match's signed treaties, each counted exactly
+    once. A dinner joins the totals when its last cap stops, and no sooner. The page shows which dinner
+    this is and both totals, apart from the live scores, and without pushing the table off a phone.
+15. Each treaty has the standings: a row for each finished dinner, and the totals. Until the match
+    ends, *Next dinner* takes Rematch's place, under all of Rematch's rules. *New dinner* warns before
+    it clears an unfinished match, even between dinners.
+16. The higher total takes the match, and equal totals leave honors even. The last treaty and the page
+    announce that apart from the dinner's own result. Rematch starts a match of the same length and
+    opponent on a fresh table, opened by the family that didn't open the last match.
+17. A signed treaty never changes, and any earlier one of this match can be reread, and copied, at any
+    time. That changes nothing in play, offers neither *Next dinner* nor Rematch, and doesn't count as
+    having shown the current treaty.
+18. The whole match is saved, and every tab follows it. *Next dinner* moves on by one dinner, however
+    many tabs press it.
+
 Where neither says, the page decides:
 
-- A dish goes by the center of its plate, and is worth 1, 2, 3 or 5 points. The higher total wins.
+- A dish goes by the center of its plate, and is usually worth 1, 2, 3 or 5 points. The higher score
+  wins the dinner.
 - A seat is one spot, the gold coaster. It can be taken or tied like any other, and then all of that
   family's dishes are stranded.
 - Any gap joins two pieces of territory, however thin, even under a plate. A tied point doesn't.
