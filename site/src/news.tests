@@ -1,10 +1,13 @@
 import ./rules/cloth { Cap, country, town }
 import ./rules/dinner { plain_dinner }
+import ./rules/leftovers { Leftovers }
 import ./rules/survey { Survey }
 
 const seats: List<Cap> = [town(60, 600), country(1940, 600)]
 
-fn treaty_with(others: List<Cap>) -> Treaty { Treaty(plain_dinner(), Survey(seats + others)) }
+fn treaty_with(others: List<Cap>) -> Treaty {
+  Treaty(plain_dinner(), Survey(seats + others), Leftovers())
+}
 
 test "the news names what was taken, and who minds" {
   expect news_of(treaty_with([]), treaty_with([town(300, 600)]), []) == News {

@@ -26,7 +26,7 @@ task take_turn {
   await sleep(1200ms)
   while not plan.is_ready() {
     for _ in 0..ideas_per_frame {
-      if not plan.is_ready() { plan.think(play.game) }
+      if not plan.is_ready() { plan.think(play.game, play.leftovers) }
     }
 
     _ = await Window.next_frame()

@@ -6,6 +6,7 @@ import ./rules/cloth { Family }
 import ./rules/computer { Relative }
 import ./rules/dinner { Dinner }
 import ./rules/game { Game }
+import ./rules/leftovers { Leftovers }
 import ./rules/slide { Flick, Impact, Slide, step_seconds }
 import ./rules/survey { Survey }
 import ./rules/treaty { Treaty }
@@ -36,7 +37,8 @@ pub var news: News? = none
 
 live caps = if @slide is some(slide) { slide.caps() } else { @game.caps }
 pub live survey = Survey(@caps)
-pub live treaty = Treaty(@game.dinner, @survey)
+pub live leftovers = Leftovers()
+pub live treaty = Treaty(@game.dinner, @survey, @leftovers)
 
 // Nobody has the turn while caps are sliding.
 pub live turn = if @slide is none { @game.turn() } else { none }
@@ -51,13 +53,13 @@ pub action shoot(flick: Flick) {
   // If the game has moved on, this flick was aimed at a table that's gone.
   if catch_up() { return }
   moving = @game.launch(flick) else return
-  before = @game.treaty()
+  before = @game.treaty(@leftovers)
   @game.play(flick)
   save()
   @news = none
   sound.flick()
   await act_out(moving)
-  @news = news_of(before, @game.treaty(), @impacts.filter_map(impact => impact.fallen()))
+  @news = news_of(before, @game.treaty(@leftovers), @impacts.filter_map(impact => impact.fallen()))
   if @news?.is_cut == true { sound.gasp() }
 }
 

@@ -4,6 +4,7 @@ import json { Json }
 import random { Rng }
 import ./cloth { Family }
 import ./game { Game }
+import ./leftovers { Leftovers }
 import ./slide { Flick, widest_angle }
 
 // `wobble` is the usual error in the angle, in tenths of a degree.
@@ -25,14 +26,14 @@ pub fn Plan.new(relative: Relative, seed: Int) -> Plan { Plan { relative, rng: r
 pub fn Plan.is_ready(self) -> Bool { @tried >= @relative.ideas }
 
 // Weighs one more idea. The last quarter of them are small changes to the best so far.
-pub fn Plan.think(edit self, game: Game) {
+pub fn Plan.think(edit self, game: Game, leftovers: Leftovers) {
   flick = if @best is some(best) and @tried * 4 >= @relative.ideas * 3 {
     shaken(best.flick, 25.0, edit @rng)
   } else {
     Flick { angle: @rng.between(-600, 600), power: @rng.between(5, 100) }
   }
 
-  merit = merit_of(flick, game)
+  merit = merit_of(flick, game, leftovers)
   if merit > (@best?.merit else -F64.infinity()) { @best = Idea { flick, merit } }
   @tried += 1
 }
@@ -52,11 +53,11 @@ fn shaken(flick: Flick, wobble: F64, edit rng: Rng) -> Flick {
 }
 
 // The lead in points after this flick. Until the end, caps on the table count for something too.
-fn merit_of(flick: Flick, game: Game) -> F64 {
+fn merit_of(flick: Flick, game: Game, leftovers: Leftovers) -> F64 {
   family = game.turn() else return 0.0
   var imagined = copy game
   imagined.play(flick)
-  treaty = imagined.treaty()
+  treaty = imagined.treaty(leftovers)
   lead = treaty.score(family) - treaty.score(family.rival())
   if imagined.turn() is none { return F64(lead) }
 

@@ -1,8 +1,10 @@
+import ./cloth { Cap, country, town }
 import ./dinner { Dinner, plain_dinner }
+import ./game { plain_game }
 
 fn choose(relative: Relative, game: Game, seed: Int) -> Flick {
   var plan = Plan(relative, seed)
-  while not plan.is_ready() { plan.think(game) }
+  while not plan.is_ready() { plan.think(game, Leftovers()) }
   plan.flick()
 }
 
@@ -16,7 +18,7 @@ fn wins_in_ten(player: Relative, opponent: Relative) -> Int {
       game.play(choose(relative, game, seed * 100 + game.turns_taken))
     }
 
-    if game.treaty().winner() == Family.town { wins += 1 }
+    if game.treaty(Leftovers()).winner() == Family.town { wins += 1 }
   }
 
   wins
@@ -31,5 +33,19 @@ test "the elders usually beat the young" {
 test "Agatha opens by taking the lead, from either seat" (family: Family) {
   var game = Game(plain_dinner(), family)
   game.play(choose(:agatha, game, 1))
-  expect game.treaty().winner() == family
+  expect game.treaty(Leftovers()).winner() == family
+}
+
+test "the computer would rather win the eggs than the peas, until the peas are worth more" {
+  seats: List<Cap> = [town(60, 600), country(1940, 600)]
+  game = plain_game(seats + [town(1400, 900)], 11)
+  (for_peas, for_eggs) = (Flick { angle: -260, power: 15 }, Flick { angle: -460, power: 10 })
+
+  // A dish that's taken from Town moves the lead by twice its worth.
+  expect merit_of(for_eggs, game, Leftovers()) - merit_of(for_peas, game, Leftovers()) == 2.0
+
+  raid = plain_game(seats + [town(1000, 400), country(400, 600)], 12)
+  var leftovers = Leftovers()
+  for _ in 0..3 { leftovers = raid.treaty(leftovers).leftovers() }
+  expect merit_of(for_peas, game, leftovers) - merit_of(for_eggs, game, leftovers) == 4.0
 }

@@ -1,7 +1,8 @@
 // One dinner, from the first flick to the last.
 import json { Json }
 import ./cloth { Cap, Family, cap_count }
-import ./dinner { Dinner }
+import ./dinner { Dinner, Dish }
+import ./leftovers { Leftovers }
 import ./room { are_apart }
 import ./slide { Flick, Slide, falls, was_hit }
 import ./survey { Survey, is_just }
@@ -119,10 +120,11 @@ pub fn Game.play(edit self, flick: Flick) {
 }
 
 // The treaty that would be signed if the game ended now.
-pub fn Game.treaty(self) -> Treaty {
+pub fn Game.treaty(self, leftovers: Leftovers) -> Treaty {
   claim every plate in @dinner.plates { is_just(result.verdict(plate.dish), plate.at, @caps) }
+  claim every dish: Dish { result.clause(dish).extra == leftovers.extra(dish) }
 
-  Treaty(@dinner, Survey(@caps))
+  Treaty(@dinner, Survey(@caps), leftovers)
 }
 
 proof fn no_more_than_both_counts(caps: [Cap]) {

@@ -19,11 +19,11 @@ test "the families take six turns each, and then nothing more happens" (opener: 
 
 test "a cap that falls off uses up the turn, and holds nothing" {
   var game = Game(plain_dinner(), :town)
-  opening = game.treaty()
+  opening = game.treaty(Leftovers())
   game.play(Flick { angle: 850, power: 100 })
   expect game.caps == [town(60, 600), country(1940, 600)]
   expect game.caps_left(:town) == 5 and game.turn() == Family.country
-  expect game.treaty() == opening
+  expect game.treaty(Leftovers()) == opening
 }
 
 test "the next cap waits beside one that has stopped on the tee" {
@@ -123,7 +123,7 @@ test "a flick does the same from either seat" (seed: Int, opener: Family) {
   while game.next_cap() is some(waiting) {
     var swapped = Game { ..game, opener: opener.rival(), caps: game.caps.map(from_other_end) }
     expect swapped.next_cap() == from_other_end(waiting)
-    expect swapped.treaty().score(:town) == game.treaty().score(:country)
+    expect swapped.treaty(Leftovers()).score(:town) == game.treaty(Leftovers()).score(:country)
 
     flick = Flick { angle: rng.between(-600, 600), power: rng.between(1, hardest) }
     game.play(flick)
@@ -135,4 +135,9 @@ test "a flick does the same from either seat" (seed: Int, opener: Family) {
       expect swapped.caps[i].at.squared_distance(from_other_end(cap).at) <= 2 * 2
     }
   }
+}
+
+// A game on the plain table, for other tests.
+pub fn plain_game(caps: List<Cap>, turns_taken: Size, opener: Family = :town) -> Game {
+  Game { dinner: plain_dinner(), opener, caps, turns_taken }
 }

@@ -1,9 +1,16 @@
 // Who gets what. The page draws up a treaty after every move of a cap, and signs the last one.
 import ./cloth { Cap, Family }
 import ./dinner { Dinner, Dish, Plate }
+import ./leftovers { Leftovers }
 import ./survey { Survey, Verdict, is_just }
 
-pub data Clause { key dish: Dish, verdict: Verdict }
+// `extra` is what the dish has gained as a leftover.
+pub data Clause { key dish: Dish, verdict: Verdict, extra: Size }
+
+// What the dish is worth at this dinner.
+pub fn Clause.points(self) -> Int { @dish.points + @extra }
+
+pub fn Clause.is_leftover(self) -> Bool { @extra > 0 }
 
 // The dishes that share a verdict.
 pub data Article { key verdict: Verdict, dishes: List<Dish> }
@@ -11,24 +18,45 @@ pub data Article { key verdict: Verdict, dishes: List<Dish> }
 pub type Treaty { pub readonly clauses: List<Clause> }
   claim @clauses.map(clause => clause.dish) == Dish.all
 
-pub fn Treaty.new(dinner: Dinner, survey: Survey) -> Treaty {
+pub fn Treaty.new(dinner: Dinner, survey: Survey, leftovers: Leftovers) -> Treaty {
   claim every i, plate in dinner.plates {
     result.clauses[i].dish == plate.dish
       and is_just(result.clauses[i].verdict, plate.at, survey.caps)
+      and result.clauses[i].extra == leftovers.extra(plate.dish)
   }
 
   Treaty {
     clauses: dinner.plates.map(plate => Clause {
       dish: plate.dish,
       verdict: survey.verdict(plate.at),
+      extra: leftovers.extra(plate.dish),
     }),
   }
 }
 
-pub fn Treaty.verdict(self, dish: Dish) -> Verdict {
-  claim @clauses.has(Clause { dish, verdict: result })
+pub fn Treaty.clause(self, dish: Dish) -> Clause {
+  claim @clauses.has(result) and result.dish == dish
 
-  @clauses[Int(dish)].verdict
+  @clauses[Int(dish)]
+}
+
+pub fn Treaty.verdict(self, dish: Dish) -> Verdict {
+  claim any clause in @clauses { clause.dish == dish and clause.verdict == result }
+
+  @clause(dish).verdict
+}
+
+// What this dinner leaves for the next.
+pub fn Treaty.leftovers(self) -> Leftovers {
+  claim every dish: Dish {
+    result.extra(dish) == if @verdict(dish) is :won(_) { 0 } else { @clause(dish).extra + 1 }
+  }
+
+  Leftovers.worth(@clauses.map(clause => if clause.verdict is :won(_) {
+    0
+  } else {
+    clause.extra + 1
+  }))
 }
 
 pub fn Treaty.dishes(self, verdict: Verdict) -> List<Dish> {
@@ -61,12 +89,12 @@ pub fn Treaty.articles(self) -> List<Article> {
 
 // What the dishes with this verdict are worth.
 pub fn Treaty.worth(self, verdict: Verdict) -> Int {
-  @clauses.sum(clause => if clause.verdict == verdict { clause.dish.points } else { 0 })
+  @clauses.sum(clause => if clause.verdict == verdict { clause.points() } else { 0 })
 }
 
 pub fn Treaty.score(self, family: Family) -> Int {
   claim result
-    == @clauses.filter(clause => clause.verdict == :won(family)).sum(clause => clause.dish.points)
+    == @clauses.filter(clause => clause.verdict == :won(family)).sum(clause => clause.points())
 
   @worth(:won(family))
 }
@@ -85,7 +113,7 @@ pub proof fn points_add_up(treaty: Treaty) {
   spec unscored =
     treaty.worth(:stranded(:town)) + treaty.worth(:stranded(:country)) + treaty.worth(:neutral)
   claim treaty.score(:town) + treaty.score(:country) + unscored
-    == treaty.clauses.sum(clause => clause.dish.points)
+    == treaty.clauses.sum(clause => clause.points())
 
   clauses_add_up(treaty.clauses)
 }
@@ -96,11 +124,11 @@ proof fn clauses_add_up(clauses: [Clause]) {
       + worth(clauses, :stranded(:town))
       + worth(clauses, :stranded(:country))
       + worth(clauses, :neutral)
-    == clauses.sum(clause => clause.dish.points)
+    == clauses.sum(clause => clause.points())
 
   if clauses.size > 0 { clauses_add_up(clauses[..clauses.size - 1]) }
 }
 
 spec fn worth(clauses: [Clause], verdict: Verdict) -> Int {
-  clauses.sum(clause => if clause.verdict == verdict { clause.dish.points } else { 0 })
+  clauses.sum(clause => if clause.verdict == verdict { clause.points() } else { 0 })
 }

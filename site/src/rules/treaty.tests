@@ -1,7 +1,9 @@
 import ./cloth { country, town }
 import ./dinner { plain_dinner }
 
-fn treaty_for(caps: List<Cap>) -> Treaty { Treaty(plain_dinner(), Survey(caps)) }
+fn treaty_for(caps: List<Cap>, leftovers: Leftovers = Leftovers()) -> Treaty {
+  Treaty(plain_dinner(), Survey(caps), leftovers)
+}
 
 test "the opening is a draw, with the turkey exactly on the border" {
   treaty = treaty_for([town(60, 600), country(1940, 600)])
@@ -27,4 +29,15 @@ test "stranded dishes are listed, and score for nobody" {
 
 test "with no caps left on the table, everything is neutral" {
   expect treaty_for([]).dishes(:neutral) == Dish.all
+}
+
+test "a dish gains a point each time that it's left, and is back to its usual worth once it's won" {
+  seats: List<Cap> = [town(60, 600), country(1940, 600)]
+  second = treaty_for(seats, leftovers: treaty_for([]).leftovers())
+  expect second.clauses.map(clause => clause.points()) == [6, 4, 4, 3, 3, 3, 3, 2, 2, 2, 2]
+  expect second.score(:town) == 14 and second.worth(:neutral) == 6
+
+  third = treaty_for(seats + [town(300, 600)], leftovers: second.leftovers())
+  expect third.clauses.map(clause => clause.points()) == [7, 3, 3, 2, 2, 2, 2, 1, 1, 1, 1]
+  expect third.score(:town) == 17 and third.leftovers() == Leftovers()
 }
