@@ -1,0 +1,110 @@
+// A match of one or more dinners, which the code calls a series since `match` is a keyword. It
+// keeps only the games. Worths, treaties and totals are worked out from those, so none is counted
+// twice.
+import json { Json }
+import ./cloth { Family }
+import ./dinner { Dinner }
+import ./game { Game }
+import ./leftovers { Leftovers }
+import ./slide { Flick }
+import ./standings { Standings }
+import ./treaty { Treaty }
+
+pub table Length | label: Str     | dinners: Int {
+  one_dinner     | "One dinner"   | 1
+  weekend        | "A weekend"    | 2
+  holidays       | "The holidays" | 4
+}
+
+pub Length is Json
+
+// `game` is the dinner that's on the table. It stays there after its last cap, until the next
+// begins.
+pub type Series {
+  pub readonly length: Length,
+  pub readonly earlier: List<Game>,
+  pub readonly game: Game,
+}
+  claim @earlier.size < @length.dinners
+  claim every game in @earlier { game.turn() is none }
+
+pub fn Series.new(length: Length, take dinner: Dinner) -> Series {
+  claim result.length == length and result.earlier.is_empty() and result.game == Game(dinner, :town)
+
+  Series { length, earlier: [], game: Game(dinner, :town) }
+}
+
+// Puts a saved match together again. It's none if it has too many dinners, or skips the end of one.
+pub fn Series.restore(length: Length, take earlier: List<Game>, take game: Game) -> Series? {
+  if earlier.size >= length.dinners or earlier.any(past => past.turn() is not none) { return none }
+  Series { length, earlier, game }
+}
+
+// A single dinner isn't shown as a match.
+pub fn Series.is_match(self) -> Bool { @length != :one_dinner }
+
+// Which dinner is on the table, counting from 1.
+pub fn Series.number(self) -> Int { @earlier.size + 1 }
+
+pub fn Series.is_at_last_dinner(self) -> Bool { @number() == @length.dinners }
+
+pub fn Series.play(edit self, flick: Flick) {
+  claim @length == old @length and @earlier == old @earlier
+  claim if (old @game).turn() is none { identical(self, old self) }
+
+  @game.play(flick)
+}
+
+// It does nothing during a dinner, or after the last. Each table is played twice, so that each
+// family has the last cap on it once.
+pub fn Series.next_dinner(self, fresh: Dinner) -> Series {
+  claim if @game.turn() is none and @earlier.size + 1 < @length.dinners {
+    result.length == @length
+      and result.earlier == @earlier + [@game]
+      and result.game.opener != @game.opener
+      and result.game == Game(result.game.dinner, result.game.opener)
+      and result.game.dinner == if result.number() == 3 { fresh } else { @game.dinner }
+  } else {
+    result == self
+  }
+
+  if @game.turn() is not none or @is_at_last_dinner() { return self }
+  dinner = if @number() % 2 == 0 { fresh } else { @game.dinner }
+  Series { length: @length, earlier: @earlier + [@game], game: @game.rematch(dinner) }
+}
+
+// The family that opened the first dinner.
+pub fn Series.opener(self) -> Family { @earlier.first()?.opener else @game.opener }
+
+pub fn Series.rematch(self, take fresh: Dinner) -> Series {
+  claim result.length == @length and result.earlier.is_empty()
+  claim result.game.opener != (@earlier + [@game])[0].opener
+  claim result.game == Game(fresh, result.game.opener)
+
+  Series { length: @length, earlier: [], game: Game(fresh, @opener().rival()) }
+}
+
+// The treaty of each of these dinners, which starts with what the one before it left.
+fn treaties_of(games: [Game]) -> List<Treaty> {
+  var treaties = List<Treaty>()
+  for game in games { treaties.push(game.treaty(left_by(treaties))) }
+  treaties
+}
+
+fn left_by(treaties: [Treaty]) -> Leftovers { treaties.last()?.leftovers() else Leftovers() }
+
+// The leftovers that are on the table now.
+pub fn Series.leftovers(self) -> Leftovers { left_by(treaties_of(@earlier)) }
+
+// The treaty that would be signed if this dinner ended now.
+pub fn Series.treaty(self) -> Treaty { @game.treaty(@leftovers()) }
+
+// The standings as they were when this dinner began.
+pub fn Series.earlier_standings(self) -> Standings { Standings { treaties: treaties_of(@earlier) } }
+
+// These count the dinner that's on the table, once its last cap has been flicked.
+pub fn Series.standings(self) -> Standings {
+  var standings = @earlier_standings()
+  if @game.turn() is none { standings.treaties.push(@treaty()) }
+  standings
+}
