@@ -68,7 +68,7 @@ pub fn cancel() { @drag = none }
 // A drag doesn't outlast its turn, or a turn of the screen. Nor does it outlast the window's focus,
 // since a button that's let go in another window is never reported.
 task drop_stale_drags {
-  restart on play.game, screen.is_upright
+  restart on play.series, screen.is_upright
 
   loop {
     cancel()

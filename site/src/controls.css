@@ -9,8 +9,9 @@
   font-size: 0.9rem;
 }
 
-/* Rematch has a place kept for it at the left, where neither Flick nor Read the treaty has been. */
+/* Rematch or Next dinner has a place kept for it at the left, where neither Flick nor Read the treaty has been. */
 .afters { grid-area: controls; display: grid; grid-template-columns: minmax(7rem, 1fr) auto 1fr; justify-items: end; gap: 0.6rem; }
+.afters .primary { min-width: 6.3rem; padding-inline: 0.7rem; }
 .afters .read { grid-column: 2; }
 
 .reading { font-variant-numeric: tabular-nums; white-space: nowrap; color: #cfc8b2; }

@@ -8,7 +8,7 @@ pub view Controls() {
   if play.is_over {
     <div class="afters">
       if parchment.has_been_shown {
-        <button class="primary" on.click={play.rematch()}>"Rematch"</button>
+        <button class="primary" on.click={play.move_on()}>{parchment.way_on}</button>
       }
       <button class="read" on.click={parchment.unroll()}>"Read the treaty"</button>
     </div>

@@ -3,6 +3,7 @@ import test_tabs { BrowserTab, becomes_true, css, open_tab }
 import ./rules/cloth { Cap, country, town }
 import ./rules/computer { Relative }
 import ./rules/dinner { Dish, plain_dinner }
+import ./rules/series { Finish, Length, Series, plain_series }
 
 // Where the caps on the table are drawn, such as "60 600", from the oldest to the newest.
 pub fn cap_places(tab: BrowserTab) -> List<Text> {
@@ -42,6 +43,34 @@ pub fn open_saved(caps: List<Cap>, turns_taken: Int, guest: Relative? = none) ->
   tab
 }
 
+pub fn save_of(series: Series, guest: Relative? = none) -> Text {
+  json.fill(
+    `{"game": ?, "opponent": ?, "length": ?, "earlier": ?}`,
+    series.game,
+    guest,
+    series.length,
+    series.earlier,
+  )
+}
+
+// Opens the page on a match, with the last of these dinners on the table.
+pub fn open_match(
+  length: Length,
+  finishes: [Finish],
+  turns_taken: Size = 12,
+  guest: Relative? = none,
+) -> BrowserTab {
+  tab = open_tab("/")
+  tab.store(
+    :local,
+    "dinner",
+    save_of(plain_series(length, finishes, turns_taken: turns_taken), guest: guest),
+  )
+  tab.store(:local, "sound", "false")
+  tab.reload()
+  tab
+}
+
 // Country's raider has cut Town's forward cap off from its seat, and is cut off itself.
 pub const raid: List<Cap> = [town(60, 600), country(1940, 600), town(1000, 400), country(400, 600)]
 
@@ -69,6 +98,11 @@ pub fn invite(tab: BrowserTab, name: Str) {
 pub fn start_rematch(tab: BrowserTab) {
   tab.click("Read the treaty")
   tab.click(css("dialog button", text: "Rematch"))
+}
+
+pub fn start_next_dinner(tab: BrowserTab) {
+  tab.click("Read the treaty")
+  tab.click(css("dialog button", text: "Next dinner"))
 }
 
 // Where each dish stands.

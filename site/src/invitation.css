@@ -1,4 +1,5 @@
 .guests { display: grid; gap: 0.4rem; }
+.lengths { display: grid; grid-template-columns: repeat(3, minmax(0, 1fr)); gap: 0.4rem; }
 
 label {
   display: flex;
@@ -9,6 +10,9 @@ label {
   border-radius: 0.5rem;
   cursor: pointer;
 }
+
+.lengths label { flex-direction: column; gap: 0.3rem; padding-inline: 0.2rem; text-align: center; }
+.lengths b { font-size: min(1.1rem, 4.2vw); }
 
 label:has(:checked) { border-color: #8a6420; background: #f3e4bd; }
 b { display: block; font: 700 1.1rem var(--font-heading); }

@@ -1,7 +1,8 @@
-// Choosing who sits opposite for a new game.
+// Choosing who sits opposite for a new game, and for how long.
 import widgets/dialog
 import ./play
 import ./rules/computer { Relative }
+import ./rules/series { Length }
 
 table reputation(guest: Relative?) -> Str {
   some(:pip)     => "Easy. Aged six, and mostly here for the noise."
@@ -10,15 +11,22 @@ table reputation(guest: Relative?) -> Str {
   none           => "Two players, taking turns on this screen."
 }
 
+table stay(length: Length) -> Str {
+  :one_dinner => "And home."
+  :weekend    => "Two dinners."
+  :holidays   => "Four dinners."
+}
+
 const guests: List<Relative?> = [Relative.pip, Relative.norbert, Relative.agatha, none]
 
 pub view Invitation(on.close) {
   var chosen = play.opponent
+  var chosen_length = play.series.length
 
   <dialog.Dialog class="card-of-paper light" aria-label="New dinner" on.close={on.close()}>
     <form
       on.submit={
-        play.new_dinner(@chosen)
+        play.new_dinner(@chosen, @chosen_length)
         on.close()
       }
     >
@@ -38,7 +46,25 @@ pub view Invitation(on.close) {
           </label>
         }
       </div>
-      if play.game.turns_taken > 0 and not play.is_over {
+      <h2>"And for how long?"</h2>
+      <div class="lengths" role="radiogroup" aria-label="Length">
+        for length in Length.all {
+          <label>
+            <input
+              type="radio"
+              name="length"
+              checked={@chosen_length == length}
+              on.change={@chosen_length = length}
+            />
+            <span><b>{length.label}</b><small>{stay(length)}</small></span>
+          </label>
+        }
+      </div>
+      if play.series.is_match() and not play.is_match_over {
+        <p class="caution">
+          "This match isn’t finished. It will be cleared away, treaties and all."
+        </p>
+      } else if play.game.turns_taken > 0 and not play.is_over {
         <p class="caution">"The game that’s on the table will be cleared away."</p>
       }
       <footer>

@@ -14,7 +14,7 @@ pub var aim: Flick? = none
 
 task take_turn {
   run while play.is_computers_turn
-  restart on play.game, play.opponent
+  restart on play.series, play.opponent
 
   @aim = none
 

@@ -1,4 +1,4 @@
-// The game that's on the table.
+// The match that's being played, and the game that's on the table.
 import json { Json }
 import storage
 import ./news { News, news_of }
@@ -6,28 +6,37 @@ import ./rules/cloth { Family }
 import ./rules/computer { Relative }
 import ./rules/dinner { Dinner }
 import ./rules/game { Game }
-import ./rules/leftovers { Leftovers }
+import ./rules/series { Length, Series }
 import ./rules/slide { Flick, Impact, Slide, step_seconds }
 import ./rules/survey { Survey }
 import ./rules/treaty { Treaty }
 import ./sound
 
-// The one game that every tab follows.
-data Saved is Json { game: Game? = none, opponent: Relative? = none }
+// The one match that every tab follows. A save from before there were matches is of one dinner.
+data Saved is Json {
+  game: Game? = none,
+  opponent: Relative? = none,
+  length: Length = :one_dinner,
+  earlier: List<Game> = [],
+}
+
+fn Saved.series(self) -> Series? { Series.restore(@length, @earlier, try @game) }
 
 const save_key = "dinner"
 
 live saved = storage.slot(save_key, Saved { opponent: :norbert })
 
-// What this tab last read or saved. If the browser can't save, `game` goes on ahead of it.
+// What this tab last read or saved. If the browser can't save, `series` goes on ahead of it.
 var last_known = @saved.value
 
-pub var game = @saved.value.game else fresh_game()
+pub var series = @saved.value.series() else Series(:one_dinner, fresh_table())
+pub live game = @series.game
+pub live leftovers = @series.leftovers()
 
 // Who the computer plays for Country, or none if two people are playing.
 pub var opponent = @saved.value.opponent
 
-// A flick is settled in `game` at once, and this then acts it out.
+// A flick is settled in `series` at once, and this then acts it out.
 var slide: Slide? = none
 
 // What the latest flick has hit so far.
@@ -37,7 +46,6 @@ pub var news: News? = none
 
 live caps = if @slide is some(slide) { slide.caps() } else { @game.caps }
 pub live survey = Survey(@caps)
-pub live leftovers = Leftovers()
 pub live treaty = Treaty(@game.dinner, @survey, @leftovers)
 
 // Nobody has the turn while caps are sliding.
@@ -46,6 +54,7 @@ pub live turn = if @slide is none { @game.turn() } else { none }
 pub live is_computers_turn = @turn == Family.country and @opponent is not none
 pub live is_persons_turn = @turn is not none and not @is_computers_turn
 pub live is_over = @slide is none and @game.turn() is none
+pub live is_match_over = @is_over and @series.is_at_last_dinner()
 
 pub action shoot(flick: Flick) {
   skip if running
@@ -53,13 +62,13 @@ pub action shoot(flick: Flick) {
   // If the game has moved on, this flick was aimed at a table that's gone.
   if catch_up() { return }
   moving = @game.launch(flick) else return
-  before = @game.treaty(@leftovers)
-  @game.play(flick)
+  before = @series.treaty()
+  @series.play(flick)
   save()
   @news = none
   sound.flick()
   await act_out(moving)
-  @news = news_of(before, @game.treaty(@leftovers), @impacts.filter_map(impact => impact.fallen()))
+  @news = news_of(before, @series.treaty(), @impacts.filter_map(impact => impact.fallen()))
   if @news?.is_cut == true { sound.gasp() }
 }
 
@@ -90,38 +99,46 @@ fn act_out(take moving: Slide) {
   @slide = none
 }
 
-pub fn rematch() {
-  if catch_up() { return }
-  show(@game.rematch(fresh_table()), @opponent)
+// Goes on from a finished dinner to the next, or after the last to a rematch.
+pub fn move_on() {
+  if catch_up() or not @is_over { return }
+  fresh = fresh_table()
+  show(if @is_match_over { @series.rematch(fresh) } else { @series.next_dinner(fresh) }, @opponent)
   save()
 }
 
-pub fn new_dinner(guest: Relative?) {
-  show(fresh_game(), guest)
+pub fn new_dinner(guest: Relative?, length: Length) {
+  show(Series(length, fresh_table()), guest)
   save()
 }
 
-fn show(take next: Game, guest: Relative?) {
+fn show(take next: Series, guest: Relative?) {
   shoot.stop()
-  (@game, @opponent) = (next, guest)
+  (@series, @opponent) = (next, guest)
   (@slide, @impacts, @news) = (none, [], none)
 }
 
 fn fresh_table() -> Dinner { Dinner.lay(Random.below(1_000_000)) }
-fn fresh_game() -> Game { Game(fresh_table(), :town) }
 
 fn save() {
-  @saved.set(Saved { game: @game, opponent: @opponent })
+  @saved.set(Saved {
+    game: @game,
+    opponent: @opponent,
+    length: @series.length,
+    earlier: @series.earlier,
+  })
+
   if not @saved.has_failed { @last_known = @saved.value }
 }
 
-// Shows the game that another tab has saved, and returns false if there's nothing new. It reads the
-// storage itself, since a slot can miss a save, and takes no more once one of its own has failed.
+// Shows the match that another tab has saved, and returns false if there's nothing new. It reads
+// the storage itself, since a slot can miss a save, and takes no more once one of its own has
+// failed.
 fn catch_up() -> Bool {
   text = Storage.get(:local, save_key) else return false
   latest = json.try_decode<Saved>(text) else return false
   if latest == @last_known { return false }
-  show(latest.game else return false, latest.opponent)
+  show(latest.series() else return false, latest.opponent)
   @last_known = latest
   true
 }

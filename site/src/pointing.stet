@@ -44,7 +44,7 @@ pub fn release(event: PointerEvent) {
 }
 
 task forget_old_taps {
-  restart on play.game
+  restart on play.series
 
   @tapped = none
 }

@@ -1,6 +1,6 @@
 // Rematch clears the result for good, so nobody should be able to press it by accident.
 import test_tabs { BoundingBox, BrowserTab, css, open_tab, wait }
-import ./helpers { cap_places, flick, hands, open_game, opening, opening_caps, raid }
+import ./helpers { cap_places, flick, hands, open_game, open_match, opening, opening_caps, raid }
 
 with test_tabs
 
@@ -74,9 +74,15 @@ fn are_in_line(a: BoundingBox, b: BoundingBox) -> Bool {
   a.x < b.x + b.width and b.x < a.x + a.width
 }
 
-test "at any size of window, no Rematch is in line with where Flick or Read the treaty was" {
+test "at any size of window, no Rematch or Next dinner is in line with Flick or Read the treaty" {
   set_time_limit(120s)
-  playing = open_game(raid, turns_taken: 11)
+  way_on = each("Rematch", "Next dinner")
+  playing = if way_on == "Rematch" {
+    open_game(raid, turns_taken: 11)
+  } else {
+    open_match(:weekend, [:raid], turns_taken: 11)
+  }
+
   sizes = [
     (320, 640), (360, 740), (390, 800), (568, 320), (700, 900), (701, 900), (800, 390), (1000, 700),
     (1001, 700), (1280, 600), (1920, 1080),
@@ -87,9 +93,9 @@ test "at any size of window, no Rematch is in line with where Flick or Read the 
   tab = open_tab("/")
   reads = boxes_at(tab, sizes, "Read the treaty")
   tab.click("Read the treaty")
-  on_treaty = boxes_at(tab, sizes, css("dialog button", text: "Rematch"))
+  on_treaty = boxes_at(tab, sizes, css("dialog button", text: way_on))
   tab.click("See the table")
-  on_page = boxes_at(tab, sizes, "Rematch")
+  on_page = boxes_at(tab, sizes, way_on)
   var unsafe_sizes = List<(Int, Int)>()
   for i, size in sizes {
     if [on_treaty[i], on_page[i]].any(

@@ -6,29 +6,31 @@ import ../picture/dishes { Thumbnail, verdict_class }
 import ../picture/scene { Chart }
 import ../play
 import ../rules/cloth { Family }
-import ../rules/game { Game }
+import ../rules/series { Series }
 import ../rules/treaty { Article }
 import ./wording
 
 var is_open = false
 
-// The latest game whose treaty this tab has shown.
-var shown: Game? = none
+// The match as it stood at the latest treaty that this tab has shown.
+var shown: Series? = none
 
-pub live has_been_shown = @shown == play.game
+pub live has_been_shown = @shown == play.series
+
+pub live way_on: Text = if play.is_match_over { "Rematch" } else { "Next dinner" }
 
 // This runs for as long as the parchment takes to unroll, and a press outside can't close it
 // meanwhile, since that was meant for whatever was there before.
 pub action unroll() {
   restart if running
 
-  (@is_open, @shown) = (true, play.game)
+  (@is_open, @shown) = (true, play.series)
   await sleep(600ms)
 }
 
 // The pause lets everyone see where the last cap ended up.
 task bring_out {
-  restart on play.is_over, play.game
+  restart on play.is_over, play.series
 
   @is_open = false
   if play.is_over {
@@ -52,8 +54,8 @@ pub view Parchment() {
       </div>
     </div>
     <div class="choices">
-      // Rematch is at the left, away from any late press on Flick or Read the treaty.
-      <button class="primary" on.click={play.rematch()}>"Rematch"</button>
+      // This is at the left, away from any late press on Flick or Read the treaty.
+      <button class="primary" on.click={play.move_on()}>{@way_on}</button>
       <button on.click={@is_open = false}>"See the table"</button>
       <CopyButton/>
     </div>

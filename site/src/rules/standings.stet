@@ -4,11 +4,15 @@ import ./treaty { Treaty }
 
 pub data Standings { treaties: List<Treaty> }
 
-pub fn Standings.total(self, family: Family) -> Int { @treaties.sum(treaty => treaty.score(family)) }
+pub fn Standings.total(self, family: Family) -> Int {
+  @treaties.sum(treaty => treaty.score(family))
+}
 
 // It's none if honors are even.
 pub fn Standings.leader(self) -> Family? {
-  claim every family: Family { (result == family) == (@total(family) > @total(family.rival())) }
+  claim every family: Family {
+    (result == family) == (@total(family) > @total(family.rival()))
+  }
 
   Family.all.first_where(family => @total(family) > @total(family.rival()))
 }

@@ -1,0 +1,113 @@
+// Starting a match, going from one dinner to the next, and saving it.
+import test_tabs { BrowserTab, becomes_true, css, open_tab, wait }
+import ./helpers {
+  cap_places, flick, hands, layout, open_game, open_match, opening, raid, save_of,
+  start_next_dinner, start_rematch,
+}
+import ./rules/computer { Relative }
+import ./rules/series { plain_series }
+
+with test_tabs
+
+// Opens New dinner, and returns the choices that it offers first.
+fn offered(tab: BrowserTab) -> List<Text> {
+  tab.click("New dinner")
+  tab.texts(css("input:checked + span b"))
+}
+
+test "a first visit and an old save are of one dinner, and New dinner offers the current length" {
+  expect offered(open_tab("/")) == ["Uncle Norbert", "One dinner"]
+  tab = open_game(raid, turns_taken: 2, guest: Relative.pip)
+  expect hands(tab) == [5, 5] and offered(tab) == ["Cousin Pip", "One dinner"]
+  length = each("A weekend", "The holidays")
+  tab.click(css("label b", text: length))
+  tab.click("Lay the table")
+  tab.reload()
+  expect tab.is_visible("Your flick") and offered(tab) == ["Cousin Pip", length]
+}
+
+test "the families take turns to open the holidays' dinners, and play each table twice" {
+  set_time_limit(120s)
+  tab = open_match(:holidays, [:raid])
+  tab.set_frame_rate(10)
+  var tables: List<List<Text?>> = [layout(tab)]
+  for opener in ["Country", "Town", "Country"] {
+    start_next_dinner(tab)
+    tab.reload()
+    expect tab.is_visible("{opener} to flick")
+      and cap_places(tab) == opening
+      and hands(tab) == [6, 6]
+    tables.push(layout(tab))
+    for _ in 0..12 { flick(tab, 850, 100) }
+  }
+
+  expect tables[0] == tables[1] and tables[1] != tables[2] and tables[2] == tables[3]
+
+  // Country opened the last dinner, but Town opened the match.
+  start_rematch(tab)
+  expect tab.is_visible("Country to flick") and not tables.has(layout(tab))
+  expect offered(tab) == ["A real relative", "The holidays"]
+}
+
+test "a double click or a repeated Enter on Next dinner starts one dinner, and spends no cap" {
+  set_time_limit(120s)
+  tab = open_match(:holidays, [:quiet], turns_taken: 11)
+  table = layout(tab)
+  flick(tab, 850, 100)
+  wait(2s)
+  is_from_treaty = each(false, true)
+  if not is_from_treaty { tab.click("See the table") }
+  wait(1s)
+  expect tab.count(css("button", text: "Rematch")) == 0
+  button = css(if is_from_treaty { "dialog button" } else { ".afters button" }, text: "Next dinner")
+  if each(false, true) {
+    tab.double_click(button)
+  } else {
+    tab.focus(button)
+    for _ in 0..3 { tab.press("enter") }
+  }
+
+  wait(2s)
+  expect tab.is_visible("Country to flick") and hands(tab) == [6, 6] and layout(tab) == table
+}
+
+test "Next dinner waits for this dinner's treaty, even if it's just like one that was shown" {
+  tab = open_match(:holidays, [:raid])
+  wait(2s)
+  tab.store(:local, "dinner", save_of(plain_series(:holidays, [:raid, :raid, :raid])))
+  expect tab.count(css("button", text: "Next dinner")) == 0
+  wait(2s)
+  expect tab.count(css("button", text: "Next dinner")) == 2
+  tab.reload()
+  expect tab.count(css("button", text: "Next dinner")) == 0
+}
+
+test "New dinner warns until the match is over, even between dinners" {
+  tab = match each(0..3) {
+    0 => open_match(:weekend, [:raid])
+    1 => open_match(:weekend, [:raid, :quiet], turns_taken: 0)
+    else => open_match(:weekend, [:raid, :quiet], turns_taken: 11)
+  }
+
+  tab.click("New dinner")
+  expect tab.has_text(css(".caution"), "This match isn’t finished.")
+  ended = open_match(:weekend, [:raid, :quiet])
+  ended.click("New dinner")
+  expect ended.count(css(".caution")) == 0
+}
+
+test "the computer opens the second dinner" {
+  tab = open_match(:weekend, [:raid], guest: Relative.pip)
+  tab.set_frame_rate(10)
+  start_next_dinner(tab)
+  expect becomes_true(10s, () => tab.is_visible("Your flick"))
+  expect hands(tab) == [6, 5]
+}
+
+test "a saved match with too many dinners gives way to a single fresh one" {
+  tab = open_tab("/")
+  save = save_of(plain_series(:holidays, [:raid, :raid, :raid]))
+  tab.store(:local, "dinner", save.replace("holidays", "weekend"))
+  tab.reload()
+  expect cap_places(tab) == opening and offered(tab)[1] == "One dinner"
+}
