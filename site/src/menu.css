@@ -38,6 +38,7 @@ button > :global(svg) { grid-area: picture; width: 100%; height: auto; }
 
 .points {
   grid-area: points;
+  position: relative;
   display: grid;
   place-content: center;
   width: 1.65rem;
@@ -49,8 +50,10 @@ button > :global(svg) { grid-area: picture; width: 100%; height: auto; }
 }
 
 .won .points { background: var(--family); color: #fff; }
-.stranded .points { position: relative; border-style: dashed; background: #e6e0d4; }
+.stranded .points { border-style: dashed; background: #e6e0d4; }
 .points svg { position: absolute; top: -0.4rem; right: -0.5rem; width: 1rem; height: 1rem; }
+.points .leftover { right: auto; left: -0.65rem; }
+.legend svg { display: inline; width: 1rem; margin-right: 0.25rem; vertical-align: -0.25rem; }
 .stranded .name { color: var(--faint-ink); }
 
 @media (orientation: portrait), (max-width: 1000px), (max-height: 500px) {

@@ -1,5 +1,5 @@
 // The menu card, which says who has each dish. Pointing at one shows its route on the table.
-import ./picture/dishes { Strike, Thumbnail, verdict_class }
+import ./picture/dishes { LeftoverMark, Strike, Thumbnail, verdict_class }
 import ./play
 import ./pointing { point_at }
 import ./rules/survey { Verdict }
@@ -23,7 +23,12 @@ pub view Menu() {
             <span class="name">{clause.dish.label}</span>
             <span class="standing">{standing(clause.verdict)}</span>
             <span class="points">
-              "{clause.dish.points}"
+              "{clause.points()}"
+              if clause.is_leftover() {
+                <svg class="leftover" viewBox="-25 -25 50 50" role="img" aria-label="leftover">
+                  <LeftoverMark/>
+                </svg>
+              }
               if clause.verdict is :stranded(_) {
                 <svg viewBox="-25 -25 50 50" aria-hidden="true"><Strike/></svg>
               }
@@ -32,6 +37,12 @@ pub view Menu() {
         </li>
       }
     </ul>
+    if play.treaty.clauses.any(clause => clause.is_leftover()) {
+      <p class="legend">
+        <svg viewBox="-25 -25 50 50" aria-hidden="true"><LeftoverMark/></svg>
+        "A leftover, worth more than usual."
+      </p>
+    }
     <p>"Point at a dish to trace its way home."</p>
   </aside>
 }

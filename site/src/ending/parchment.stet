@@ -7,7 +7,7 @@ import ../picture/scene { Chart }
 import ../play
 import ../rules/cloth { Family }
 import ../rules/series { Series }
-import ../rules/treaty { Article }
+import ../rules/treaty { Article, Treaty }
 import ./wording
 
 var is_open = false
@@ -71,7 +71,7 @@ view Terms() {
     </div>
     <div class="articles">
       for i, article in wording.printed_articles(play.treaty) {
-        <Provision index={i} article={article}/>
+        <Provision index={i} article={article} treaty={play.treaty}/>
       }
       <p class="penalty">{wording.penalty(play.treaty)}</p>
     </div>
@@ -85,11 +85,13 @@ view Terms() {
   </div>
 }
 
-view Provision(index: Int, article: Article) {
+view Provision(index: Int, article: Article, treaty: Treaty) {
   <div class="article {verdict_class(article.verdict)}">
     <h3>"{wording.numeral(index)}. {wording.heading(article.verdict, play.treaty)}"</h3>
     <ul>
-      for dish in article.dishes { <li><Thumbnail dish={dish}/>{dish.label}</li> }
+      for dish in article.dishes {
+        <li><Thumbnail dish={dish}/>{wording.entry(treaty.clause(dish))}</li>
+      }
     </ul>
     <p>{wording.provision(article)}</p>
   </div>

@@ -1,7 +1,7 @@
 // The treaty, in the language of diplomacy.
 import ../rules/dinner { Dish }
 import ../rules/survey { Verdict }
-import ../rules/treaty { Article, Treaty }
+import ../rules/treaty { Article, Clause, Treaty }
 
 pub const title = "The Treaty of Sunday Dinner"
 
@@ -30,6 +30,11 @@ pub fn heading(verdict: Verdict, treaty: Treaty) -> Text {
   }
 }
 
+pub fn entry(clause: Clause) -> Text {
+  if not clause.is_leftover() { return clause.dish.label }
+  "{clause.dish.label} (leftover, worth {clause.points()})"
+}
+
 pub fn provision(article: Article) -> Str {
   match article.verdict {
     :won(_) if article.dishes.is_empty() => "Nothing at all. There are crackers in the car."
@@ -55,7 +60,7 @@ pub fn penalty(treaty: Treaty) -> Text {
 pub fn transcript(treaty: Treaty) -> Text {
   var lines: List<Text> = [title, "{outcome(treaty)}.", ""]
   for i, article in printed_articles(treaty) {
-    names = article.dishes.map(dish => dish.label).join(", ")
+    names = article.dishes.map(dish => entry(treaty.clause(dish))).join(", ")
     listing = if names.is_empty() { "" } else { ": {names}" }
     lines.push("{numeral(i)}. {heading(article.verdict, treaty)}{listing}. {provision(article)}")
   }

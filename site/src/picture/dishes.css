@@ -21,6 +21,8 @@
 .stranded .pennant { fill: #e6e0d4; }
 .strike { fill: var(--ink); stroke: #fffaf0; stroke-width: 3; }
 .strike path { stroke-width: 6.5; stroke-linecap: round; }
+.leftover-mark { fill: #ffd15c; stroke: var(--ink); stroke-width: 3; }
+.leftover-mark path { fill: none; stroke-width: 4.5; stroke-linecap: round; stroke-linejoin: round; }
 
 /* It drops in rather than growing, since scaling text lays it out again on every frame. */
 @keyframes plant { from { translate: 0 -45px; opacity: 0.2; } }

@@ -1,6 +1,7 @@
 // The plates, and the little flags that say who has each one.
 import ../rules/dinner { Dish, Plate }
 import ../rules/survey { Verdict }
+import ../rules/treaty { Clause }
 import ./food { Food }
 
 // The classes that color something by a verdict.
@@ -28,12 +29,12 @@ pub view Thumbnail(dish: Dish) {
   </svg>
 }
 
-pub view PlacedDish(plate: Plate, verdict: Verdict, on.point: Dish?, on.press) {
+pub view PlacedDish(plate: Plate, clause: Clause, on.point: Dish?, on.press) {
   <g
     on.pointerenter={on.point(plate.dish)}
     on.pointerleave={on.point(none)}
     on.pointerdown={on.press()}
-    class="dish {verdict_class(verdict)}"
+    class="dish {verdict_class(clause.verdict)}"
     id="dish-{plate.dish.name}"
     transform="translate({plate.at.x} {plate.at.y})"
   >
@@ -41,22 +42,19 @@ pub view PlacedDish(plate: Plate, verdict: Verdict, on.point: Dish?, on.press) {
     <Serving dish={plate.dish}/>
     <circle class="gone-cold" r={plate.dish.radius}/>
     <circle class="rim" r={plate.dish.radius - 4}/>
-    <Flag
-      key={verdict_class(verdict)}
-      points={plate.dish.points}
-      is_struck_out={verdict is :stranded(_)}
-    />
+    <Flag key={verdict_class(clause.verdict)} clause={clause}/>
   </g>
 }
 
 // It's planted at the plate's center, which is the spot that decides the dish.
-view Flag(points: Int, is_struck_out: Bool) {
+view Flag(clause: Clause) {
   <g class="flag">
     <path class="pennant" d="M0-78H66L54-53 66-28H0Z"/>
     <path class="pick" d="M0 0V-82"/>
     <circle class="foot" r="7"/>
-    <text x="28" y="-38">"{points}"</text>
-    if is_struck_out { <g transform="translate(70 -53)"><Strike/></g> }
+    <text x="28" y="-38">"{clause.points()}"</text>
+    if clause.verdict is :stranded(_) { <g transform="translate(70 -53)"><Strike/></g> }
+    if clause.is_leftover() { <g transform="translate(-26 -53)"><LeftoverMark/></g> }
   </g>
 }
 
@@ -64,6 +62,11 @@ view Flag(points: Int, is_struck_out: Bool) {
 // it.
 pub view Strike() {
   <g class="strike"><circle r="23"/><path d="M-9-9 9 9M9-9-9 9"/></g>
+}
+
+// An arrow that comes round again.
+pub view LeftoverMark() {
+  <g class="leftover-mark"><circle r="23"/><path d="M11 5A12 12 0 1 1 8-9L12-4M12-13V-4H3"/></g>
 }
 
 // A dish on a small map, where there's no room for a flag.

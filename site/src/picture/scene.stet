@@ -57,7 +57,7 @@ pub view Scene(
       for plate in dinner.plates {
         <PlacedDish
           plate={plate}
-          verdict={treaty.verdict(plate.dish)}
+          clause={treaty.clause(plate.dish)}
           on.point={on.point(value)}
           on.press={on.press(plate.dish)}
         />
