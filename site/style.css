@@ -35,6 +35,11 @@ html, body { background: #15231c; }
   color: var(--paper);
 }
 
+.room.in-match {
+  grid-template-areas: "masthead masthead" "tally menu" "scores menu" "stage menu" "controls menu";
+  grid-template-rows: auto auto auto minmax(0, 1fr) auto;
+}
+
 .masthead { grid-area: masthead; display: flex; align-items: center; gap: 0.3rem; }
 .masthead h1 { margin: 0 auto 0 0; font-size: 1.7rem; font-style: italic; font-weight: 600; color: var(--brass); }
 
@@ -62,6 +67,11 @@ dialog.card-of-paper h2 { font-size: 1.6rem; font-style: italic; }
     height: auto;
     padding: 0.3rem 0.6rem 1rem;
   }
+
+  .room.in-match {
+    grid-template-areas: "masthead" "tally" "scores" "stage" "controls" "menu";
+    grid-template-rows: auto auto auto max(19.4rem, 100svh - 15.6rem) auto auto;
+  }
 }
 
 @media (orientation: landscape) and (max-height: 500px) {
@@ -72,6 +82,11 @@ dialog.card-of-paper h2 { font-size: 1.6rem; font-style: italic; }
       "controls controls" auto
       "menu     menu" auto
       / 13rem minmax(0, 1fr);
+  }
+
+  .room.in-match {
+    grid-template-areas: "masthead masthead" "scores tally" "scores stage" "controls controls" "menu menu";
+    grid-template-rows: auto 2.3rem max(11.4rem, 100svh - 6rem) auto auto;
   }
 }
 

@@ -5,10 +5,12 @@ import ./ending/parchment { Parchment }
 import ./house_rules { HouseRules }
 import ./invitation { Invitation }
 import ./menu { Menu }
+import ./play
 import ./scoreboard { Scoreboard }
 import ./sound
 import ./speaker { Speaker, WebAudio }
 import ./stage { Stage }
+import ./tally { Tally }
 
 with Speaker = WebAudio {}
 
@@ -18,6 +20,7 @@ view Page() {
 
   <main
     class="room dark"
+    class.in-match={play.series.is_match()}
     on.keydown.escape={aiming.cancel()}
     on.pointerup={sound.wake()}
     on.keyup={sound.wake()}
@@ -34,6 +37,7 @@ view Page() {
         <Icon name={icons.utensils}/><span>"New dinner"</span>
       </button>
     </header>
+    if play.series.is_match() { <Tally/> }
     <Scoreboard/>
     <Stage/>
     <Controls/>

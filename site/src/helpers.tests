@@ -89,6 +89,9 @@ pub fn hands(tab: BrowserTab) -> List<Int> {
   [tab.count(css(".town .hand .emblem")), tab.count(css(".country .hand .emblem"))]
 }
 
+// The strip that says which dinner this is, and the totals.
+pub fn tally(tab: BrowserTab) -> Text { tab.texts(css(".tally .position > *")).join(". ") }
+
 pub fn invite(tab: BrowserTab, name: Str) {
   tab.click("New dinner")
   tab.click(css("label b", text: name))

@@ -56,6 +56,9 @@ pub live is_persons_turn = @turn is not none and not @is_computers_turn
 pub live is_over = @slide is none and @game.turn() is none
 pub live is_match_over = @is_over and @series.is_at_last_dinner()
 
+// A dinner isn't counted while its last cap is sliding.
+pub live standings = if @is_over { @series.standings() } else { @series.earlier_standings() }
+
 pub action shoot(flick: Flick) {
   skip if running
 

@@ -1,5 +1,5 @@
 import test_tabs { BoundingBox, BrowserTab, css, wait }
-import ./helpers { cap_places, flick, open_game, opening, opening_caps, raid }
+import ./helpers { cap_places, flick, open_game, open_match, opening, opening_caps, raid }
 import ./rules/cloth { country, town }
 import ./rules/computer { Relative }
 
@@ -121,5 +121,27 @@ test "on a phone that's held sideways, there's a gap between the title and Town'
     // The plaque has an outline of 3 pixels on its turn.
     expect tab.bounding_box(css(".plaque.town")).y - 3.0
       >= bottom(tab.bounding_box(css("h1"))) + 8.0
+  }
+}
+
+test "in a match, the standings and the whole table are on the screen together" {
+  set_time_limit(120s)
+  tab = open_match(:holidays, [:raid, :quiet, :countrys_nudge, :quiet], turns_taken: each(2, 12))
+  sizes = [
+    (320, 568), (320, 640), (390, 800), (568, 320), (667, 375), (844, 390), (768, 1024),
+    (1001, 700), (1920, 1080),
+  ]
+
+  for (width, height) in sizes {
+    tab.resize(width, height)
+    expect not tab.overflows_horizontally(css("html"))
+    expect bottom(tab.bounding_box(css(".stage"))) <= F64(height)
+    strip = tab.bounding_box(css(".tally"))
+    expect not tab.bounding_boxes(css(".masthead > *, .plaque, .stage"))
+      .any(box => box.overlaps(strip))
+    for box in tab.bounding_boxes(css(".tally p, .tally button")) {
+      expect strip.x <= box.x and box.x + box.width <= strip.x + strip.width
+      expect strip.y <= box.y and bottom(box) <= bottom(strip)
+    }
   }
 }

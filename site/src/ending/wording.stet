@@ -1,5 +1,6 @@
 // The treaty, in the language of diplomacy.
 import ../rules/dinner { Dish }
+import ../rules/series { Series }
 import ../rules/survey { Verdict }
 import ../rules/treaty { Article, Clause, Treaty }
 
@@ -54,6 +55,10 @@ pub fn outcome(treaty: Treaty) -> Text {
 pub fn penalty(treaty: Treaty) -> Text {
   winner = treaty.winner() else return "Town shall wash, and Country shall dry."
   "{winner.rival().label} shall do the washing-up, and be gracious about it."
+}
+
+pub fn which_dinner(series: Series) -> Text {
+  "Dinner {series.number()} of {series.length.dinners}"
 }
 
 // The treaty as plain text, to send to the relatives who missed it.

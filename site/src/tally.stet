@@ -1,0 +1,17 @@
+// How the match stands, on a strip of its own, apart from this dinner's scores.
+import ./ending/wording
+import ./play
+
+pub view Tally() {
+  <section class="tally" aria-label="Standings">
+    <p class="position">
+      <b class="which">{wording.which_dinner(play.series)}</b>
+      <span class="totals">
+        "Totals: "
+        <b class="town">"Town {play.standings.total(:town)}"</b>
+        ", "
+        <b class="country">"Country {play.standings.total(:country)}"</b>
+      </span>
+    </p>
+  </section>
+}
