@@ -13,11 +13,15 @@
 }
 
 p { margin: 0; }
+.lines { display: flex; flex-wrap: wrap; align-items: center; justify-content: center; }
 .position { display: flex; gap: 0.8em; font-size: 0.95rem; }
 .which { color: var(--brass); }
 .totals b { color: var(--family-light); }
+.result { margin-inline: 1em; padding: 0.1em 0.6em; border-radius: 1em; background: var(--brass); color: var(--ink); font: 700 1.05rem/1.1 var(--font-heading); }
 
 @media (max-width: 760px), (max-height: 500px) {
   .tally { gap: 0.4rem; }
   .position { font-size: 0.78rem; }
+  .lines { flex-direction: column; gap: 0.1rem; }
+  .result { margin: 0; font-size: 0.78rem; }
 }

@@ -4,14 +4,21 @@ import ./play
 
 pub view Tally() {
   <section class="tally" aria-label="Standings">
-    <p class="position">
-      <b class="which">{wording.which_dinner(play.series)}</b>
-      <span class="totals">
-        "Totals: "
-        <b class="town">"Town {play.standings.total(:town)}"</b>
-        ", "
-        <b class="country">"Country {play.standings.total(:country)}"</b>
-      </span>
-    </p>
+    <div class="lines">
+      <p class="position">
+        <b class="which">{wording.which_dinner(play.series)}</b>
+        <span class="totals">
+          "Totals: "
+          <b class="town">"Town {play.standings.total(:town)}"</b>
+          ", "
+          <b class="country">"Country {play.standings.total(:country)}"</b>
+        </span>
+      </p>
+      <div role="status">
+        if play.is_match_over {
+          <p class="result">{wording.match_outcome(play.standings)}</p>
+        }
+      </div>
+    </div>
   </section>
 }

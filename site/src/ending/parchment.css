@@ -52,6 +52,35 @@ h2, h3, p, ul, li, .pane, .choices { margin: 0; }
 h2 { font-size: 2.1rem; font-style: italic; line-height: 1.15; outline: none; }
 .outcome { margin: 0.2rem 0; font-size: 1.35rem; font-weight: 700; font-variant: small-caps; letter-spacing: 0.04em; color: #7a5210; }
 .preamble { max-width: 38rem; margin-inline: auto; font-size: 1rem; line-height: 1.3; text-wrap: balance; }
+.occasion { font-size: 1rem; font-style: italic; color: var(--faint-ink); }
+
+.proclamation {
+  position: relative;
+  margin: 1.9rem 0 0.7rem;
+  padding: 1.6rem 0.9rem 0.8rem;
+  border: 4px double var(--brass);
+  background: var(--family-dark, #4a3416);
+  color: var(--paper);
+}
+
+.proclamation p { font-size: 0.95rem; font-style: italic; line-height: 1.3; text-wrap: balance; }
+.proclamation h3 { margin-block: 0.2rem; font-size: clamp(1.3rem, 4vw, 1.9rem); line-height: 1.15; color: #ffdf9b; }
+
+.seal {
+  position: absolute;
+  top: -1.5rem;
+  left: calc(50% - 1.4rem);
+  display: grid;
+  place-content: center;
+  width: 2.8rem;
+  height: 2.8rem;
+  border: 3px double #66430b;
+  border-radius: 50%;
+  background: var(--brass);
+  color: var(--ink);
+  font-size: 1.3rem;
+  animation: stamp 0.4s 1.3s ease-in backwards;
+}
 
 .articles { grid-area: articles; display: grid; gap: 0.7rem; align-content: start; }
 .article { padding-left: 0.8rem; border-left: 4px solid var(--family, #8a8072); }
@@ -60,7 +89,7 @@ h2 { font-size: 2.1rem; font-style: italic; line-height: 1.15; outline: none; }
 .article ul { display: flex; flex-wrap: wrap; gap: 0.15rem 0.8rem; padding: 0; list-style: none; }
 .article li { display: flex; align-items: center; gap: 0.3rem; font-size: 1rem; }
 .article li > :global(svg) { width: 1.8rem; height: 1.8rem; }
-.article p, .annex > p { font-size: 0.95rem; font-style: italic; color: var(--faint-ink); }
+.article p, .annex > p, .adjournment { font-size: 0.95rem; font-style: italic; color: var(--faint-ink); }
 .penalty { font-size: 1.05rem; font-weight: 700; }
 
 .annex { grid-area: annex; text-align: center; }

@@ -7,7 +7,10 @@ import ../picture/scene { Chart }
 import ../play
 import ../rules/cloth { Family }
 import ../rules/series { Series }
+import ../rules/standings { Standings }
+import ../rules/survey { Survey }
 import ../rules/treaty { Article, Treaty }
+import ./ledger { Ledger }
 import ./wording
 
 var is_open = false
@@ -49,7 +52,7 @@ pub view Parchment() {
   >
     <div class="pane">
       <div class="sheet">
-        <Terms/>
+        <Terms series={play.series}/>
         <p class="more" aria-hidden="true">"More below"<Icon name={icons.chevron_down}/></p>
       </div>
     </div>
@@ -57,31 +60,61 @@ pub view Parchment() {
       // This is at the left, away from any late press on Flick or Read the treaty.
       <button class="primary" on.click={play.move_on()}>{@way_on}</button>
       <button on.click={@is_open = false}>"See the table"</button>
-      <CopyButton/>
+      <CopyButton series={play.series}/>
     </div>
   </dialog.Dialog>
 }
 
-view Terms() {
+// The treaty of the dinner that's on the table in `series`.
+view Terms(series: Series) {
+  live treaty = series.treaty()
+  live standings = series.standings()
+
   <div class="terms">
     <div class="heading">
       <h2 tabindex="-1" autofocus>{wording.title}</h2>
-      <p class="outcome">{wording.outcome(play.treaty)}</p>
+      if series.is_match() {
+        if series.is_at_last_dinner() { <Proclamation standings={@standings}/> }
+        <p class="occasion">{wording.which_dinner(series)}</p>
+      }
+      <p class="outcome">{wording.outcome(@treaty)}</p>
       <p class="preamble">{wording.preamble}</p>
     </div>
     <div class="articles">
-      for i, article in wording.printed_articles(play.treaty) {
-        <Provision index={i} article={article} treaty={play.treaty}/>
+      for i, article in wording.printed_articles(@treaty) {
+        <Provision index={i} article={article} treaty={@treaty}/>
       }
-      <p class="penalty">{wording.penalty(play.treaty)}</p>
+      <p class="penalty">{wording.penalty(@treaty)}</p>
+      if not series.is_at_last_dinner() { <p class="adjournment">{wording.adjournment}</p> }
     </div>
     <div class="annex">
-      <Chart dinner={play.game.dinner} survey={play.survey} treaty={play.treaty}/>
+      <Chart dinner={series.game.dinner} survey={Survey(series.game.caps)} treaty={@treaty}/>
       <p>"Annex A: the border, as it fell"</p>
+      if series.is_match() {
+        <Ledger standings={@standings}/>
+        <p>"Annex B: the standings"</p>
+      }
       <div class="signatures">
-        for family in Family.all { <Signature family={family}/> }
+        for family in Family.all {
+          <Signature family={family} has_won={@treaty.winner() == family}/>
+        }
       </div>
     </div>
+  </div>
+}
+
+view Proclamation(standings: Standings) {
+  <div
+    class="proclamation"
+    class.town={standings.leader() == Family.town}
+    class.country={standings.leader() == Family.country}
+  >
+    <span class="seal">
+      <Icon name={if standings.leader() is none { icons.scale } else { icons.crown }}/>
+    </span>
+    <p>{wording.summons}</p>
+    <h3>{wording.match_outcome(standings)}</h3>
+    <p>{wording.decree(standings)}</p>
   </div>
 }
 
@@ -97,23 +130,23 @@ view Provision(index: Int, article: Article, treaty: Treaty) {
   </div>
 }
 
-view Signature(family: Family) {
+view Signature(family: Family, has_won: Bool) {
   <div class="signature {family.name}">
     <svg viewBox="-36 -36 72 72" aria-hidden="true"><CapFace family={family}/></svg>
     <span>{family.label}</span>
     <small>
-      if play.treaty.winner() == family { "with some smugness" } else { "under protest" }
+      if has_won { "with some smugness" } else { "under protest" }
     </small>
   </div>
 }
 
-view CopyButton() {
+view CopyButton(series: Series) {
   var label = "Copy the text"
 
   action copy_text() {
     restart if running
 
-    is_copied = await Clipboard.write(wording.transcript(play.treaty))
+    is_copied = await Clipboard.write(wording.transcript(series))
     @label = if is_copied { "Copied" } else { "Couldn’t copy" }
     await sleep(3s)
     @label = "Copy the text"

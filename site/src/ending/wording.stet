@@ -1,6 +1,8 @@
 // The treaty, in the language of diplomacy.
+import fields
 import ../rules/dinner { Dish }
 import ../rules/series { Series }
+import ../rules/standings { Standings }
 import ../rules/survey { Verdict }
 import ../rules/treaty { Article, Clause, Treaty }
 
@@ -61,9 +63,47 @@ pub fn which_dinner(series: Series) -> Text {
   "Dinner {series.number()} of {series.length.dinners}"
 }
 
+pub data Row { name: Text, town: Int, country: Int }
+
+pub Row is fields.Fields
+
+// There's one for each finished dinner, and then the totals.
+pub fn rows(standings: Standings) -> List<Row> {
+  var all = List<Row>()
+  for i, treaty in standings.treaties {
+    all.push(Row {
+      name: "Dinner {i + 1}",
+      town: treaty.score(:town),
+      country: treaty.score(:country),
+    })
+  }
+
+  all.push(Row { name: "Totals", town: standings.total(:town), country: standings.total(:country) })
+  all
+}
+
+pub const adjournment =
+  "The parties adjourn. Any dish that went unwon shall be served again, for one point more."
+
+pub fn match_outcome(standings: Standings) -> Text {
+  winner =
+    standings.leader() else return "The match leaves honors even, at {standings.total(:town)} each"
+  "{winner.label} takes the match, {standings.total(winner)} to {standings.total(winner.rival())}"
+}
+
+pub const summons = "Be it known to all relations, however distant:"
+
+pub fn decree(standings: Standings) -> Text {
+  winner = standings.leader()
+    else return "The carving knife shall be held jointly, and with great care, until next time."
+  "{winner.label} shall have the head of the table and the good chair, and may bring this up at weddings. {winner.rival().label} shall say that it was only a game."
+}
+
 // The treaty as plain text, to send to the relatives who missed it.
-pub fn transcript(treaty: Treaty) -> Text {
+pub fn transcript(series: Series) -> Text {
+  treaty = series.treaty()
   var lines: List<Text> = [title, "{outcome(treaty)}.", ""]
+  if series.is_match() { lines.insert(1, which_dinner(series)) }
   for i, article in printed_articles(treaty) {
     names = article.dishes.map(dish => entry(treaty.clause(dish))).join(", ")
     listing = if names.is_empty() { "" } else { ": {names}" }
@@ -71,5 +111,23 @@ pub fn transcript(treaty: Treaty) -> Text {
   }
 
   lines.push(penalty(treaty))
+  if series.is_match() { lines.append(standings_in_words(series)) }
   lines.join("\n")
+}
+
+fn standings_in_words(series: Series) -> List<Text> {
+  standings = series.standings()
+  var lines: List<Text> = ["", "The standings"]
+  for row in rows(standings) {
+    lines.push("{row.name}: Town {row.town}, Country {row.country}")
+  }
+
+  lines.push(
+    if series.is_at_last_dinner() {
+      "{match_outcome(standings)}. {decree(standings)}"
+    } else {
+      adjournment
+    }
+  )
+  lines
 }
