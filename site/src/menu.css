@@ -52,7 +52,7 @@ button > :global(svg) { grid-area: picture; width: 100%; height: auto; }
 .won .points { background: var(--family); color: #fff; }
 .stranded .points { border-style: dashed; background: #e6e0d4; }
 .points svg { position: absolute; top: -0.4rem; right: -0.5rem; width: 1rem; height: 1rem; }
-.points .leftover { right: auto; left: -0.65rem; }
+.points .leftover { top: auto; bottom: -0.4rem; }
 .legend svg { display: inline; width: 1rem; margin-right: 0.25rem; vertical-align: -0.25rem; }
 .stranded .name { color: var(--faint-ink); }
 

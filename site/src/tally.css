@@ -8,7 +8,7 @@
   height: 2.3rem;
   border-block: 1px solid #e8bd6866;
   background: #0003;
-  line-height: 1.15;
+  line-height: 1.1;
   white-space: nowrap;
 }
 
@@ -17,7 +17,7 @@ p { margin: 0; }
 .position { display: flex; gap: 0.8em; font-size: 0.95rem; }
 .which { color: var(--brass); }
 .totals b { color: var(--family-light); }
-.result { margin-inline: 1em; padding: 0.1em 0.6em; border-radius: 1em; background: var(--brass); color: var(--ink); font: 700 1.05rem/1.1 var(--font-heading); }
+.result { margin-inline: 1em; padding: 0.05em 0.6em; border-radius: 1em; background: var(--brass); color: var(--ink); font: 700 1rem/1 var(--font-heading); }
 
 @media (max-width: 760px), (max-height: 500px) {
   .tally { gap: 0.4rem; }
@@ -25,3 +25,5 @@ p { margin: 0; }
   .lines { flex-direction: column; gap: 0.1rem; }
   .result { margin: 0; font-size: 0.78rem; }
 }
+
+@media (max-width: 700px) { .words { display: none; } }

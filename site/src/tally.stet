@@ -1,4 +1,7 @@
 // How the match stands, on a strip of its own, apart from this dinner's scores.
+import icons { Icon }
+import widgets/menus
+import ./ending/parchment
 import ./ending/wording
 import ./play
 
@@ -20,5 +23,19 @@ pub view Tally() {
         }
       </div>
     </div>
+    if not play.series.earlier.is_empty() { <EarlierTreaties/> }
   </section>
+}
+
+view EarlierTreaties() {
+  <menus.Menu class="ghost small" aria-label="Earlier treaties">
+    view label() {
+      <Icon name={icons.scroll_text}/><span class="words">"Earlier treaties"</span>
+    }
+    for i, past in play.series.history() key i {
+      <menus.MenuItem on.click={parchment.reread(past)}>
+        "Dinner {past.number()}: {wording.outcome(past.treaty())}"
+      </menus.MenuItem>
+    }
+  </menus.Menu>
 }

@@ -22,45 +22,74 @@ pub live has_been_shown = @shown == play.series
 
 pub live way_on: Text = if play.is_match_over { "Rematch" } else { "Next dinner" }
 
+// An earlier treaty that's being reread, as the match stood when it was signed.
+var earlier: Series? = none
+
+pub fn unroll() {
+  (@is_open, @shown) = (true, play.series)
+  hold_open()
+}
+
+pub fn reread(past: Series) {
+  @earlier = past
+  hold_open()
+}
+
+fn put_away() { (@is_open, @earlier) = (false, none) }
+
 // This runs for as long as the parchment takes to unroll, and a press outside can't close it
 // meanwhile, since that was meant for whatever was there before.
-pub action unroll() {
+action hold_open() {
   restart if running
 
-  (@is_open, @shown) = (true, play.series)
   await sleep(600ms)
 }
 
-// The pause lets everyone see where the last cap ended up.
+// The pause lets everyone see where the last cap ended up. It waits for anyone who is rereading.
 task bring_out {
-  restart on play.is_over, play.series
+  restart on play.is_over, play.series, @earlier
 
   @is_open = false
-  if play.is_over {
+  if play.is_over and @earlier is none {
     await sleep(1500ms)
     if not @has_been_shown { unroll() }
   }
 }
 
+task forget_other_matches {
+  restart on play.series
+
+  if @earlier is some(past) and not play.series.history().has(past) { @earlier = none }
+}
+
 pub view Parchment() {
-  if not (@is_open and play.is_over) { return }
+  if @earlier is some(past) {
+    <Scroll series={past} is_current={false}/>
+  } else if @is_open and play.is_over {
+    <Scroll series={play.series} is_current={true}/>
+  }
+}
+
+view Scroll(series: Series, is_current: Bool) {
   <dialog.Dialog
     class="parchment light"
     aria-label={wording.title}
-    on.close={if not unroll.running { @is_open = false }}
-    on.keydown.escape={@is_open = false}
+    on.close={if not hold_open.running { put_away() }}
+    on.keydown.escape={put_away()}
   >
     <div class="pane">
       <div class="sheet">
-        <Terms series={play.series}/>
+        <Terms series={series}/>
         <p class="more" aria-hidden="true">"More below"<Icon name={icons.chevron_down}/></p>
       </div>
     </div>
     <div class="choices">
       // This is at the left, away from any late press on Flick or Read the treaty.
-      <button class="primary" on.click={play.move_on()}>{@way_on}</button>
-      <button on.click={@is_open = false}>"See the table"</button>
-      <CopyButton series={play.series}/>
+      if is_current {
+        <button class="primary" on.click={play.move_on()}>{@way_on}</button>
+      }
+      <button on.click={put_away()}>"See the table"</button>
+      <CopyButton series={series}/>
     </div>
   </dialog.Dialog>
 }
@@ -120,7 +149,7 @@ view Proclamation(standings: Standings) {
 
 view Provision(index: Int, article: Article, treaty: Treaty) {
   <div class="article {verdict_class(article.verdict)}">
-    <h3>"{wording.numeral(index)}. {wording.heading(article.verdict, play.treaty)}"</h3>
+    <h3>"{wording.numeral(index)}. {wording.heading(article.verdict, treaty)}"</h3>
     <ul>
       for dish in article.dishes {
         <li><Thumbnail dish={dish}/>{wording.entry(treaty.clause(dish))}</li>

@@ -108,3 +108,17 @@ pub fn Series.standings(self) -> Standings {
   if @game.turn() is none { standings.treaties.push(@treaty()) }
   standings
 }
+
+// The match as it stood when each of the earlier dinners ended.
+pub fn Series.history(self) -> List<Series> {
+  claim result.size == @earlier.size
+  claim every i, past in result {
+    past.length == @length and past.earlier == @earlier[..i] and past.game == @earlier[i]
+  }
+
+  List.filled_by(@earlier.size, i => Series {
+    length: @length,
+    earlier: @earlier[..i],
+    game: @earlier[i],
+  })
+}

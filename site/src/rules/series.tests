@@ -77,8 +77,9 @@ test "a match goes as it would with the score kept by hand" (
   var rng = random.new(seed), series = Series(length, tables[0])
   if is_rematch { series = series.rematch(tables[0]) }
   var points = Dish.all.map(dish => dish.points), sums = [0, 0], signed = List<Treaty>()
+  var endings = List<Series>()
   for i in 0..length.dinners {
-    expect series.number() == i + 1
+    expect series.number() == i + 1 and series.history() == endings
     expect series.game == Game(tables[[0, 0, 2, 2][i]], Family.all[(i + Int(is_rematch)) % 2])
     for _ in 0..12 {
       expect worths(series.treaty()) == points and series.standings().treaties == signed
@@ -95,6 +96,7 @@ test "a match goes as it would with the score kept by hand" (
       }
     }
 
+    endings.push(series)
     signed.push(series.treaty())
     expect totals(series.standings()) == (sums[0], sums[1])
     series = series.next_dinner(tables[i + 1])
