@@ -12,8 +12,21 @@ label {
 }
 
 .lengths label { flex-direction: column; gap: 0.3rem; padding-inline: 0.2rem; text-align: center; }
-.lengths b { font-size: min(1.1rem, 4.2vw); }
+.lengths b { font-size: min(1.1rem, 3.8vw); }
+.lengths small { font-size: min(0.85rem, 3.4vw); }
 
 label:has(:checked) { border-color: #8a6420; background: #f3e4bd; }
 b { display: block; font: 700 1.1rem var(--font-heading); }
 small, .caution { font-size: 0.85rem; color: var(--faint-ink); }
+
+/* On a small screen the choices scroll, and the warning stays in view with the buttons. */
+.invitation { padding-bottom: 0; scroll-padding-bottom: 8rem; }
+.decision { position: sticky; bottom: 0; padding-block: 0.7rem; border-top: 1px solid #d5c39a; background: var(--paper); }
+.caution { margin: 0 0 0.5rem; }
+footer { display: flex; justify-content: end; gap: 0.5rem; }
+
+@media (max-width: 700px), (max-height: 500px) {
+  form { gap: 0.5rem; }
+  h2 { margin-bottom: 0; }
+  label { padding-block: 0.35rem; line-height: 1.15; }
+}

@@ -23,7 +23,11 @@ pub view Invitation(on.close) {
   var chosen = play.opponent
   var chosen_length = play.series.length
 
-  <dialog.Dialog class="card-of-paper light" aria-label="New dinner" on.close={on.close()}>
+  <dialog.Dialog
+    class="card-of-paper invitation light"
+    aria-label="New dinner"
+    on.close={on.close()}
+  >
     <form
       on.submit={
         play.new_dinner(@chosen, @chosen_length)
@@ -60,17 +64,19 @@ pub view Invitation(on.close) {
           </label>
         }
       </div>
-      if play.series.is_match() and not play.is_match_over {
-        <p class="caution">
-          "This match isn’t finished. It will be cleared away, treaties and all."
-        </p>
-      } else if play.game.turns_taken > 0 and not play.is_over {
-        <p class="caution">"The game that’s on the table will be cleared away."</p>
-      }
-      <footer>
-        <button type="button" on.click={on.close()}>"Cancel"</button>
-        <button class="primary">"Lay the table"</button>
-      </footer>
+      <div class="decision">
+        if play.series.is_match() and not play.is_match_over {
+          <p class="caution">
+            "This match isn’t finished. It will be cleared away, treaties and all."
+          </p>
+        } else if play.game.turns_taken > 0 and not play.is_over {
+          <p class="caution">"The game that’s on the table will be cleared away."</p>
+        }
+        <footer>
+          <button type="button" on.click={on.close()}>"Cancel"</button>
+          <button class="primary">"Lay the table"</button>
+        </footer>
+      </div>
     </form>
   </dialog.Dialog>
 }

@@ -145,3 +145,20 @@ test "in a match, the standings and the whole table are on the screen together" 
     }
   }
 }
+
+test "on a phone, New dinner's warning and buttons are in view, and each length can be chosen" {
+  set_time_limit(120s)
+  (width, height) = each((320, 568), (568, 320))
+  tab = open_match(:weekend, [:raid], turns_taken: 2)
+  tab.resize(width, height)
+  tab.click("New dinner")
+  wait(1s)
+  for box in tab.bounding_boxes(css(".caution, dialog button")) {
+    expect bottom(box) <= bottom(tab.bounding_box(css("dialog")))
+  }
+
+  for length in ["One dinner", "A weekend", "The holidays"] {
+    tab.click(css("label b", text: length))
+    expect tab.texts(css(".lengths input:checked + span b")) == [length]
+  }
+}

@@ -21,9 +21,9 @@ p { margin: 0; }
 
 @media (max-width: 760px), (max-height: 500px) {
   .tally { gap: 0.4rem; }
-  .position { font-size: 0.78rem; }
+  .position { font-size: min(0.78rem, 3.6vw); }
   .lines { flex-direction: column; gap: 0.1rem; }
-  .result { margin: 0; font-size: 0.78rem; }
+  .result { margin: 0; font-size: min(0.78rem, 3.6vw); }
 }
 
 @media (max-width: 700px) { .words { display: none; } }
