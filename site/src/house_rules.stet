@@ -42,6 +42,14 @@ pub view HouseRules(on.close) {
       <li>
         "Caps bounce off plates and each other. One that falls off the table is gone, even the one that starts on your seat."
       </li>
+      <li>
+        <b>"A match"</b>
+        " is a weekend of two dinners, or the holidays, of four. The families take turns to open, and each table is played twice. The higher total takes the match, whoever won more dinners. Earlier treaties are beside the totals."
+      </li>
+      <li>
+        <b>"A leftover"</b>
+        " is a dish that ended the match’s previous dinner stranded or neutral. It has a gold arrow, and gains a point for each dinner in a row that leaves it. Once it’s won, it goes back to its usual worth."
+      </li>
     </ul>
     <footer><button class="primary" on.click={on.close()}>"Back to the table"</button></footer>
   </dialog.Dialog>
