@@ -3,11 +3,12 @@
 // twice.
 import json { Json }
 import ./cloth { Family }
-import ./dinner { Dinner }
+import ./dinner { Dinner, Dish }
 import ./game { Game }
 import ./leftovers { Leftovers }
 import ./slide { Flick }
 import ./standings { Standings }
+import ./survey { is_just }
 import ./treaty { Treaty }
 
 pub table Length | label: Str     | dinners: Int {
@@ -84,10 +85,35 @@ pub fn Series.rematch(self, take fresh: Dinner) -> Series {
   Series { length: @length, earlier: [], game: Game(fresh, @opener().rival()) }
 }
 
+// How many of these dinners in a row, counting back from the last, left the dish unwon.
+pub spec fn times_left(dish: Dish, treaties: [Treaty]) -> Int {
+  last = treaties.last() else return 0
+  if last.verdict(dish) is :won(_) {
+    0
+  } else {
+    1 + times_left(dish, treaties[..treaties.size - 1])
+  }
+}
+
 // The treaty of each of these dinners, which starts with what the one before it left.
 fn treaties_of(games: [Game]) -> List<Treaty> {
+  claim result.size == games.size
+  claim every i, game in games { result[i] == game.treaty(left_by(result[..i])) }
+  claim every dish: Dish {
+    if left_by(result) returns left { left.extra(dish) == times_left(dish, result) }
+  }
+
   var treaties = List<Treaty>()
-  for game in games { treaties.push(game.treaty(left_by(treaties))) }
+  for at, game in games {
+    invariant treaties.size == at
+    invariant every i in 0..at { treaties[i] == games[i].treaty(left_by(treaties[..i])) }
+    invariant every dish: Dish {
+      if left_by(treaties) returns left { left.extra(dish) == times_left(dish, treaties) }
+    }
+
+    treaties.push(game.treaty(left_by(treaties)))
+  }
+
   treaties
 }
 
@@ -97,13 +123,26 @@ fn left_by(treaties: [Treaty]) -> Leftovers { treaties.last()?.leftovers() else 
 pub fn Series.leftovers(self) -> Leftovers { left_by(treaties_of(@earlier)) }
 
 // The treaty that would be signed if this dinner ended now.
-pub fn Series.treaty(self) -> Treaty { @game.treaty(@leftovers()) }
+pub fn Series.treaty(self) -> Treaty {
+  claim every dish: Dish {
+    result.clause(dish).points() == dish.points + times_left(dish, @earlier_standings().treaties)
+  }
+
+  // Leftovers have no say in the verdicts.
+  claim every plate in @game.dinner.plates {
+    is_just(result.verdict(plate.dish), plate.at, @game.caps)
+  }
+
+  @game.treaty(@leftovers())
+}
 
 // The standings as they were when this dinner began.
 pub fn Series.earlier_standings(self) -> Standings { Standings { treaties: treaties_of(@earlier) } }
 
 // These count the dinner that's on the table, once its last cap has been flicked.
 pub fn Series.standings(self) -> Standings {
+  claim result.treaties.size == @earlier.size + Int(@game.turn() is none)
+
   var standings = @earlier_standings()
   if @game.turn() is none { standings.treaties.push(@treaty()) }
   standings
@@ -121,4 +160,33 @@ pub fn Series.history(self) -> List<Series> {
     earlier: @earlier[..i],
     game: @earlier[i],
   })
+}
+
+// Each row of the standings is that dinner's own treaty, as it's signed and as it's reread.
+pub proof fn standings_are_the_signed_treaties(series: Series, i: Int) {
+  require 0 <= i < series.earlier.size + Int(series.game.turn() is none)
+
+  spec as_signed = if i < series.earlier.size { series.history()[i] } else { series }
+  claim if series.standings() returns standings and as_signed.treaty() returns treaty {
+    standings.treaties[i] == treaty
+  }
+
+  later_dinners_change_no_treaty(series.earlier, as_signed.earlier, i)
+}
+
+// Going on to the next dinner neither loses a treaty, changes one, nor counts one again.
+pub proof fn next_dinner_keeps_the_standings(series: Series, fresh: Dinner) {
+  spec next = series.next_dinner(fresh)
+  claim if series.standings() returns was and next.standings() returns now { now == was }
+
+  later_dinners_change_no_treaty(series.earlier, next.earlier, series.earlier.size)
+}
+
+proof fn later_dinners_change_no_treaty(games: [Game], others: [Game], count: Int) {
+  require 0 <= count <= min(games.size, others.size) and games[..count] == others[..count]
+  claim if treaties_of(games) returns these and treaties_of(others) returns those {
+    these[..count] == those[..count]
+  }
+
+  if count > 0 { later_dinners_change_no_treaty(games, others, count - 1) }
 }

@@ -5,6 +5,8 @@ import ./treaty { Treaty }
 pub data Standings { treaties: List<Treaty> }
 
 pub fn Standings.total(self, family: Family) -> Int {
+  claim result == @treaties.map(treaty => treaty.score(family)).sum()
+
   @treaties.sum(treaty => treaty.score(family))
 }
 
