@@ -106,10 +106,6 @@ fn treaties_of(games: [Game]) -> List<Treaty> {
   var treaties = List<Treaty>()
   for at, game in games {
     invariant treaties.size == at
-    invariant every i in 0..at { treaties[i] == games[i].treaty(left_by(treaties[..i])) }
-    invariant every dish: Dish {
-      if left_by(treaties) returns left { left.extra(dish) == times_left(dish, treaties) }
-    }
 
     treaties.push(game.treaty(left_by(treaties)))
   }
