@@ -1,4 +1,5 @@
 import test_tabs { css, open_tab }
+import ./helpers { open_match }
 
 with test_tabs
 
@@ -19,6 +20,13 @@ test "each family starts with five dishes, and the turkey is neutral" {
 test "no order of clicks, keys and reloads breaks the page" {
   set_time_limit(120s)
   tab = open_tab("/")
+  tab.set_frame_rate(10)
+  tab.run_random_steps(60)
+}
+
+test "nor does any break it in the middle of a match" {
+  set_time_limit(120s)
+  tab = open_match(:holidays, [:raid, :quiet, :raid], turns_taken: 11)
   tab.set_frame_rate(10)
   tab.run_random_steps(60)
 }
