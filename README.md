@@ -107,7 +107,15 @@ Where neither says, the page decides:
   of its own. A flick or a rematch in a tab that turns out to be behind only brings it up to date.
 - The computer's luck comes from the position, so it makes the same flick in whichever tab it plays.
 - A saved game that has more turns than a game can, or more caps than were flicked, gives way to a
-  fresh one.
+  fresh one. So does a match with too many dinners, or an earlier one that's unfinished.
+- A leftover has a gold arrow beside its number, and is marked from the start of the dinner that it's
+  served at. The news names dishes in the menu card's order, whatever they're worth.
+- *Earlier treaties* is beside the totals, from the second dinner on. Play goes on behind one that's
+  being reread, the computer's too. If the dinner ends meanwhile, its treaty waits until that one is
+  put away. It's put away by itself only if another tab replaces the match.
+- *New dinner* warns of an unfinished match even before its first flick.
+- A tab that's still running the page from before matches sees only the dinner on the table, and
+  would save that as a single dinner. Reloading it first avoids that.
 
 ## What's proved
 
@@ -132,7 +140,7 @@ These stop at the answers that are handed to the views.
 **The game,** for any flicks:
 
 - It starts with one cap on each seat. The families flick in turns, six caps each, and a flick after
-  the last changes nothing. A rematch is a fresh game that the other family opens.
+  the last changes nothing.
 - A turn adds the flicked cap, and takes away only caps whose centers went over the edge. No cap
   changes family, and one that wasn't hit is exactly where it was. The proof takes the slide's word
   for which caps were hit, and doesn't say where a moving cap goes.
@@ -141,11 +149,28 @@ These stop at the answers that are handed to the views.
   because every cap that moved is checked as it stops, and nudged if need be. That there's room to
   nudge it into is only tested.
 
+**The match,** for any dinners:
+
+- A dish is worth its usual points, plus one for each of the treaties in a row, just before this
+  dinner, that left it unwon. Its verdict goes by the caps alone.
+- The standings have exactly one treaty for each dinner whose last cap has been flicked, and it's the
+  one that's signed and reread. A total is the sum of that family's scores in them, and the leader has
+  the higher total.
+- A flick changes no finished dinner, and going on to the next dinner leaves the standings as they were.
+- Town opens a new match. The next dinner starts only once this one is over, and if there's one left.
+  It's a fresh game that the other family opens, on the same table unless it's the third.
+- A rematch has the same length and no earlier dinners, and is opened by the family that didn't open
+  the last match.
+
+These stop at the rules too. Which of their answers the page shows, and when, is only tested.
+
 ## What's checked as it runs
 
 - A saved game is checked as it's read: its turns, its count of caps, their being on the table, and
   its list of dishes. It isn't checked for overlaps, which games from earlier versions may have, or
   for where its plates stand.
+- So is each dinner of a saved match, with their number, and that the earlier ones are finished. Who
+  opened them, and on which tables, isn't checked.
 - A flick would panic, and the turn not be taken, if a cap had no room to rest anywhere.
 
 ## What's only tested
@@ -156,14 +181,17 @@ These stop at the answers that are handed to the views.
   that's set up by hand, tighter than play packs caps, it can be a hop.
 - That the cloth is painted as the rules say, and that the flags, scores, menu card, routes, news and
   treaty on the page show the right things. Some slides are read back frame by frame.
-- That the Rematch buttons start a rematch, and that Town opens a new dinner.
+- That the Rematch and *Next dinner* buttons do as they say, and that Town opens a new dinner.
+- That the page shows a match's worths, standings, result and earlier treaties rightly, holds back the
+  totals while the last cap slides, and saves the whole match. That the computer plays for leftovers.
 - That each table is fair and uncrowded, and that a flick does the same from either seat, to within
   2 mm of rounding.
 - That the older relatives usually beat the younger, and that the page plays the one you invited.
 - That every tab follows the saved game and none undoes a flick, with three tabs taking drawn steps.
   Flicks at the same instant are tested by writing the second save by hand.
-- That Rematch waits for the treaty, and is out of line with Flick and *Read the treaty* at eleven
-  sizes of window.
+- That two tabs pressing *Next dinner* move on by one dinner.
+- That Rematch and *Next dinner* wait for the treaty, and are out of line with Flick and *Read the
+  treaty* at eleven sizes of window.
 - Dragging, taps, the keyboard, double clicks, saving, the aiming dots and small screens.
 - That a flick makes a sound exactly if sound is on.
 
@@ -173,16 +201,17 @@ The other sounds, and how any of them sound, are neither proved nor tested.
 
 | In site/src | |
 |-|-|
-| rules/ | The game, with no vars or views. Read cloth, crossing, territory, survey and treaty, in that order, for the verdicts. Then slide, room, tee and game, for the turns. |
+| rules/ | The game, with no vars or views. Read cloth, crossing, territory, survey and treaty, in that order, for the verdicts. Then slide, room, tee and game, for the turns, and leftovers, series and standings, for a match. |
 | picture/ | The SVG drawings. |
-| ending/ | The treaty's wording and its parchment. |
-| play, aiming, pointing, opponent | The page's state: the game and its save, a person's drag, the dish that's shown and the computer's turn. |
+| ending/ | The treaty's wording, its parchment and its table of standings. |
+| play, aiming, pointing, opponent | The page's state: the match and its save, a person's drag, the dish that's shown and the computer's turn. |
 | The rest | The views round the table, the news and the sounds. |
 
-The page uses Stet's look, icons and dialogs, and leaves these parts:
+The page uses Stet's look, icons, dialogs and menus, and extra/data_table for the standings. It leaves
+these parts:
 
-- extra/data_table, since the menu card and the treaty are short lists in a fixed order, with nothing
-  to sort, filter or select.
+- extra/data_table for the menu card and the treaty's articles, which are short lists and not tables.
+- widgets/tabs for the earlier treaties, since each is read alone, as it was signed.
 - widgets/toasts, since the news has to stay until the next flick, and mustn't cover the table.
 - widgets/tooltips, since pointing at a dish draws on the cloth itself.
 - widgets/shortcuts, since the only key of the page's own is Escape.
