@@ -14,6 +14,8 @@ screen.
 table is played twice, so each family has the last cap on it once, and the higher total takes the
 match. A dish that nobody wins comes back as a leftover, worth a point more.
 
+**To sign with your own name,** press your family's plaque.
+
 It's a page of HTML and SVG with no server, written in Stet. Stet's pages are experimental, and this
 one has been tried only in Chromium. It needs Node 22.15 or later to build.
 
@@ -74,6 +76,23 @@ And for matches:
     having shown the current treaty.
 18. The whole match is saved, and every tab follows it. *Next dinner* moves on by one dinner, however
     many tabs press it.
+19. On an upright phone, *See the table* leaves *Next dinner* or Rematch, and *Read the treaty*, wholly
+    in view, and they hide none of the cloth.
+
+And for names:
+
+20. Pressing a family's plaque, by mouse, touch or keyboard, asks for its player's name, at any time.
+    Enter keeps it, and Escape or Cancel leaves it as it was. The computer's relatives can't be renamed.
+21. Spaces at either end are dropped. An empty name removes it, and one of more than 16 characters is
+    refused, with the reason. Both players may have the same name.
+22. The plaque shows the name at once, and may shorten it. With two players, the prompt uses it too.
+23. A named player, or the computer's relative, signs the treaty as "Ann, for Town", and its copied text
+    ends with a "Signed:" line for each, Town's first. A family with no name signs as Town or Country,
+    and has no such line. Everything else says Town and Country.
+24. Names last through reloads, dinners and matches, and every tab shows them. While the computer plays
+    Country, that player's name is kept for next time.
+25. Giving a name spends no cap, and changes no verdict or score.
+26. A name is only ever shown as the plain text that was typed.
 
 Where neither says, the page decides:
 
@@ -116,6 +135,12 @@ Where neither says, the page decides:
 - *New dinner* warns of an unfinished match even before its first flick.
 - A tab that's still running the page from before matches sees only the dinner on the table, and
   would save that as a single dinner. Reloading it first avoids that.
+- A treaty is signed with the names as they are when its last cap is flicked. By rule 17, a name that's
+  given, changed or removed after that shows only on later treaties. One that was signed before there
+  were names stays signed by Town and Country, even against the computer.
+- A character is one that a person sees, so a letter with its accents, a flag or an emoji counts once.
+- Play goes on while a name is asked for, the computer's too. If the dinner ends meanwhile, its treaty
+  waits. A press outside the question is the same as Cancel.
 
 ## What's proved
 
