@@ -1,0 +1,30 @@
+fn after_typing(typed: Str) -> Text? {
+  var names = Names { town: "Old" }
+  names.give(:town, typed)
+  names.town
+}
+
+test "spaces of any kind are dropped from the ends, and kept inside" {
+  expect after_typing("  Ann ") == "Ann" and after_typing("\u{a0}Ann\u{3000}\t") == "Ann"
+  expect after_typing(" Mary  Ann ") == "Mary  Ann"
+  expect after_typing(each("", "   ", "\u{a0}")) is none
+}
+
+test "a name may have sixteen characters, however many bytes they take" {
+  character = each("W", "ë", "e\u{308}", "祖", "🇳🇴", "👩\u{200d}👩\u{200d}👧")
+  expect after_typing("  {character.repeat(16)}  ") == character.repeat(16)
+  expect after_typing(character.repeat(17)) fails TooLong { characters: 17 }
+}
+
+test "both players may have the same name, and a refused one changes nothing" {
+  var names = Names {}
+  for family in Family.all { names.give(family, "Ann") }
+  expect names.give(:country, "Grandma Winifreda") fails TooLong { characters: 17 }
+  expect names == Names { town: "Ann", country: "Ann" }
+}
+
+test "a relative takes Country's place, even with a name that's too long for a player" {
+  names = Names { town: "Ann", country: "Bob" }
+  expect names.seated_with(none) == names
+  expect names.seated_with(Relative.agatha) == Names { town: "Ann", country: "Great-Aunt Agatha" }
+}
