@@ -5,7 +5,9 @@ import ./ending/parchment { Parchment }
 import ./house_rules { HouseRules }
 import ./invitation { Invitation }
 import ./menu { Menu }
+import ./place_card { PlaceCard }
 import ./play
+import ./players
 import ./scoreboard { Scoreboard }
 import ./sound
 import ./speaker { Speaker, WebAudio }
@@ -43,6 +45,7 @@ view Page() {
     <Controls/>
     <Menu/>
     <Parchment/>
+    if players.asked is some(family) { <PlaceCard family={family}/> }
     if @shows_rules { <HouseRules on.close={@shows_rules = false}/> }
     if @is_inviting { <Invitation on.close={@is_inviting = false}/> }
   </main>

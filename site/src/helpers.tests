@@ -1,6 +1,6 @@
 import json
 import test_tabs { BrowserTab, becomes_true, css, open_tab }
-import ./rules/cloth { Cap, country, town }
+import ./rules/cloth { Cap, Family, country, town }
 import ./rules/computer { Relative }
 import ./rules/dinner { Dish, plain_dinner }
 import ./rules/series { Finish, Length, Series, plain_series }
@@ -97,6 +97,25 @@ pub fn invite(tab: BrowserTab, name: Str) {
   tab.click(css("label b", text: name))
   tab.click("Lay the table")
 }
+
+// Opens the question on a family's plaque, and types an answer without keeping it.
+pub fn type_name(tab: BrowserTab, family: Family, name: Str) {
+  tab.click(css(".plaque.{family.name} h2"))
+  tab.type("Name", name)
+}
+
+pub fn give_name(tab: BrowserTab, family: Family, name: Str) {
+  type_name(tab, family, name)
+  tab.press("enter")
+}
+
+pub fn name_ann_and_bob(tab: BrowserTab) {
+  give_name(tab, :town, "  Ann ")
+  give_name(tab, :country, "Bob")
+}
+
+// The names on the plaques.
+pub fn players_shown(tab: BrowserTab) -> List<Text> { tab.texts(css(".player")) }
 
 pub fn start_rematch(tab: BrowserTab) {
   tab.click("Read the treaty")

@@ -32,7 +32,28 @@ p, h2 { margin: 0; }
 .plaque.country { grid-column: -2; flex-direction: row-reverse; text-align: right; }
 .plaque.has-turn { outline-color: var(--family-light); }
 .plaque h2 { font-size: 1.1rem; line-height: 1.1; color: var(--family-dark); }
-.player { font-size: 0.75rem; line-height: 1.2; color: var(--faint-ink); }
+.player, .rename { font-size: 0.75rem; line-height: 1.2; color: var(--faint-ink); }
+
+/* A long name is cut short, so the plaque keeps its size. */
+.details { min-width: 0; max-width: 8rem; }
+
+.rename {
+  display: block;
+  width: 100%;
+  min-height: 0;
+  padding: 0;
+  overflow: hidden;
+  border-radius: 0.1rem;
+  text-align: inherit;
+  text-overflow: ellipsis;
+  text-decoration: underline dotted;
+  white-space: pre;
+}
+
+.plaque:has(.rename) { cursor: pointer; }
+.plaque:has(.rename):hover { background: #fffaee; }
+.pencil { position: absolute; top: 0.4rem; right: 0.5rem; color: var(--family-dark); }
+.country .pencil { right: auto; left: 0.5rem; }
 
 .score {
   width: 2.2ch;
@@ -43,6 +64,7 @@ p, h2 { margin: 0; }
 }
 
 .hand { display: block; width: 8rem; margin-top: 0.15rem; }
+.country .hand { margin-left: auto; }
 .spent { fill: #d5c8ab; }
 
 .cut-off-worth {

@@ -1,7 +1,9 @@
 // The scores, whose turn it is, and what has just happened.
+import icons { Icon }
 import ./ending/wording
 import ./picture/bottle_cap { CapFace }
 import ./play
+import ./players
 import ./rules/cloth { Family }
 import ./rules/game { caps_in_hand }
 
@@ -37,15 +39,21 @@ fn prompt() -> Text {
 view Plaque(family: Family) {
   live caps_left = play.game.caps_left(family)
   live stranded = play.treaty.worth(:stranded(family))
+  live relative = if family == :country { play.opponent } else { none }
 
-  <div class="plaque {family.name}" class.has-turn={play.turn == family}>
+  // A press anywhere on the plaque counts. The button inside it is there for the keyboard.
+  <div
+    class="plaque {family.name}"
+    class.has-turn={play.turn == family}
+    on.click={if @relative is none { players.ask(family) }}
+  >
     <p class="score">"{play.treaty.score(family)}"</p>
-    <div>
+    <div class="details">
       <h2>{family.label}</h2>
-      if play.opponent is some(relative) {
-        <p class="player">
-          if family == :town { "You" } else { {relative.label} }
-        </p>
+      if @relative is some(relative) {
+        <p class="player">{relative.label}</p>
+      } else {
+        <NameButton family={family}/>
       }
       <svg
         class="hand"
@@ -64,4 +72,18 @@ view Plaque(family: Family) {
       <p class="cut-off-worth">"{@stranded.with_noun("point", "points")} stranded"</p>
     }
   </div>
+}
+
+view NameButton(family: Family) {
+  <button class="rename plain" aria-haspopup="dialog">
+    <span class="sr-only">"{family.label}’s player: "</span>
+    if players.given.for_family(family) is some(name) {
+      <bdi class="player">{name}</bdi>
+    } else if play.opponent is not none {
+      <span class="player">"You"</span>
+    } else {
+      <i>"Add your name"</i>
+    }
+    <span class="pencil"><Icon name={icons.pencil}/></span>
+  </button>
 }

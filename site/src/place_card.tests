@@ -1,0 +1,93 @@
+// Giving a name, and seeing it on the plaque.
+import test_tabs { css, open_tab, role, wait }
+import ./helpers {
+  cap_places, flick, give_name, hands, invite, name_ann_and_bob, open_game, opening, opening_caps,
+  players_shown, type_name,
+}
+
+with test_tabs
+
+test "the plaques show the names at once, under Town and Country" {
+  tab = open_game(opening_caps)
+  expect players_shown(tab) == [] and tab.count(css(".rename i", text: "Add your name")) == 2
+  name_ann_and_bob(tab)
+  expect tab.texts(css(".plaque h2")) == ["Town", "Country"] and tab.count(css("dialog")) == 0
+  expect players_shown(tab) == ["Ann", "Bob"]
+  give_name(tab, :country, "Ann")
+  expect players_shown(tab) == ["Ann", "Ann"]
+}
+
+type Press = click | double_click | tap | enter | space
+
+test "a mouse, a finger or a key asks for the name, and its field has the focus" {
+  set_time_limit(120s)
+  tab = open_game(opening_caps)
+  button = role(:button, "Country’s player: Add your name")
+  press = each(Press.all)
+  match press {
+    :click => tab.click(css(".country .score"))
+    :double_click => tab.double_click(css(".country .score"))
+    :tap => tab.tap(css(".country .hand"))
+    :enter => tab.press_in(button, "enter")
+    :space => tab.press_in(button, "space")
+  }
+
+  wait(1s)
+  expect tab.is_visible("Who is playing for Country?") and tab.is_focused("Name")
+  expect tab.value("Name") == ""
+  tab.type("Name", "Bob")
+  tab.click("Keep the name")
+  expect tab.texts(css(".country .player")) == ["Bob"]
+  if press is :enter | :space { expect tab.is_focused(css(".country .rename")) }
+}
+
+test "Escape and Cancel leave a name, a blank one removes it, and none of them touches the game" {
+  tab = open_game(opening_caps)
+  flick(tab, 0, 5)
+  save = tab.stored(:local, "dinner")
+  for (typed, key, shown) in [
+    ("Bob", "enter", "Bob"), ("Robert", "escape", "Bob"), ("Robert", "Cancel", "Bob"),
+    ("   ", "enter", ""),
+  ] {
+    type_name(tab, :country, typed)
+    if key == "Cancel" { tab.click(key) } else { tab.press(key) }
+    expect players_shown(tab).join("") == shown and tab.count(css("dialog")) == 0
+    expect cap_places(tab) == opening + ["300 600"] and tab.texts(css(".score")) == ["15", "8"]
+    expect hands(tab) == [5, 6] and tab.stored(:local, "dinner") == save
+  }
+}
+
+test "a name of seventeen characters is refused with the reason, and the old one stays" {
+  tab = open_game(opening_caps)
+  give_name(tab, :town, "Grandma Winifred")
+  give_name(tab, :town, "Grandma Winifreda")
+  expect tab.texts(css(".refusal")) == ["A name can have at most 16 characters, and that has 17."]
+  expect players_shown(tab) == ["Grandma Winifred"] and tab.value("Name") == "Grandma Winifreda"
+  tab.press("escape")
+  tab.click(css(".plaque.town"))
+  expect tab.value("Name") == "Grandma Winifred" and tab.count(css(".refusal")) == 0
+}
+
+test "the computer's relative can't be renamed, and Country's player's name is kept meanwhile" {
+  tab = open_game(opening_caps)
+  name_ann_and_bob(tab)
+  invite(tab, "Uncle Norbert")
+  tab.reload()
+  expect players_shown(tab) == ["Ann", "Uncle Norbert"] and tab.is_visible("Your flick")
+  tab.click(css(".plaque.country"))
+  expect tab.count(css("dialog, .country .rename")) == 0
+  give_name(tab, :town, "")
+  expect players_shown(tab) == ["You", "Uncle Norbert"]
+  invite(tab, "A real relative")
+  expect players_shown(tab) == ["Bob"]
+}
+
+test "a name that's typed while another tab invites the computer is kept for next time" {
+  (tab, other) = (open_game(opening_caps), open_tab("/"))
+  type_name(tab, :country, "Bob")
+  invite(other, "Cousin Pip")
+  tab.press("enter")
+  expect players_shown(tab) == ["You", "Cousin Pip"]
+  invite(other, "A real relative")
+  expect players_shown(tab) == ["Bob"]
+}
