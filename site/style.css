@@ -8,7 +8,11 @@
   --ink: #33221a;
   --faint-ink: #6f5b4a;
   --brass: #e8bd68;
+  --button-height: 2rem;
 }
+
+/* The look makes buttons taller for a finger, so the table has to allow for that. */
+@media (pointer: coarse) { :root { --button-height: 2.75rem; } }
 
 /* Anything with a family's class can use that family's colors. */
 .town { --family: #c5352b; --family-dark: #761a14; --family-light: #ff9d8f; }
@@ -59,7 +63,7 @@ dialog.card-of-paper h2 { font-size: 1.6rem; font-style: italic; }
     grid-template:
       "masthead" auto
       "scores" auto
-      "stage" max(22rem, 100svh - 13rem)
+      "stage" calc(max(24rem, 100svh - 11rem) - var(--button-height))
       "controls" auto
       "menu" auto
       / minmax(0, 1fr);
@@ -70,7 +74,7 @@ dialog.card-of-paper h2 { font-size: 1.6rem; font-style: italic; }
 
   .room.in-match {
     grid-template-areas: "masthead" "tally" "scores" "stage" "controls" "menu";
-    grid-template-rows: auto auto auto max(19.4rem, 100svh - 15.6rem) auto auto;
+    grid-template-rows: auto auto auto calc(max(21.4rem, 100svh - 13.6rem) - var(--button-height)) auto auto;
   }
 }
 

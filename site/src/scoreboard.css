@@ -15,6 +15,11 @@ p, h2 { margin: 0; }
 .news { font-size: 0.9rem; line-height: 1.3; color: #e4dcc6; text-wrap: balance; }
 .news i { color: var(--brass); }
 
+/* A long name makes the prompt smaller, since a second line would leave the news no room. */
+.prompt { container-type: inline-size; }
+.named { font-size: min(1em, 100cqw / (var(--letters) + 8)); }
+.named bdi { white-space: pre-wrap; overflow-wrap: anywhere; }
+
 .plaque {
   position: relative;
   display: flex;
@@ -52,6 +57,7 @@ p, h2 { margin: 0; }
 
 .plaque:has(.rename) { cursor: pointer; }
 .plaque:has(.rename):hover { background: #fffaee; }
+.plaque:has(.rename) .score { flex: none; }
 .pencil { position: absolute; top: 0.4rem; right: 0.5rem; color: var(--family-dark); }
 .country .pencil { right: auto; left: 0.5rem; }
 
@@ -100,4 +106,5 @@ p, h2 { margin: 0; }
 @media (orientation: landscape) and (max-height: 500px) {
   .scoreboard { grid-template: auto 1fr auto / 1fr; padding-block: 0.5rem 0.6rem; }
   .bulletin { grid-area: auto; height: auto; }
+  .named { font-size: inherit; }
 }

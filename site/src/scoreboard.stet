@@ -1,5 +1,6 @@
 // The scores, whose turn it is, and what has just happened.
 import icons { Icon }
+import unicode
 import ./ending/wording
 import ./picture/bottle_cap { CapFace }
 import ./play
@@ -11,7 +12,7 @@ pub view Scoreboard() {
   <section class="scoreboard" aria-label="Scores">
     <Plaque family={:town}/>
     <div class="bulletin" role="status">
-      <p class="prompt">{prompt()}</p>
+      <Prompt/>
       <p class="news">
         if play.news is some(news) {
           <span class="facts">{news.facts}</span>
@@ -25,13 +26,34 @@ pub view Scoreboard() {
   </section>
 }
 
+// A name is in a <bdi>, so that one that runs from right to left can't disorder the words round it.
+view Prompt() {
+  <p class="prompt">
+    if play.opponent is none
+        and play.turn is some(family)
+        and players.given.for_family(family) is some(name) {
+      <span class="named" style.--letters={unicode.grapheme_count(name)}>
+        <bdi>{name}</bdi>
+        " {cue(family)}"
+      </span>
+    } else {
+      {prompt()}
+    }
+  </p>
+}
+
+fn has_last_cap(family: Family) -> Bool { play.game.caps_left(family.rival()) == 0 }
+
+fn cue(family: Family) -> Str {
+  if has_last_cap(family) { "has the last cap" } else { "to flick" }
+}
+
 fn prompt() -> Text {
   if play.is_over { return wording.outcome(play.treaty) }
   family = play.turn else return "The border is moving…"
-  is_last = play.game.caps_left(family.rival()) == 0
   match (play.opponent, family) {
-    (none, _) => if is_last { "{family.label} has the last cap" } else { "{family.label} to flick" }
-    (some(_), :town) => if is_last { "You have the last cap" } else { "Your flick" }
+    (none, _) => "{family.label} {cue(family)}"
+    (some(_), :town) => if has_last_cap(family) { "You have the last cap" } else { "Your flick" }
     (some(relative), :country) => "{relative.label} is taking aim…"
   }
 }
@@ -45,6 +67,7 @@ view Plaque(family: Family) {
   <div
     class="plaque {family.name}"
     class.has-turn={play.turn == family}
+    role="presentation"
     on.click={if @relative is none { players.ask(family) }}
   >
     <p class="score">"{play.treaty.score(family)}"</p>

@@ -1,5 +1,6 @@
 import test_tabs { css, open_tab, wait }
-import ./helpers { flick, open_game, opening_caps, raid }
+import ./helpers { flick, give_name, name_ann_and_bob, open_game, opening_caps, raid }
+import ./rules/computer { Relative }
 
 with test_tabs
 
@@ -37,4 +38,34 @@ test "the news says whose cap fell, and only for that flick" {
     flick(tab, 850, 100)
     expect tab.texts(css(".facts")) == ["No dish changes hands. {family} loses 1 cap to the floor."]
   }
+}
+
+test "with two players, the prompt uses the name of whoever has one" {
+  tab = open_game(opening_caps)
+  give_name(tab, :town, "Ann")
+  expect tab.texts(css(".prompt")) == ["Ann to flick"]
+  flick(tab, 0, 5)
+  expect tab.texts(css(".prompt")) == ["Country to flick"]
+  expect tab.texts(css(".facts")) == ["Town takes the turkey and the sprouts."]
+  for (typed, prompt) in [("Bob", "Bob to flick"), ("   ", "Country to flick")] {
+    give_name(tab, :country, typed)
+    expect tab.texts(css(".prompt")) == [prompt]
+  }
+}
+
+test "the last cap is announced by name, and the outcome by family" {
+  tab = open_game(raid, turns_taken: 11)
+  name_ann_and_bob(tab)
+  expect tab.texts(css(".prompt")) == ["Bob has the last cap"]
+  flick(tab, 850, 100)
+  expect tab.texts(css(".prompt")) == ["Country prevails, 3 to 0"]
+}
+
+test "against the computer, the prompts use no player's name" {
+  name_ann_and_bob(open_game(opening_caps))
+  tab = open_game(opening_caps, guest: Relative.norbert)
+  expect tab.texts(css(".player")) == ["Ann", "Uncle Norbert"]
+  expect tab.texts(css(".prompt")) == ["Your flick"]
+  flick(tab, 0, 5)
+  expect tab.texts(css(".prompt")) == ["Uncle Norbert is taking aim…"]
 }

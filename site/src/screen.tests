@@ -1,6 +1,8 @@
-import test_tabs { BoundingBox, BrowserTab, css, wait }
-import ./helpers { cap_places, flick, open_game, open_match, opening, opening_caps, raid }
-import ./rules/cloth { country, town }
+import test_tabs { BoundingBox, BrowserTab, css, open_blank_tab, wait }
+import ./helpers {
+  cap_places, flick, give_name, open_game, open_match, opening, opening_caps, raid,
+}
+import ./rules/cloth { Cap, Family, country, town }
 import ./rules/computer { Relative }
 
 with test_tabs
@@ -74,10 +76,13 @@ test "the treaty's buttons stay on a phone's screen, while each dish and the map
   expect bottom(tab.bounding_box(css(".terms"))) <= hint.y + 1.0
 }
 
-// This is the longest news of 720,000 random flicks, under the longest prompt.
+const before_longest_news: List<Cap> = [
+  country(1940, 600), town(98, 646), country(881, 1175), town(1378, 367), country(581, 340),
+]
+
+// This is the longest news of 720,000 random flicks, under the computer's longest prompt.
 fn open_longest_news() -> BrowserTab {
-  caps = [country(1940, 600), town(98, 646), country(881, 1175), town(1378, 367), country(581, 340)]
-  tab = open_game(caps, turns_taken: 8, guest: Relative.agatha)
+  tab = open_game(before_longest_news, turns_taken: 8, guest: Relative.agatha)
   tab.set_frame_rate(10)
   flick(tab, 85, 85)
   expect tab.texts(css(".prompt")) == ["Great-Aunt Agatha is taking aim…"]
@@ -92,9 +97,24 @@ test "on a tablet, the prompt isn't printed over the title" {
   expect not tab.bounding_box(css(".prompt")).overlaps(tab.bounding_box(css("h1")))
 }
 
+const widest_name = "W".repeat(16)
+
+fn give_widest_names(tab: BrowserTab) {
+  for family in Family.all { give_name(tab, family, widest_name) }
+}
+
+fn open_longest_news_with_widest_names() -> BrowserTab {
+  tab = open_game(before_longest_news, turns_taken: 10)
+  tab.set_frame_rate(10)
+  give_widest_names(tab)
+  flick(tab, 85, 85)
+  expect tab.texts(css(".prompt")) == ["{widest_name} has the last cap"]
+  tab
+}
+
 test "at any size of window, the longest news stays clear of everything round it" {
   set_time_limit(120s)
-  tab = open_longest_news()
+  tab = if each(false, true) { open_longest_news_with_widest_names() } else { open_longest_news() }
   var crowded = List<Text>()
   for height in [390, 640, 1024] {
     for width in [320, 390, 568, 700, 768, 844, 940, 1001, 1024, 1180, 1240, 1600] {
@@ -103,7 +123,8 @@ test "at any size of window, the longest news stays clear of everything round it
       tab.resize(width, height)
       words = tab.bounding_boxes(css(".bulletin p"))
       others = tab.bounding_boxes(css(".masthead > *, .plaque, .cut-off-worth, .stage"))
-      if words.any(box => others.any(other => box.overlaps(other))) {
+      if words.any(box => others.any(other => box.overlaps(other)))
+          or tab.overflows_horizontally(css("html, .bulletin")) {
         crowded.push("{width} by {height}")
       }
     }
@@ -160,5 +181,28 @@ test "on a phone, New dinner's warning and buttons are in view, and each length 
   for length in ["One dinner", "A weekend", "The holidays"] {
     tab.click(css("label b", text: length))
     expect tab.texts(css(".lengths input:checked + span b")) == [length]
+  }
+}
+
+// Opens the saved match on a phone, where a touch screen makes the buttons larger.
+fn open_on_phone(has_touch_screen: Bool) -> BrowserTab {
+  tab = open_blank_tab()
+  if has_touch_screen { tab.add_touch_screen() }
+  tab.visit("/")
+  tab
+}
+
+test "with the widest names, a phone still shows both scores and the whole table" {
+  set_time_limit(120s)
+  open_match(:weekend, [:quiet], turns_taken: 0).close()
+  tab = open_on_phone(each(false, true))
+  give_widest_names(tab)
+  for (width, height) in [(360, 640), (320, 568), (667, 375)] {
+    tab.resize(width, height)
+    expect not tab.overflows_horizontally(css("html, .plaque"))
+    for box in tab.bounding_boxes(css(".score, .stage")) {
+      expect box.x >= 0.0 and box.x + box.width <= F64(width)
+      expect box.y >= 0.0 and bottom(box) <= F64(height)
+    }
   }
 }
