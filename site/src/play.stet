@@ -2,10 +2,12 @@
 import json { Json }
 import storage
 import ./news { News, news_of }
+import ./players
 import ./rules/cloth { Family }
 import ./rules/computer { Relative }
 import ./rules/dinner { Dinner }
 import ./rules/game { Game }
+import ./rules/names { Names }
 import ./rules/series { Length, Series }
 import ./rules/slide { Flick, Impact, Slide, step_seconds }
 import ./rules/survey { Survey }
@@ -18,9 +20,10 @@ data Saved is Json {
   opponent: Relative? = none,
   length: Length = :one_dinner,
   earlier: List<Game> = [],
+  signers: List<Names> = [],
 }
 
-fn Saved.series(self) -> Series? { Series.restore(@length, @earlier, try @game) }
+fn Saved.series(self) -> Series? { Series.restore(@length, @earlier, try @game, @signers) }
 
 const save_key = "dinner"
 
@@ -66,7 +69,8 @@ pub action shoot(flick: Flick) {
   if catch_up() { return }
   moving = @game.launch(flick) else return
   before = @series.treaty()
-  @series.play(flick)
+  players.catch_up()
+  @series.play(flick, players.given.seated_with(@opponent))
   save()
   @news = none
   sound.flick()
@@ -129,6 +133,7 @@ fn save() {
     opponent: @opponent,
     length: @series.length,
     earlier: @series.earlier,
+    signers: @series.signers,
   })
 
   if not @saved.has_failed { @last_known = @saved.value }

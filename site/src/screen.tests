@@ -206,3 +206,21 @@ test "with the widest names, a phone still shows both scores and the whole table
     }
   }
 }
+
+test "the treaty has the widest names whole, on any screen" {
+  set_time_limit(120s)
+  tab = open_match(:weekend, [:raid], turns_taken: 11)
+  give_widest_names(tab)
+  flick(tab, 850, 100)
+  wait(4s)
+  expect tab.texts(css(".signature > span"))
+    == ["{widest_name}, for Town", "{widest_name}, for Country"]
+  for (width, height) in [(320, 568), (360, 640), (701, 900), (1280, 800)] {
+    tab.resize(width, height)
+    expect not tab.overflows_horizontally(css("html, dialog, .pane, .signature > span"))
+    pane = tab.bounding_box(css(".pane"))
+    for box in tab.bounding_boxes(css(".signature > span")) {
+      expect pane.x <= box.x and box.x + box.width <= pane.x + pane.width
+    }
+  }
+}

@@ -125,7 +125,11 @@ view Terms(series: Series) {
       }
       <div class="signatures">
         for family in Family.all {
-          <Signature family={family} has_won={@treaty.winner() == family}/>
+          <Signature
+            family={family}
+            signer={series.signed_by().for_family(family)}
+            has_won={@treaty.winner() == family}
+          />
         }
       </div>
     </div>
@@ -159,10 +163,14 @@ view Provision(index: Int, article: Article, treaty: Treaty) {
   </div>
 }
 
-view Signature(family: Family, has_won: Bool) {
+view Signature(family: Family, signer: Text?, has_won: Bool) {
   <div class="signature {family.name}">
     <svg viewBox="-36 -36 72 72" aria-hidden="true"><CapFace family={family}/></svg>
-    <span>{family.label}</span>
+    if signer is some(name) {
+      <span class="named"><bdi>{name}</bdi>{wording.on_behalf_of(family)}</span>
+    } else {
+      <span>{family.label}</span>
+    }
     <small>
       if has_won { "with some smugness" } else { "under protest" }
     </small>

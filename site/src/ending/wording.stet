@@ -1,6 +1,8 @@
 // The treaty, in the language of diplomacy.
 import fields
+import ../rules/cloth { Family }
 import ../rules/dinner { Dish }
+import ../rules/names { Names }
 import ../rules/series { Series }
 import ../rules/standings { Standings }
 import ../rules/survey { Verdict }
@@ -59,6 +61,9 @@ pub fn penalty(treaty: Treaty) -> Text {
   "{winner.rival().label} shall do the washing-up, and be gracious about it."
 }
 
+// This follows a player's name in their signature.
+pub fn on_behalf_of(family: Family) -> Text { ", for {family.label}" }
+
 pub fn which_dinner(series: Series) -> Text {
   "Dinner {series.number()} of {series.length.dinners}"
 }
@@ -112,6 +117,7 @@ pub fn transcript(series: Series) -> Text {
 
   lines.push(penalty(treaty))
   if series.is_match() { lines.append(standings_in_words(series)) }
+  lines.append(signatures_in_words(series.signed_by()))
   lines.join("\n")
 }
 
@@ -130,4 +136,9 @@ fn standings_in_words(series: Series) -> List<Text> {
     }
   )
   lines
+}
+
+fn signatures_in_words(signers: Names) -> List<Text> {
+  lines = Family.all.filter_map(family => signers.for_family(family).map(name => "Signed: {name}{on_behalf_of(family)}"))
+  if lines.is_empty() { [] } else { [""] + lines }
 }

@@ -1,11 +1,12 @@
 // A match of one or more dinners, which the code calls a series since `match` is a keyword. It
-// keeps only the games. Worths, treaties and totals are worked out from those, so none is counted
-// twice.
+// keeps only the games, and who signed for each. Worths, treaties and totals are worked out from
+// the games, so none is counted twice.
 import json { Json }
 import ./cloth { Family }
 import ./dinner { Dinner, Dish }
 import ./game { Game }
 import ./leftovers { Leftovers }
+import ./names { Names }
 import ./slide { Flick }
 import ./standings { Standings }
 import ./survey { is_just }
@@ -20,25 +21,35 @@ pub table Length | label: Str     | dinners: Int {
 pub Length is Json
 
 // `game` is the dinner that's on the table. It stays there after its last cap, until the next
-// begins.
+// begins. `signers` has the names that each finished dinner's treaty was signed with.
 pub type Series {
   pub readonly length: Length,
   pub readonly earlier: List<Game>,
   pub readonly game: Game,
+  pub readonly signers: List<Names>,
 }
   claim @earlier.size < @length.dinners
   claim every game in @earlier { game.turn() is none }
+  claim @signers.size == @earlier.size + Int(@game.turn() is none)
 
 pub fn Series.new(length: Length, take dinner: Dinner) -> Series {
   claim result.length == length and result.earlier.is_empty() and result.game == Game(dinner, :town)
 
-  Series { length, earlier: [], game: Game(dinner, :town) }
+  Series { length, earlier: [], game: Game(dinner, :town), signers: [] }
 }
 
 // Puts a saved match together again. It's none if it has too many dinners, or skips the end of one.
-pub fn Series.restore(length: Length, take earlier: List<Game>, take game: Game) -> Series? {
+// A treaty from before there were names was signed without any.
+pub fn Series.restore(
+  length: Length,
+  take earlier: List<Game>,
+  take game: Game,
+  saved_signers: [Names],
+) -> Series? {
   if earlier.size >= length.dinners or earlier.any(past => past.turn() is not none) { return none }
-  Series { length, earlier, game }
+  finished = earlier.size + Int(game.turn() is none)
+  signers = List.filled_by(finished, i => saved_signers.get(i) else Names {})
+  Series { length, earlier, game, signers }
 }
 
 // A single dinner isn't shown as a match.
@@ -49,12 +60,18 @@ pub fn Series.number(self) -> Int { @earlier.size + 1 }
 
 pub fn Series.is_at_last_dinner(self) -> Bool { @number() == @length.dinners }
 
-pub fn Series.play(edit self, flick: Flick) {
+// Whoever is seated as the last cap is flicked signs the treaty.
+pub fn Series.play(edit self, flick: Flick, seated: Names) {
   claim @length == old @length and @earlier == old @earlier
   claim if (old @game).turn() is none { identical(self, old self) }
 
+  if @game.turn() is none { return }
   @game.play(flick)
+  if @game.turn() is none { @signers.push(seated) }
 }
+
+// Who signed the treaty of the dinner that's on the table. Until it's over, nobody has.
+pub fn Series.signed_by(self) -> Names { @signers.get(@earlier.size) else Names {} }
 
 // It does nothing during a dinner, or after the last. Each table is played twice, so that each
 // family has the last cap on it once.
@@ -71,7 +88,7 @@ pub fn Series.next_dinner(self, fresh: Dinner) -> Series {
 
   if @game.turn() is not none or @is_at_last_dinner() { return self }
   dinner = if @number() % 2 == 0 { fresh } else { @game.dinner }
-  Series { length: @length, earlier: @earlier + [@game], game: @game.rematch(dinner) }
+  Series { ..self, earlier: @earlier + [@game], game: @game.rematch(dinner) }
 }
 
 // The family that opened the first dinner.
@@ -82,7 +99,7 @@ pub fn Series.rematch(self, take fresh: Dinner) -> Series {
   claim result.game.opener != (@earlier + [@game])[0].opener
   claim result.game == Game(fresh, result.game.opener)
 
-  Series { length: @length, earlier: [], game: Game(fresh, @opener().rival()) }
+  Series { length: @length, earlier: [], game: Game(fresh, @opener().rival()), signers: [] }
 }
 
 // How many of these dinners in a row, counting back from the last, left the dish unwon.
@@ -155,6 +172,7 @@ pub fn Series.history(self) -> List<Series> {
     length: @length,
     earlier: @earlier[..i],
     game: @earlier[i],
+    signers: @signers[..i + 1],
   })
 }
 

@@ -26,7 +26,7 @@ pub fn plain_series(length: Length, finishes: [Finish], turns_taken: Size = 12) 
   }
 
   game = games.pop() else panic("a match has a dinner")
-  Series { length, earlier: games, game }
+  Series.restore(length, games, game, []) else panic("the match has too many dinners")
 }
 
 fn scores(treaty: Treaty) -> (Int, Int) { (treaty.score(:town), treaty.score(:country)) }
@@ -63,9 +63,9 @@ test "after three raids, nine dishes are worth three points more" {
 
 test "a saved match can't have too many dinners, or an earlier one that's unfinished" {
   (ended, begun) = (plain_game([], 12), plain_game([], 11))
-  expect Series.restore(:weekend, [ended], begun) is not none
-  expect Series.restore(:weekend, [ended, ended], begun) is none
-  expect Series.restore(:weekend, [begun], ended) is none
+  expect Series.restore(:weekend, [ended], begun, []) is not none
+  expect Series.restore(:weekend, [ended, ended], begun, []) is none
+  expect Series.restore(:weekend, [begun], ended, []) is none
 }
 
 test "a match goes as it would with the score kept by hand" (
@@ -81,11 +81,17 @@ test "a match goes as it would with the score kept by hand" (
   for i in 0..length.dinners {
     expect series.number() == i + 1 and series.history() == endings
     expect series.game == Game(tables[[0, 0, 2, 2][i]], Family.all[(i + Int(is_rematch)) % 2])
-    for _ in 0..12 {
+    for turn in 0..12 {
       expect worths(series.treaty()) == points and series.standings().treaties == signed
       expect series.next_dinner(tables[4]) == series
-      series.play(Flick { angle: rng.between(-600, 600), power: rng.between(1, 80) })
+      expect series.signed_by() == Names {}
+      flick = Flick { angle: rng.between(-600, 600), power: rng.between(1, 80) }
+      series.play(flick, Names { town: "Ann {i}", country: "Bob {turn}" })
     }
+
+    series.play(Flick { angle: 0, power: 5 }, Names { town: "Too late" })
+    expect series.signed_by() == Names { town: "Ann {i}", country: "Bob 11" }
+    expect Series.restore(length, series.earlier, series.game, series.signers) == series
 
     for j, plate in series.game.dinner.plates {
       if Survey(series.game.caps).verdict(plate.at) is :won(family) {
@@ -106,4 +112,5 @@ test "a match goes as it would with the score kept by hand" (
   again = series.rematch(tables[4])
   expect again.game == Game(tables[4], if is_rematch { :town } else { :country })
   expect again.leftovers() == Leftovers() and totals(again.standings()) == (0, 0)
+  expect again.signers == []
 }
