@@ -2,8 +2,9 @@
 import test_tabs { css, open_tab, role, wait }
 import ./helpers {
   cap_places, flick, give_name, hands, invite, name_ann_and_bob, open_game, opening, opening_caps,
-  players_shown, type_name,
+  players_shown, raid, type_name,
 }
+import ./rules/computer { Relative }
 
 with test_tabs
 
@@ -90,4 +91,18 @@ test "a name that's typed while another tab invites the computer is kept for nex
   expect players_shown(tab) == ["You", "Cousin Pip"]
   invite(other, "A real relative")
   expect players_shown(tab) == ["Bob"]
+}
+
+test "if the dinner ends while a name is being typed, its treaty waits" {
+  set_time_limit(120s)
+  tab = open_game(raid, turns_taken: 11, guest: Relative.pip)
+  tab.set_frame_rate(10)
+  type_name(tab, :town, "Ann")
+  wait(10s)
+  expect hands(tab) == [0, 0] and tab.count(css("dialog")) == 1
+  expect tab.is_focused("Name") and tab.value("Name") == "Ann"
+  tab.press(each("enter", "escape"))
+  expect tab.count(css("button", text: "Rematch")) == 0
+  wait(2s)
+  expect tab.count(css(".parchment")) == 1
 }

@@ -5,6 +5,7 @@ import ../picture/bottle_cap { CapFace }
 import ../picture/dishes { Thumbnail, verdict_class }
 import ../picture/scene { Chart }
 import ../play
+import ../players
 import ../rules/cloth { Family }
 import ../rules/series { Series }
 import ../rules/standings { Standings }
@@ -45,12 +46,13 @@ action hold_open() {
   await sleep(600ms)
 }
 
-// The pause lets everyone see where the last cap ended up. It waits for anyone who is rereading.
+// The pause lets everyone see where the last cap ended up. It waits for anyone who is rereading, or
+// typing a name.
 task bring_out {
-  restart on play.is_over, play.series, @earlier
+  restart on play.is_over, play.series, @earlier, players.asked
 
   @is_open = false
-  if play.is_over and @earlier is none {
+  if play.is_over and @earlier is none and players.asked is none {
     await sleep(1500ms)
     if not @has_been_shown { unroll() }
   }
