@@ -6,6 +6,7 @@ import ./picture/tablecloth { Territories }
 import ./rules/cloth { Cap, Family, Spot, height, width }
 import ./rules/dinner { Dish, Plate }
 import ./rules/game { caps_in_hand }
+import ./rules/names { longest_name }
 import ./rules/survey { Survey }
 
 fn cap(family: Family, x: Int, y: Int) -> Cap { Cap { family, at: Spot { x, y } } }
@@ -49,6 +50,10 @@ pub view HouseRules(on.close) {
       <li>
         <b>"A leftover"</b>
         " is a dish that ended the match’s previous dinner stranded or neutral. It has a gold arrow, and gains a point for each dinner in a row that leaves it. Once it’s won, it goes back to its usual worth."
+      </li>
+      <li>
+        <b>"Your name"</b>
+        " goes on your family’s plaque: press it at any time, and type up to {longest_name} characters. Give it before the last cap is flicked, and you sign the treaty with it. A signed treaty keeps the names it had."
       </li>
     </ul>
     <footer><button class="primary" on.click={on.close()}>"Back to the table"</button></footer>

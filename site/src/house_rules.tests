@@ -6,7 +6,7 @@ test "the rules' pictures show the turkey won, cut off and won back" with test_t
   expect tab.count(css("figure:nth-child(1) .pin.won.town")) == 1
   expect tab.count(css("figure:nth-child(2) .pin.stranded.town")) == 1
   expect tab.count(css("figure:nth-child(3) .pin.won.town")) == 1
-  expect tab.texts(css("dialog li b")) == ["A match", "A leftover"]
+  expect tab.texts(css("dialog li b")) == ["A match", "A leftover", "Your name"]
   tab.press("escape")
   expect not tab.is_visible("Back to the table")
 }
