@@ -60,10 +60,13 @@ dialog.card-of-paper h2 { font-size: 1.6rem; font-style: italic; }
 /* On a small or tall screen, the table fills the window, and the rest is a scroll away. */
 @media (orientation: portrait), (max-width: 1000px), (max-height: 500px) {
   .room {
+    --strip: 0rem;
+    --above: calc(11rem + var(--button-height) + var(--strip));
+    --stage-height: calc(max(35rem, 100svh) - var(--above));
     grid-template:
       "masthead" auto
       "scores" auto
-      "stage" calc(max(24rem, 100svh - 11rem) - var(--button-height))
+      "stage" var(--stage-height)
       "controls" auto
       "menu" auto
       / minmax(0, 1fr);
@@ -73,9 +76,15 @@ dialog.card-of-paper h2 { font-size: 1.6rem; font-style: italic; }
   }
 
   .room.in-match {
+    --strip: 2.6rem;
     grid-template-areas: "masthead" "tally" "scores" "stage" "controls" "menu";
-    grid-template-rows: auto auto auto calc(max(21.4rem, 100svh - 13.6rem) - var(--button-height)) auto auto;
+    grid-template-rows: auto auto auto var(--stage-height) auto auto;
   }
+}
+
+/* Once there's a way on, the table makes room for its button. It does so behind the treaty. */
+@media (orientation: portrait) {
+  .room:has(.afters .primary) { --stage-height: max(10rem, 100svh - var(--above) - var(--button-height) - 1.2rem); }
 }
 
 @media (orientation: landscape) and (max-height: 500px) {

@@ -130,7 +130,7 @@ test "presses that go on and on neither start a rematch, nor put the treaty away
   tab.focus(button)
   box = tab.bounding_box(button)
   (x, y) = (box.x + 5.0, box.y + box.height - 5.0)
-  tab.point_at(css("html"), x, y)
+  tab.point_at(css("html"), x, y - tab.bounding_box(css("html")).y)
   var was_treaty_out = List<Bool>()
   for _ in 0..18 {
     match press {
@@ -149,4 +149,26 @@ test "presses that go on and on neither start a rematch, nor put the treaty away
 
   opened = was_treaty_out.find(true) else panic("the treaty never came out")
   expect was_treaty_out[opened + 1]
+}
+
+// An earlier treaty has See the table at the left, which on a phone is just over the page's
+// Rematch.
+test "on a phone, a double tap on See the table doesn't start a rematch" {
+  set_time_limit(120s)
+  tab = open_match(:weekend, [:raid, :raid])
+  tab.resize(390, 664)
+  wait(3s)
+  tab.click("See the table")
+  rematch = tab.bounding_box("Rematch")
+  tab.click("Earlier treaties")
+  tab.click("Dinner 1: Country prevails, 3 to 0")
+  wait(1s)
+  see = tab.bounding_box("See the table")
+  expect see.overlaps(rematch)
+  for _ in 0..2 {
+    tap_at(tab, max(see.x, rematch.x) + 10.0, max(see.y, rematch.y) + 2.0)
+    wait(150ms)
+  }
+
+  expect tab.count(css("dialog")) == 0 and hands(tab) == [0, 0]
 }

@@ -4,6 +4,7 @@ import ./helpers {
 }
 import ./rules/cloth { Cap, Family, country, town }
 import ./rules/computer { Relative }
+import ./rules/series { Length }
 
 with test_tabs
 
@@ -221,6 +222,29 @@ test "the treaty has the widest names whole, on any screen" {
     pane = tab.bounding_box(css(".pane"))
     for box in tab.bounding_boxes(css(".signature > span")) {
       expect pane.x <= box.x and box.x + box.width <= pane.x + pane.width
+    }
+  }
+}
+
+test "on an upright phone, See the table leaves the buttons in view, and clear of the table" {
+  set_time_limit(120s)
+  (length, guest, way_on) = each(
+    (Length.weekend, Relative.norbert, "Next dinner"),
+    (Length.one_dinner, Relative.agatha, "Rematch"),
+  )
+  open_match(length, [:raid], guest: guest).close()
+  tab = open_on_phone(each(false, true))
+  tab.resize(390, 664)
+  wait(3s)
+  tab.click("See the table")
+  expect tab.texts(css(".afters button")) == [way_on, "Read the treaty"]
+  for (width, height) in [(390, 664), (320, 480), (320, 568), (360, 640), (430, 932), (768, 1024)] {
+    tab.resize(width, height)
+    expect tab.bounding_box(css("html")).y == 0.0
+    stage = tab.bounding_box(css(".stage"))
+    for box in tab.bounding_boxes(css(".afters button")) {
+      expect box.x >= 0.0 and box.x + box.width <= F64(width)
+      expect box.y >= bottom(stage) and bottom(box) <= F64(height)
     }
   }
 }
