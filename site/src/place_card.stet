@@ -1,10 +1,16 @@
 // Asking a player for their name.
 import widgets/dialog
+import ./play
 import ./players
 import ./rules/cloth { Family }
 import ./rules/names { longest_name }
 
 pub view PlaceCard(family: Family) {
+  // Giving a name spends no cap, and neither replaces nor saves the match.
+  claim never uses play.shoot
+  claim never uses play.show
+  claim never uses play.save
+
   var typed = players.given.for_family(family) else ""
   var refusal: Text? = none
 

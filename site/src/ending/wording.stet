@@ -139,6 +139,8 @@ fn standings_in_words(series: Series) -> List<Text> {
 }
 
 fn signatures_in_words(signers: Names) -> List<Text> {
-  lines = Family.all.filter_map(family => signers.for_family(family).map(name => "Signed: {name}{on_behalf_of(family)}"))
+  lines = Family.all.filter_map(
+    family => signers.for_family(family).map(name => "Signed: {name}{on_behalf_of(family)}")
+  )
   if lines.is_empty() { [] } else { [""] + lines }
 }

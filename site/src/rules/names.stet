@@ -16,6 +16,17 @@ pub fn Names.for_family(self, family: Family) -> Text? {
 
 // A blank name removes the one that's there. Characters are counted as a person sees them.
 pub fn Names.give(edit self, family: Family, typed: Str) {
+  spec trimmed = unicode.trim(typed)
+  claim fails == (unicode.grapheme_count(trimmed) > 16)
+  claim if fails { self == old self }
+  claim if succeeds and trimmed.is_empty() { @for_family(family) is none }
+  claim if succeeds and not trimmed.is_empty() {
+    @for_family(family) is some(kept) and kept == trimmed
+  }
+
+  // Nobody changes the other player's name.
+  claim if family == :town { @country == old @country } else { @town == old @town }
+
   name = unicode.trim(typed)
   characters = unicode.grapheme_count(name)
   if characters > longest_name { fail TooLong { characters } }
@@ -25,6 +36,13 @@ pub fn Names.give(edit self, family: Family, typed: Str) {
 
 // Who is at the table. The computer's relative takes the place of Country's player.
 pub fn Names.seated_with(self, opponent: Relative?) -> Names {
+  claim result.town == @town
+  claim if opponent is some(guest) {
+    result.country is some(name) and name == guest.label
+  } else {
+    result == self
+  }
+
   relative = opponent else return self
   Names { town: @town, country: relative.label }
 }

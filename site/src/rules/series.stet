@@ -46,6 +46,10 @@ pub fn Series.restore(
   take game: Game,
   saved_signers: [Names],
 ) -> Series? {
+  claim if result is some(series) {
+    every i, names in series.signers { names == (saved_signers.get(i) else Names {}) }
+  }
+
   if earlier.size >= length.dinners or earlier.any(past => past.turn() is not none) { return none }
   finished = earlier.size + Int(game.turn() is none)
   signers = List.filled_by(finished, i => saved_signers.get(i) else Names {})
@@ -64,6 +68,10 @@ pub fn Series.is_at_last_dinner(self) -> Bool { @number() == @length.dinners }
 pub fn Series.play(edit self, flick: Flick, seated: Names) {
   claim @length == old @length and @earlier == old @earlier
   claim if (old @game).turn() is none { identical(self, old self) }
+  claim if (old @game).turn() is not none and @game.turn() is none { @signed_by() == seated }
+
+  // Nobody's signature is lost or replaced.
+  claim every i, names in old @signers { @signers.get(i) == names }
 
   if @game.turn() is none { return }
   @game.play(flick)
@@ -79,6 +87,7 @@ pub fn Series.next_dinner(self, fresh: Dinner) -> Series {
   claim if @game.turn() is none and @earlier.size + 1 < @length.dinners {
     result.length == @length
       and result.earlier == @earlier + [@game]
+      and result.signers == @signers
       and result.game.opener != @game.opener
       and result.game == Game(result.game.dinner, result.game.opener)
       and result.game.dinner == if result.number() == 3 { fresh } else { @game.dinner }
@@ -168,6 +177,8 @@ pub fn Series.history(self) -> List<Series> {
     past.length == @length and past.earlier == @earlier[..i] and past.game == @earlier[i]
   }
 
+  claim every i, past in result { past.signed_by() == @signers[i] }
+
   List.filled_by(@earlier.size, i => Series {
     length: @length,
     earlier: @earlier[..i],
@@ -194,6 +205,13 @@ pub proof fn next_dinner_keeps_the_standings(series: Series, fresh: Dinner) {
   claim if series.standings() returns was and next.standings() returns now { now == was }
 
   later_dinners_change_no_treaty(series.earlier, next.earlier, series.earlier.size)
+}
+
+// Names have no say in any verdict or score.
+pub proof fn names_change_no_score(series: Series, other: Series) {
+  require series.earlier == other.earlier and series.game == other.game
+  claim if series.treaty() returns one and other.treaty() returns another { one == another }
+  claim if series.standings() returns one and other.standings() returns another { one == another }
 }
 
 proof fn later_dinners_change_no_treaty(games: [Game], others: [Game], count: Int) {
