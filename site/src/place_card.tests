@@ -106,3 +106,17 @@ test "if the dinner ends while a name is being typed, its treaty waits" {
   wait(2s)
   expect tab.count(css(".parchment")) == 1
 }
+
+test "a repeated Enter on a name doesn't reach Flick, even if that had the focus before" {
+  set_time_limit(120s)
+  tab = open_game(opening_caps)
+  tab.focus("Flick")
+  if each(false, true) { tab.tap(css(".town h2")) } else { tab.click(css(".town h2")) }
+  tab.type("Name", "Ann")
+  for _ in 0..3 {
+    tab.press("enter")
+    wait(300ms)
+  }
+
+  expect players_shown(tab) == ["Ann"] and hands(tab) == [6, 6]
+}

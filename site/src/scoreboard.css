@@ -16,7 +16,7 @@ p, h2 { margin: 0; }
 .news i { color: var(--brass); }
 
 /* A long name makes the prompt smaller, since a second line would leave the news no room. */
-.prompt { container-type: inline-size; }
+.prompt { container-type: inline-size; overflow: clip; overflow-clip-margin: 0.3rem; }
 .named { font-size: min(1em, 100cqw / (var(--letters) + 8)); }
 .named bdi { white-space: pre-wrap; overflow-wrap: anywhere; }
 

@@ -100,7 +100,7 @@ h2 { font-size: 2.1rem; font-style: italic; line-height: 1.15; outline: none; }
 .signature svg { width: 3.2rem; animation: stamp 0.4s 0.7s ease-in backwards; }
 .signature.country svg { animation-delay: 1s; }
 .signature span { font: italic 1.6rem/1.2 "Snell Roundhand", "Segoe Script", var(--font-heading); color: var(--family-dark); rotate: -4deg; }
-.signature .named { margin-block: 0.3rem; font-size: 1.3rem; rotate: -2deg; }
+.signature .named { margin-block: 0.3rem; font-size: 1.3rem; rotate: -2deg; overflow: clip; overflow-clip-margin: 0.5rem; }
 .signature bdi { white-space: pre-wrap; overflow-wrap: anywhere; }
 .signature small { padding-inline: 0.5rem; border-top: 1px solid var(--faint-ink); font-size: 0.85rem; color: var(--faint-ink); }
 
