@@ -134,13 +134,19 @@ Where neither says, the page decides:
   put away. It's put away by itself only if another tab replaces the match.
 - *New dinner* warns of an unfinished match even before its first flick.
 - A tab that's still running the page from before matches sees only the dinner on the table, and
-  would save that as a single dinner. Reloading it first avoids that.
+  would save that as a single dinner. One from before names keeps the players' names, but its next save
+  drops them from the treaties that are already signed. Reloading the tab first avoids both.
 - A treaty is signed with the names as they are when its last cap is flicked. By rule 17, a name that's
   given, changed or removed after that shows only on later treaties. One that was signed before there
   were names stays signed by Town and Country, even against the computer.
 - A character is one that a person sees, so a letter with its accents, a flag or an emoji counts once.
 - Play goes on while a name is asked for, the computer's too. If the dinner ends meanwhile, its treaty
   waits. A press outside the question is the same as Cancel.
+- A plaque that can be pressed has a pencil. With two players and no name, it says "Add your name".
+- Names are saved apart from the match. If the browser has no room, the page says so, and the name
+  stays in that tab until another tab does save one.
+- On an upright screen, the table shrinks a little once its treaty has come out, to make room for the
+  buttons.
 
 ## What's proved
 
@@ -189,6 +195,18 @@ These stop at the answers that are handed to the views.
 
 These stop at the rules too. Which of their answers the page shows, and when, is only tested.
 
+**Names,** for any text:
+
+- A name is refused exactly when it has more than 16 characters once it's trimmed, and then nothing
+  changes. Otherwise the trimmed text is kept, or the name is removed if that's empty. The other
+  player's name is never touched. Trimming and counting are those of Stet's Unicode library.
+- The computer's relative takes the place of Country's player, and Town's stays.
+- The flick that ends a dinner signs its treaty with the names that it's given. No later flick, going on
+  to the next dinner, or rereading changes those. That the page gives it the right names, and saves
+  them, is only tested.
+- Two matches that differ only in who signed have the same verdicts, scores and standings.
+- The question that asks for a name never calls the code that flicks, replaces the match or saves it.
+
 ## What's checked as it runs
 
 - A saved game is checked as it's read: its turns, its count of caps, their being on the table, and
@@ -196,6 +214,7 @@ These stop at the rules too. Which of their answers the page shows, and when, is
   for where its plates stand.
 - So is each dinner of a saved match, with their number, and that the earlier ones are finished. Who
   opened them, and on which tables, isn't checked.
+- Saved names aren't checked for their length.
 - A flick would panic, and the turn not be taken, if a cap had no room to rest anywhere.
 
 ## What's only tested
@@ -209,6 +228,9 @@ These stop at the rules too. Which of their answers the page shows, and when, is
 - That the Rematch and *Next dinner* buttons do as they say, and that Town opens a new dinner.
 - That the page shows a match's worths, standings, result and earlier treaties rightly, holds back the
   totals while the last cap slides, and saves the whole match. That the computer plays for leftovers.
+- That the plaques, prompt, treaty and copied text show the right names, as plain text, and that names
+  last through reloads and matches and reach every tab.
+- That the widest names fit a phone, and that *See the table* leaves the buttons in view on one.
 - That each table is fair and uncrowded, and that a flick does the same from either seat, to within
   2 mm of rounding.
 - That the older relatives usually beat the younger, and that the page plays the one you invited.
@@ -226,10 +248,10 @@ The other sounds, and how any of them sound, are neither proved nor tested.
 
 | In site/src | |
 |-|-|
-| rules/ | The game, with no vars or views. Read cloth, crossing, territory, survey and treaty, in that order, for the verdicts. Then slide, room, tee and game, for the turns, and leftovers, series and standings, for a match. |
+| rules/ | The game, with no vars or views. Read cloth, crossing, territory, survey and treaty, in that order, for the verdicts. Then slide, room, tee and game, for the turns, and leftovers, series and standings, for a match. Names has the rules for a name. |
 | picture/ | The SVG drawings. |
 | ending/ | The treaty's wording, its parchment and its table of standings. |
-| play, aiming, pointing, opponent | The page's state: the match and its save, a person's drag, the dish that's shown and the computer's turn. |
+| play, players, aiming, pointing, opponent | The page's state: the match and its save, the names, a person's drag, the dish that's shown and the computer's turn. |
 | The rest | The views round the table, the news and the sounds. |
 
 The page uses Stet's look, icons, dialogs and menus, and extra/data_table for the standings. It leaves
