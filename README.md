@@ -150,62 +150,62 @@ Where neither says, the page decides:
 
 ## What's proved
 
-No proof says anything of a call that panics or never ends.
+The proofs are about the rules. That the page asks the rules the right questions, and shows and saves
+their answers, is only tested. No proof says anything of a call that panics or never ends.
 
 **The verdicts,** for any number of caps, anywhere on the table:
 
 - A family holds a spot exactly when it has a cap that's nearer than all of the other family's.
   Otherwise the spot is neutral.
-- A dish is won only if its holder has a route to it from their seat, and it's stranded only if they
-  have none. A route is a chain of straight legs, and each leg has both ends nearer to one of the
-  family's caps than to any rival's. The whole leg is then in their territory, which is proved too.
+- A family wins a dish that it holds if there's a route to it from their seat that never leaves their
+  territory. If there's none, the dish is stranded. A route is a chain of straight lines, and along
+  each line one of the family's caps is nearer than any rival's.
 - A family that doesn't hold its seat wins nothing. A family whose caps are the only ones on the
   table wins everything.
 - A score is the sum of the points of that family's won dishes, and the winner has the higher score.
-- The treaty's articles, as they're handed to the page, name each dish exactly once, under its verdict.
-- A dish has a route to draw exactly when it's won. A cap's land is marked for stripes exactly when
-  its spots are stranded, and otherwise they're won.
+- The treaty lists each dish exactly once, under its verdict.
+- A dish has a way home to show exactly when it's won. The land round a cap is marked as cut off
+  exactly when a dish there would be stranded.
 
-These stop at the answers that are handed to the views.
-
-**The game,** for any flicks:
+**A dinner,** for any flicks:
 
 - It starts with one cap on each seat. The families flick in turns, six caps each, and a flick after
   the last changes nothing.
 - A turn adds the flicked cap, and takes away only caps whose centers went over the edge. No cap
-  changes family, and one that wasn't hit is exactly where it was. The proof takes the slide's word
-  for which caps were hit, and doesn't say where a moving cap goes.
+  changes family, and one that wasn't hit is exactly where it was. Which caps get hit, and where a
+  moving cap goes, are only tested.
 - The waiting cap always has a place, and overlaps no cap on the table.
 - No two caps overlap at the start, and if none do before a flick, none do after it. That's so
   because every cap that moved is checked as it stops, and nudged if need be. That there's room to
   nudge it into is only tested.
 
-**The match,** for any dinners:
+**A match,** for any dinners:
 
-- A dish is worth its usual points, plus one for each of the treaties in a row, just before this
-  dinner, that left it unwon. Its verdict goes by the caps alone.
-- The standings have exactly one treaty for each dinner whose last cap has been flicked, and it's the
-  one that's signed and reread. A total is the sum of that family's scores in them, and the leader has
-  the higher total.
+- A dish is worth its usual points, plus one for each dinner in a row, just before this one, that
+  left it unwon. Being a leftover never changes its verdict.
+- The standings count each dinner exactly once, from when its last cap is flicked, by the same treaty
+  that's signed and reread. A family's total is the sum of its scores there, and the leader has the
+  higher total.
 - A flick changes no finished dinner, and going on to the next dinner leaves the standings as they were.
 - Town opens a new match. The next dinner starts only once this one is over, and if there's one left.
   It's a fresh game that the other family opens, on the same table unless it's the third.
 - A rematch has the same length and no earlier dinners, and is opened by the family that didn't open
   the last match.
 
-These stop at the rules too. Which of their answers the page shows, and when, is only tested.
+Every flick reaches its dinner by way of the match, even at a single dinner. That it's passed on, and
+takes just one turn, is only tested.
 
 **Names,** for any text:
 
-- A name is refused exactly when it has more than 16 characters once it's trimmed, and then nothing
-  changes. Otherwise the trimmed text is kept, or the name is removed if that's empty. The other
-  player's name is never touched. Trimming and counting are those of Stet's Unicode library.
-- The computer's relative takes the place of Country's player, and Town's stays.
-- The flick that ends a dinner signs its treaty with the names that it's given. No later flick, going on
-  to the next dinner, or rereading changes those. That the page gives it the right names, and saves
-  them, is only tested.
-- Two matches that differ only in who signed have the same verdicts, scores and standings.
-- The question that asks for a name never calls the code that flicks, replaces the match or saves it.
+- A name is refused exactly when it has more than 16 characters, not counting spaces at either end,
+  and then nothing changes. Otherwise it's kept without those spaces, or removed if it's empty. The
+  other player's name is never touched. Stet's Unicode library decides what a space or a character is.
+- When the computer plays, its relative signs for Country, and Town's player still signs for Town.
+- A treaty is signed as its last cap is flicked. No later flick, next dinner or rereading changes its
+  signatures.
+- Who signs a treaty changes no verdict, score or total.
+- The box that asks for a name never calls the code that flicks, replaces the match or saves it. This
+  is the one proof about the page itself.
 
 ## What's checked as it runs
 
