@@ -1,6 +1,7 @@
 import json
-import test_tabs { BrowserTab, becomes_true, css, open_tab }
-import ./rules/cloth { Cap, Family, country, town }
+import test_tabs { BrowserTab, becomes_true, css, open_blank_tab, open_tab }
+import vectors { vec2 }
+import ./rules/cloth { Cap, Family, Vector, country, town }
 import ./rules/computer { Relative }
 import ./rules/dinner { Dish, plain_dinner }
 import ./rules/series { Finish, Length, Series, plain_series }
@@ -69,6 +70,40 @@ pub fn open_match(
   tab.store(:local, "sound", "false")
   tab.reload()
   tab
+}
+
+// Closes a tab, and opens its saved match on a phone with a touch screen.
+pub fn move_to_phone(other: BrowserTab, width: Int = 390, height: Int = 664) -> BrowserTab {
+  other.close()
+  tab = open_blank_tab()
+  tab.add_touch_screen()
+  tab.resize(width, height)
+  tab.visit("/")
+  tab
+}
+
+// How far down the page has been scrolled.
+pub fn scrolled(tab: BrowserTab) -> F64 { -tab.bounding_box(css("html")).y }
+
+// Where an element's middle is in the window.
+pub fn middle(tab: BrowserTab, target: Str) -> Vector {
+  box = tab.bounding_box(target)
+  vec2(box.x + box.width / 2.0, box.y + box.height / 2.0)
+}
+
+// These three take points of the window.
+pub fn land(tab: BrowserTab, at: Vector, finger: Int = 1) {
+  tab.finger_down(css("html"), at.x, at.y + scrolled(tab), finger: finger)
+}
+
+pub fn slide(tab: BrowserTab, to: Vector, finger: Int = 1) {
+  tab.finger_move(css("html"), to.x, to.y + scrolled(tab), finger: finger)
+}
+
+pub fn swipe(tab: BrowserTab, from: Vector, shift: Vector) {
+  land(tab, from)
+  slide(tab, from + shift)
+  tab.finger_up()
 }
 
 // Country's raider has cut Town's forward cap off from its seat, and is cut off itself.
