@@ -1,0 +1,54 @@
+#!/usr/bin/env node
+// What a page test can't do or see on a phone: a zoom, and a pen.
+import assert from "node:assert/strict";
+import { test } from "node:test";
+import { openPhone } from "./support/chromium.mjs";
+
+const plates = Object.entries({
+  turkey: [1000, 600], pie: [700, 200], cake: [1300, 1000], potatoes: [700, 1000],
+  corn: [1300, 200], rolls: [500, 420], eggs: [1500, 780], gravy: [500, 780],
+  cranberry: [1500, 420], peas: [920, 150], sprouts: [1080, 1050],
+}).map(([dish, [x, y]]) => ({ dish, at: { x, y } }));
+
+const caps = [["town", 60, 600], ["country", 1940, 600], ["town", 1000, 400], ["country", 400, 600]]
+  .map(([family, x, y]) => ({ family, at: { x, y } }));
+
+// The raid on the plain table, at a weekend's first dinner.
+function raid(turns_taken, opponent = null) {
+  return { game: { dinner: { plates }, opener: "town", caps, turns_taken }, opponent, length: "weekend" };
+}
+
+const turnsTaken = "JSON.parse(localStorage.dinner).game.turns_taken";
+
+for (const [headStart, order] of [[0, [1, 2]], [0, [2, 1]], [30, [1, 2]]]) {
+  test(`a pinch zooms and spends no cap, with a head start of ${headStart} px, lifting ${order}`, async () => {
+    const phone = await openPhone(raid(2));
+    const { x, y } = await phone.middle("#dish-turkey .foot");
+    await phone.land(1, { x: x - 15 + headStart, y: y + 40 });
+    await phone.slide([1, -headStart, 0]);
+    await phone.land(2, { x: x + 15, y: y + 40 });
+    await phone.slide([1, -90, 0], [2, 90, 0]);
+    for (const finger of order) await phone.lift(finger);
+    await phone.until("visualViewport.scale > 1.5");
+    assert.equal(await phone.read(turnsTaken), 2);
+    await phone.close();
+  });
+}
+
+test("a pen that rolls 10 px taps a dish, and one that goes 11 px flicks at 1%", async () => {
+  const phone = await openPhone(raid(2), { width: 375, height: 553 });
+  const { x, y } = await phone.middle("#dish-eggs .foot");
+  async function stroke(down) {
+    for (const [type, shift] of [["mousePressed", 0], ["mouseMoved", down], ["mouseReleased", down]]) {
+      await phone.send("Input.dispatchMouseEvent", { type, x, y: y + shift, button: "left", pointerType: "pen" });
+    }
+  }
+
+  await stroke(10);
+  await phone.until(`document.querySelector(".route")`);
+  assert.equal(await phone.read(turnsTaken), 2);
+  await stroke(11);
+  await phone.until(`${turnsTaken} == 3`);
+  assert.equal(await phone.read(`document.querySelector("#power").value`), "1");
+  await phone.close();
+});
