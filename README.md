@@ -20,7 +20,7 @@ It's a page of HTML and SVG with no server, written in Stet. Stet's pages are ex
 one has been tried only in Chromium. It needs Node 22.15 or later to build.
 
     stet run --watch    # serves it at http://127.0.0.1:8080
-    stet test           # some of the tests need Chromium
+    stet test --scripts # some of the tests need Chromium
     stet prove
     stet release        # writes the site to site/dist
 
@@ -94,6 +94,16 @@ And for names:
 25. Giving a name spends no cap, and changes no verdict or score.
 26. A name is only ever shown as the plain text that was typed.
 
+And against slips:
+
+27. A tap, a pinch or a scroll never spends a cap. The mouse still flicks from anywhere round the table.
+28. A second finger calls off a drag, and nothing flicks until both have lifted. A pinch on the table
+    zooms, as it does on the rest of the page.
+29. A finger or pen that stays within 10 px of where it landed is a tap, however small the table is
+    drawn. A flick of 1% is still possible by finger.
+30. A finger that lands on the floor, clear of the table and the two diners, scrolls the page and never
+    flicks. One that lands on the table or a diner flicks, wherever it lifts.
+
 Where neither says, the page decides:
 
 - A dish goes by the center of its plate, and is usually worth 1, 2, 3 or 5 points. The higher score
@@ -111,7 +121,11 @@ Where neither says, the page decides:
 - Caps come to rest clear of each other and of the plates. One that stops in a squeeze is nudged to
   the nearest place with room.
 - A stranded dish's number has a cross beside it, on its flag and the menu card.
-- A finger or a pen taps, if it moves less than the shortest drag that flicks. A mouse only points.
+- A finger or a pen also taps if it stays within 40 of the table's millimeters, since no shorter drag
+  flicks. A mouse only points. On a small table, a finger's pull is 1% from just over 10 px to 12, and
+  by 24 px it's as strong as a mouse's.
+- A second finger counts wherever on the page it lands. A diner's chair is part of the diner. On the
+  floor a pen is like a finger, and a tap there still clears the dish that's shown.
 - While caps slide, the scores, flags, stripes, routes and menu card follow the border that's drawn.
 - A cap's place is rounded to the millimeter, on a table of 2000 by 1200. From there on, the rules
   use only whole numbers and exact fractions.
@@ -239,6 +253,8 @@ takes just one turn, is only tested.
 - That two tabs pressing *Next dinner* move on by one dinner.
 - That Rematch and *Next dinner* wait for the treaty, and are out of line with Flick and *Read the
   treaty* at eleven sizes of window.
+- That no tap, pinch or scroll spends a cap, with drawn touches on three sizes of screen, and that a
+  pinch zooms. Touch and pens are emulated in Chromium, and haven't been tried on a real phone.
 - Dragging, taps, the keyboard, double clicks, saving, the aiming dots and small screens.
 - That a flick makes a sound exactly if sound is on.
 
@@ -252,6 +268,7 @@ The other sounds, and how any of them sound, are neither proved nor tested.
 | picture/ | The SVG drawings. |
 | ending/ | The treaty's wording, its parchment and its table of standings. |
 | play, players, aiming, pointing, opponent | The page's state: the match and its save, the names, a person's drag, the dish that's shown and the computer's turn. |
+| gesture, fingers | What a drag means, and which touches are left to the browser. |
 | The rest | The views round the table, the news and the sounds. |
 
 The page uses Stet's look, icons, dialogs and menus, and extra/data_table for the standings. It leaves

@@ -49,10 +49,14 @@ html, body { background: #15231c; }
 
 .masthead button[aria-pressed="true"]:not(:hover) { background: none; color: inherit; }
 
-.stage { grid-area: stage; contain: strict; touch-action: none; user-select: none; }
+.stage { grid-area: stage; contain: strict; user-select: none; }
 .stage.ready { cursor: grab; }
 .stage.ready:active { cursor: grabbing; }
 .scene { display: block; width: 100%; height: 100%; }
+
+/* A press on the floor goes through the picture to the stage, which is how the two are told apart. */
+.scene, .scene .floor-shadow { pointer-events: none; }
+.scene > g { pointer-events: auto; }
 
 dialog.card-of-paper { background: var(--paper); color: var(--ink); }
 dialog.card-of-paper h2 { font-size: 1.6rem; font-style: italic; }

@@ -1,6 +1,7 @@
 // The flick that a person is lining up.
 import vectors { vec2 }
-import ./gesture { flick_for }
+import ./fingers
+import ./gesture { Movement, flick_for }
 import ./picture/scene
 import ./play
 import ./rules/cloth { Vector }
@@ -31,15 +32,19 @@ pub fn flick_as_dialed() {
 
 pub fn position_of(event: PointerEvent) -> Vector { vec2(event.client_x, event.client_y) }
 
-// How far the pointer has come from `start`, in the table's millimeters.
-pub fn movement(start: Vector, event: PointerEvent) -> Vector {
-  scene.to_table(position_of(event) - start, vec2(event.width, event.height), screen.is_upright)
+pub fn movement(start: Vector, event: PointerEvent) -> Movement {
+  shift = position_of(event) - start
+  Movement {
+    millimeters: scene.to_table(shift, vec2(event.width, event.height), screen.is_upright),
+    pixels: shift.length(),
+    is_finger: fingers.is_finger(event),
+  }
 }
 
 pub fn press(event: PointerEvent) {
-  if not play.is_persons_turn or event.button != 0 { return }
+  if not play.is_persons_turn or event.button != 0 or fingers.is_on_floor(event) { return }
 
-  // A second finger is ignored. The same pointer starts over, since its release must have been
+  // Another pointer can't take over. The same one starts over, since its release must have been
   // lost.
   if @drag is some(drag) and drag.pointer != event.id { return }
   @drag = Drag { pointer: event.id, start: position_of(event) }

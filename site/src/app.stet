@@ -2,12 +2,14 @@ import icons { Icon }
 import ./aiming
 import ./controls { Controls }
 import ./ending/parchment { Parchment }
+import ./fingers
 import ./house_rules { HouseRules }
 import ./invitation { Invitation }
 import ./menu { Menu }
 import ./place_card { PlaceCard }
 import ./play
 import ./players
+import ./pointing
 import ./scoreboard { Scoreboard }
 import ./sound
 import ./speaker { Speaker, WebAudio }
@@ -24,6 +26,14 @@ view Page() {
     class="room dark"
     class.in-match={play.series.is_match()}
     on.keydown.escape={aiming.cancel()}
+    on.pointerdown={
+      // A second finger makes a pinch, wherever it lands. The table has heard it first, so this
+      // also calls off whatever that finger began.
+      if fingers.is_second(event) {
+        aiming.cancel()
+        pointing.cancel()
+      }
+    }
     on.pointerup={sound.wake()}
     on.keyup={sound.wake()}
   >

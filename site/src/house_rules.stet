@@ -38,7 +38,7 @@ pub view HouseRules(on.close) {
         "Each family flicks {caps_in_hand} caps, in turns. Only the border after the last one counts."
       </li>
       <li>
-        "Drag back anywhere on the table and let go, or swipe forward, or use the sliders. The dots run half as far as the cap would go if it hit nothing. Escape calls off a drag."
+        "Drag back anywhere on the table and let go, or swipe forward, or use the sliders. The dots run half as far as the cap would go if it hit nothing. Escape calls off a drag, and so does a second finger. A tap or a pinch never flicks, and a finger on the floor only scrolls."
       </li>
       <li>
         "Caps bounce off plates and each other. One that falls off the table is gone, even the one that starts on your seat."

@@ -1,7 +1,7 @@
 // The dish whose way home is shown. A mouse or the menu card points at one, and a tap leaves it
 // shown.
 import ./aiming { movement, position_of }
-import ./gesture { is_tap }
+import ./fingers
 import ./play
 import ./rules/cloth { Vector }
 import ./rules/dinner { Dish }
@@ -25,14 +25,14 @@ pub fn press_dish(dish: Dish) { @pressed_dish = dish }
 
 pub fn press(event: PointerEvent) {
   dish = @pressed_dish.take()
-  if event.touch or event.pen {
+  if fingers.is_finger(event) {
     @touch = Touch { pointer: event.id, start: position_of(event), dish }
   }
 }
 
 pub fn move(event: PointerEvent) {
   if @touch is some(touch) and touch.pointer == event.id {
-    if not is_tap(movement(touch.start, event)) { @touch = none }
+    if not movement(touch.start, event).is_tap() { @touch = none }
   }
 }
 
@@ -42,6 +42,8 @@ pub fn release(event: PointerEvent) {
     (@tapped, @pointed_at, @touch) = (touch.dish, none, none)
   }
 }
+
+pub fn cancel() { @touch = none }
 
 task forget_old_taps {
   restart on play.series

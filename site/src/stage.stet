@@ -1,5 +1,6 @@
 // The table as something to play on.
 import ./aiming
+import ./fingers
 import ./opponent
 import ./picture/scene { Scene }
 import ./picture/shot { Impacts, Tee }
@@ -24,6 +25,7 @@ pub view Stage() {
       pointing.release(event)
     }
     on.pointercancel={aiming.cancel()}
+    on.touchmove={fingers.hold_page_still(event.handle)}
   >
     <Scene
       dinner={play.game.dinner}

@@ -88,15 +88,12 @@ test "a pull that starts while a cap is sliding doesn't take the next turn" {
   expect cap_places(tab) == opening + ["300 600"]
 }
 
-test "a second finger doesn't take over, and an interrupted touch flicks nothing" {
+test "an interrupted touch flicks nothing" {
   tab = open_blank_tab()
   tab.add_touch_screen()
   tab.visit("/")
   tab.finger_down(css(".stage"), 300.0, 250.0)
   tab.finger_move(css(".stage"), 200.0, 250.0)
-  tab.finger_down(css(".stage"), 500.0, 100.0, finger: 2)
-  tab.finger_move(css(".stage"), 400.0, 100.0, finger: 2)
-  tab.finger_up(finger: 2)
   expect cap_places(tab) == opening and tab.count(css(".guide")) == 1
   tab.cancel_touch()
   wait(1s)
