@@ -1,6 +1,8 @@
 // Repeating the press that opened New dinner never clears a game.
+import random
 import test_tabs { BrowserTab, css, wait }
-import ./helpers { hands, open_match, tally }
+import ./helpers { hands, move_to_phone, open_game, open_match, raid, tally }
+import ./rules/computer { Relative }
 
 with test_tabs
 
@@ -34,4 +36,47 @@ test "tabbing to Lay the table and pressing it starts a new match" {
   tab.press(each("enter", "space"))
   expect tally(tab) == "Dinner 1 of 4. Totals: Town 0, Country 0"
   expect tab.count(css("dialog")) == 0
+}
+
+test "whatever keys are pressed in the question, only a press of Lay the table replaces the game" {
+  set_time_limit(120s)
+  var rng = random.new(each(0..4))
+  keys = ["enter", "shift+enter", "space", "tab", "tab", "shift+tab", "down", "right", "escape"]
+  tab = open_fourth_dinner()
+  for _ in 0..40 {
+    if tab.count(css("dialog :focus")) == 0 {
+      if tab.count(css("dialog")) == 1 { tab.click("Cancel") }
+      tab.press_in("New dinner", "enter")
+    }
+
+    key = keys[rng.below(keys.size)]
+    is_laying = tab.is_focused("Lay the table") and key is "enter" | "shift+enter" | "space"
+    before = tab.stored(:local, "dinner")
+    tab.press(key)
+    wait(Duration.from_ms(rng.below(1000)))
+    expect (tab.stored(:local, "dinner") != before) == is_laying
+  }
+}
+
+test "a repeated key leaves the current opponent and length chosen" {
+  tab = open_game(raid, turns_taken: 2, guest: Relative.agatha)
+  key = each("enter", "space")
+  tab.focus("New dinner")
+  for _ in 0..3 { tab.press(key) }
+  expect tab.texts(css("input:checked + span b")) == ["Great-Aunt Agatha", "One dinner"]
+}
+
+// The page can scroll New dinner up, but never down.
+test "at any size of window, Lay the table is below where a repeated click or tap would land" {
+  set_time_limit(120s)
+  tab = if each(false, true) { move_to_phone(open_fourth_dinner()) } else { open_fourth_dinner() }
+  tab.click("New dinner")
+  wait(1s)
+  for (width, height) in [
+    (320, 480), (390, 664), (568, 240), (844, 390), (1024, 768), (1920, 1080),
+  ] {
+    tab.resize(width, height)
+    opener = tab.bounding_box(css(".masthead button:last-child"))
+    expect tab.bounding_box("Lay the table").y > opener.y + opener.height
+  }
 }
