@@ -103,6 +103,8 @@ And against slips:
     drawn. A flick of 1% is still possible by finger.
 30. A finger that lands on the floor, clear of the table and the two diners, scrolls the page and never
     flicks. One that lands on the table or a diner flicks, wherever it lifts.
+31. Repeating the press that opened *New dinner* never clears a game, at any pace. From the keyboard, a
+    player has to move to *Lay the table* and press it.
 
 Where neither says, the page decides:
 
@@ -146,7 +148,8 @@ Where neither says, the page decides:
 - *Earlier treaties* is beside the totals, from the second dinner on. Play goes on behind one that's
   being reread, the computer's too. If the dinner ends meanwhile, its treaty waits until that one is
   put away. It's put away by itself only if another tab replaces the match.
-- *New dinner* warns of an unfinished match even before its first flick.
+- *New dinner* warns of an unfinished match even before its first flick. It opens with the focus on the
+  current opponent, so a repeated Space changes no choice.
 - A tab that's still running the page from before matches sees only the dinner on the table, and
   would save that as a single dinner. One from before names keeps the players' names, but its next save
   drops them from the treaties that are already signed. Reloading the tab first avoids both.
@@ -255,6 +258,8 @@ takes just one turn, is only tested.
   treaty* at eleven sizes of window.
 - That no tap, pinch or scroll spends a cap, with drawn touches on three sizes of screen, and that a
   pinch zooms. Touch and pens are emulated in Chromium, and haven't been tried on a real phone.
+- That no key in *New dinner* replaces the game but a press of *Lay the table*, which is never under a
+  repeated click or tap.
 - Dragging, taps, the keyboard, double clicks, saving, the aiming dots and small screens.
 - That a flick makes a sound exactly if sound is on.
 

@@ -1,3 +1,7 @@
+.questions { display: grid; grid-template-columns: minmax(0, 1fr); gap: 1.25rem; }
+h2 { margin: 0 0 -0.5rem; }
+.guests + h2 { margin-top: 0.75rem; }
+
 .guests { display: grid; gap: 0.4rem; }
 .lengths { display: grid; grid-template-columns: repeat(3, minmax(0, 1fr)); gap: 0.4rem; }
 
@@ -26,7 +30,7 @@ small, .caution { font-size: 0.85rem; color: var(--faint-ink); }
 footer { display: flex; justify-content: end; gap: 0.5rem; }
 
 @media (max-width: 700px), (max-height: 500px) {
-  form { gap: 0.5rem; }
+  .questions { gap: 0.5rem; }
   h2 { margin-bottom: 0; }
   label { padding-block: 0.35rem; line-height: 1.15; }
 }

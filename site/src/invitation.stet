@@ -23,17 +23,18 @@ pub view Invitation(on.close) {
   var chosen = play.opponent
   var chosen_length = play.series.length
 
+  fn lay_the_table() {
+    play.new_dinner(@chosen, @chosen_length)
+    on.close()
+  }
+
   <dialog.Dialog
     class="card-of-paper invitation light"
     aria-label="New dinner"
     on.close={on.close()}
   >
-    <form
-      on.submit={
-        play.new_dinner(@chosen, @chosen_length)
-        on.close()
-      }
-    >
+    // This isn't a form, since Enter on any choice would submit one.
+    <div class="questions">
       <h2>"Who is sitting opposite?"</h2>
       <div class="guests" role="radiogroup" aria-label="Opponent">
         for i, guest in guests key i {
@@ -42,6 +43,7 @@ pub view Invitation(on.close) {
               type="radio"
               name="guest"
               checked={@chosen == guest}
+              autofocus={@chosen == guest}
               on.change={@chosen = guest}
             />
             <span>
@@ -73,10 +75,10 @@ pub view Invitation(on.close) {
           <p class="caution">"The game that’s on the table will be cleared away."</p>
         }
         <footer>
-          <button type="button" on.click={on.close()}>"Cancel"</button>
-          <button class="primary">"Lay the table"</button>
+          <button on.click={on.close()}>"Cancel"</button>
+          <button class="primary" on.click={lay_the_table()}>"Lay the table"</button>
         </footer>
       </div>
-    </form>
+    </div>
   </dialog.Dialog>
 }
