@@ -1,5 +1,8 @@
 import test_tabs { BrowserTab, becomes_true, css, open_tab, wait }
-import ./helpers { flick, hands, invite, open_game, opening_caps, raid }
+import vectors { vec2 }
+import ./helpers {
+  flick, hands, invite, middle, move_to_phone, open_game, opening_caps, raid, scrolled, swipe,
+}
 import ./rules/computer { Relative }
 
 with test_tabs
@@ -117,4 +120,37 @@ test "a mouse's click leaves nothing shown once it has moved away" {
   tab.click(css("#dish-eggs .foot"))
   tab.hover(css("h1"))
   expect shows_nothing(tab)
+}
+
+fn on_card(dish: Str) -> Text { css(".menu .name", text: dish) }
+
+fn scroll_to_table(tab: BrowserTab) { tab.scroll_by(css("html"), 0.0, -2000.0) }
+
+// This pulls from bare cloth, on a phone.
+fn flick_by_finger(tab: BrowserTab) {
+  swipe(tab, middle(tab, css("#dish-turkey .foot")) + vec2(0.0, 40.0), vec2(0.0, 20.0))
+}
+
+test "a tap on the menu card lasts through a scroll, until the next flick or a new dinner" {
+  set_time_limit(120s)
+  tab = move_to_phone(open_game(raid, turns_taken: 2))
+  tab.tap(on_card("Deviled eggs"))
+  expect shows_route_to_eggs(tab) and scrolled(tab) > 0.0
+  scroll_to_table(tab)
+  expect shows_route_to_eggs(tab) and scrolled(tab) == 0.0
+  flick_by_finger(tab)
+  expect hands(tab) == [4, 5] and shows_nothing(tab)
+
+  tab.tap(on_card("Peas"))
+  expect tab.texts(css(".pointed-at .name")) == ["Peas"]
+  invite(tab, "A real relative")
+  expect shows_nothing(tab)
+}
+
+test "a finger that only scrolls the menu card marks nothing" {
+  set_time_limit(120s)
+  tab = move_to_phone(open_game(raid, turns_taken: 2))
+  tab.scroll_by(css("html"), 0.0, 400.0)
+  swipe(tab, middle(tab, on_card("Roast turkey")), vec2(0.0, -100.0))
+  expect scrolled(tab) > 450.0 and shows_nothing(tab)
 }
