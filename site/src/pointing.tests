@@ -1,9 +1,11 @@
+import random
 import test_tabs { BrowserTab, becomes_true, css, open_tab, wait }
 import vectors { vec2 }
 import ./helpers {
   flick, hands, invite, middle, move_to_phone, open_game, opening_caps, raid, scrolled, swipe,
 }
 import ./rules/computer { Relative }
+import ./rules/dinner { Dish }
 
 with test_tabs
 
@@ -153,4 +155,54 @@ test "a finger that only scrolls the menu card marks nothing" {
   tab.scroll_by(css("html"), 0.0, 400.0)
   swipe(tab, middle(tab, on_card("Roast turkey")), vec2(0.0, -100.0))
   expect scrolled(tab) > 450.0 and shows_nothing(tab)
+}
+
+type Step = tap_card | tap_dish | tap_floor | scroll_card | read_rules | take_turn | new_dinner
+
+test "whatever a finger does, the marked dish is the one last tapped since a flick or a new dinner" {
+  set_time_limit(120s)
+  var rng = random.new(each(0..3))
+  tab = move_to_phone(open_game(raid, turns_taken: 2))
+  tab.set_frame_rate(10)
+  var steps = Step.all[..] + Step.all + [Step.tap_card, Step.tap_card]
+  rng.shuffle(edit steps)
+  var marked = List<Text>()
+  for step in steps {
+    dish = Dish.all[rng.below(Dish.all.size)]
+    scroll_to_table(tab)
+    match step {
+      :tap_card => tab.tap(on_card(dish.label))
+      :tap_dish => tab.tap(css("#dish-{dish.name} .foot"))
+      :tap_floor => swipe(tab, vec2(30.0, 400.0), vec2(0.0, 0.0))
+      :scroll_card => {
+        tab.scroll_by(css("html"), 0.0, 2000.0)
+        swipe(tab, middle(tab, on_card(dish.label)), vec2(0.0, 30.0))
+      }
+      :read_rules => {
+        tab.tap("House rules")
+        tab.tap("Back to the table")
+      }
+      :take_turn => flick_by_finger(tab)
+      :new_dinner => {
+        tab.tap("New dinner")
+        tab.tap("Lay the table")
+      }
+    }
+
+    if step is :tap_card | :tap_dish { marked = [dish.label] }
+    if step is :tap_floor | :take_turn | :new_dinner { marked = [] }
+    expect tab.texts(css(".pointed-at .name")) == marked and tab.count(css(".reach")) == marked.size
+    wait(1s)
+  }
+}
+
+test "a dish that was pressed on the card isn't marked again when the treaty gives the focus back" {
+  set_time_limit(120s)
+  tab = move_to_phone(open_game(raid, turns_taken: 11))
+  if each(false, true) { tab.click(on_card("Peas")) } else { tab.tap(on_card("Peas")) }
+  scroll_to_table(tab)
+  flick_by_finger(tab)
+  wait(4s)
+  tab.tap("See the table")
+  expect tab.is_focused(css(".menu button", showing: "Peas")) and shows_nothing(tab)
 }
