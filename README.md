@@ -49,6 +49,7 @@ From the owner, since then:
 8. The Aim slider moves by half a degree, and a drag aims to a tenth.
 9. A tap on a dish shows its way home, on either player's turn and after the game. That stays until a
    tap elsewhere on the table, the next flick or a new game. A drag that starts on a dish still flicks.
+   A tap on the menu card lasts in just the same way, and a finger that only scrolls marks nothing.
 10. The treaty's buttons stay in view while its text and map scroll.
 
 And for matches:
@@ -260,6 +261,7 @@ takes just one turn, is only tested.
   pinch zooms. Touch and pens are emulated in Chromium, and haven't been tried on a real phone.
 - That no key in *New dinner* replaces the game but a press of *Lay the table*, which is never under a
   repeated click or tap.
+- That on a phone the marked dish is the one last tapped, on the table or the menu card.
 - Dragging, taps, the keyboard, double clicks, saving, the aiming dots and small screens.
 - That a flick makes a sound exactly if sound is on.
 

@@ -1,4 +1,4 @@
-// The dish whose way home is shown. A mouse or the menu card points at one, and a tap leaves it
+// The dish whose way home is shown. A mouse or the keyboard points at one, and a tap leaves it
 // shown.
 import ./aiming { movement, position_of }
 import ./fingers
@@ -12,6 +12,8 @@ var tapped: Dish? = none
 pub live shown: Dish? = if @pointed_at is none { @tapped } else { @pointed_at }
 
 pub fn point_at(dish: Dish?) { @pointed_at = dish }
+
+pub fn mark(dish: Dish?) { (@tapped, @pointed_at) = (dish, none) }
 
 // A finger or a pen that's on the table, and hasn't strayed far enough to be a drag.
 data Touch { pointer: Int, start: Vector, dish: Dish? }
@@ -39,7 +41,8 @@ pub fn move(event: PointerEvent) {
 pub fn release(event: PointerEvent) {
   move(event)
   if @touch is some(touch) and touch.pointer == event.id {
-    (@tapped, @pointed_at, @touch) = (touch.dish, none, none)
+    mark(touch.dish)
+    @touch = none
   }
 }
 
