@@ -1,5 +1,5 @@
 #!/usr/bin/env node
-// What a page test can't do or see on a phone: a zoom, and a pen.
+// What a page test can't do or see on a phone: a zoom, a pen, and large text.
 import assert from "node:assert/strict";
 import { test } from "node:test";
 import { openPhone } from "./support/chromium.mjs";
@@ -52,3 +52,28 @@ test("a pen that rolls 10 px taps a dish, and one that goes 11 px flicks at 1%",
   assert.equal(await phone.read(`document.querySelector("#power").value`), "1");
   await phone.close();
 });
+
+// Scrolls so far down while the dinner ends, presses See the table, and expects both buttons to be
+// in view, and the table above them.
+async function checkSeeTheTable(save, device, scroll) {
+  const phone = await openPhone(save, device);
+  await phone.read(`scrollTo(0, ${scroll})`);
+  await phone.until(`document.querySelector(".parchment")?.getAnimations().length == 0`);
+  await phone.land(1, await phone.middle(".choices button:nth-child(2)"));
+  await phone.lift(1);
+  await phone.until(`!document.querySelector(".parchment")`);
+  const table = await phone.box(".wood");
+  for (const button of [".afters .primary", ".afters .read"]) {
+    const { left, right, top, bottom } = await phone.box(button);
+    assert.ok(left >= 0 && right <= device.width, `${button} runs from ${left} across to ${right}`);
+    assert.ok(top >= table.bottom && bottom <= device.height, `${button} runs from ${top} down to ${bottom}`);
+  }
+
+  assert.ok(table.top >= 0, "the table is off the top");
+  await phone.close();
+}
+
+for (const scroll of [0, 9999]) {
+  test(`with text at 24 px, See the table shows the buttons after Norbert's last cap, from ${scroll} px down`, () =>
+    checkSeeTheTable(raid(11, "norbert"), { width: 390, height: 664, text: 24 }, scroll));
+}

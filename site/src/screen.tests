@@ -1,6 +1,7 @@
-import test_tabs { BoundingBox, BrowserTab, css, open_blank_tab, wait }
+import test_tabs { BoundingBox, BrowserTab, becomes_true, css, open_blank_tab, wait }
 import ./helpers {
-  cap_places, flick, give_name, open_game, open_match, opening, opening_caps, raid,
+  cap_places, flick, give_name, move_to_phone, open_game, open_match, opening, opening_caps, raid,
+  scrolled,
 }
 import ./rules/cloth { Cap, Family, country, town }
 import ./rules/computer { Relative }
@@ -247,4 +248,30 @@ test "on an upright phone, See the table leaves the buttons in view, and clear o
       expect box.y >= bottom(stage) and bottom(box) <= F64(height)
     }
   }
+}
+
+// Whether the table and both buttons are wholly in the window, with the buttons below the table.
+fn shows_table_and_buttons(tab: BrowserTab, width: Int, height: Int) -> Bool {
+  stage = tab.bounding_box(css(".stage"))
+  buttons = tab.bounding_boxes(css(".afters button"))
+  stage.y >= 0.0 and buttons.size == 2 and buttons.all(box => {
+    box.x >= 0.0
+      and box.x + box.width <= F64(width)
+      and box.y >= bottom(stage)
+      and bottom(box) <= F64(height)
+  })
+}
+
+test "See the table comes back from the foot of the menu card, after Uncle Norbert's last cap" {
+  set_time_limit(120s)
+  (width, height) = each((375, 553), (360, 640))
+  playing = open_match(:weekend, [:raid], turns_taken: 11, guest: Relative.norbert)
+  tab = move_to_phone(playing, width: width, height: height)
+  tab.set_frame_rate(10)
+  tab.scroll_by(css("html"), 0.0, 2000.0)
+  expect becomes_true(20s, () => tab.is_visible("See the table")) and scrolled(tab) > 400.0
+  wait(1s)
+  tab.tap("See the table")
+  expect tab.texts(css(".afters button")) == ["Next dinner", "Read the treaty"]
+  expect shows_table_and_buttons(tab, width, height)
 }
