@@ -70,10 +70,18 @@ async function checkSeeTheTable(save, device, scroll) {
   }
 
   assert.ok(table.top >= 0, "the table is off the top");
+  assert.equal(await phone.read("document.documentElement.scrollWidth"), device.width);
   await phone.close();
 }
 
 for (const scroll of [0, 9999]) {
   test(`with text at 24 px, See the table shows the buttons after Norbert's last cap, from ${scroll} px down`, () =>
     checkSeeTheTable(raid(11, "norbert"), { width: 390, height: 664, text: 24 }, scroll));
+}
+
+for (const [width, height] of [[320, 480], [360, 640], [375, 553], [430, 932]]) {
+  const cases = [[20, "weekend", 300], [24, "weekend", 0], [24, "one_dinner", 9999]];
+  test(`at ${width} by ${height}, with large text, See the table shows the buttons`, () =>
+    Promise.all(cases.map(([text, length, scroll]) =>
+      checkSeeTheTable({ ...raid(12, "agatha"), length }, { width, height, text }, scroll))));
 }

@@ -1,3 +1,4 @@
+import random
 import test_tabs { BoundingBox, BrowserTab, becomes_true, css, open_blank_tab, wait }
 import ./helpers {
   cap_places, flick, give_name, move_to_phone, open_game, open_match, opening, opening_caps, raid,
@@ -274,4 +275,42 @@ test "See the table comes back from the foot of the menu card, after Uncle Norbe
   tab.tap("See the table")
   expect tab.texts(css(".afters button")) == ["Next dinner", "Read the treaty"]
   expect shows_table_and_buttons(tab, width, height)
+}
+
+test "on any upright phone, however it's scrolled, putting a treaty away shows the table and buttons" {
+  set_time_limit(120s)
+  length = each(Length.weekend, Length.holidays)
+  var rng = random.new(Int(length))
+  tab = move_to_phone(open_match(length, [:raid, :quiet]))
+  tab.set_frame_rate(10)
+  wait(3s)
+  for _ in 0..6 {
+    (width, height) = (rng.between(320, 430), rng.between(480, 930))
+    tab.resize(width, height)
+    if rng.below(3) == 0 { tab.press("escape") } else { tab.tap("See the table") }
+    expect shows_table_and_buttons(tab, width, height)
+
+    // The next treaty is an earlier one, or this one coming out by itself on a scrolled page.
+    wait(1s)
+    if rng.below(3) == 0 {
+      tab.click("Earlier treaties")
+      tab.click("Dinner 1: Country prevails, 3 to 0")
+    } else {
+      tab.reload()
+      tab.scroll_by(css("html"), 0.0, F64(rng.below(1000)))
+    }
+
+    wait(3s)
+  }
+}
+
+test "putting away an earlier treaty in the middle of a dinner leaves the page where it was" {
+  set_time_limit(120s)
+  tab = move_to_phone(open_match(:weekend, [:raid, :quiet], turns_taken: 2))
+  tab.scroll_by(css("html"), 0.0, 30.0)
+  tab.tap("Earlier treaties")
+  tab.tap("Dinner 1: Country prevails, 3 to 0")
+  wait(1s)
+  tab.tap("See the table")
+  expect scrolled(tab) == 30.0
 }

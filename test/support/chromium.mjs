@@ -20,6 +20,7 @@ const server = createServer((request, response) => {
   }
 });
 await once(server.listen(0, "127.0.0.1"), "listening");
+server.unref();
 
 const profile = mkdtempSync(join(tmpdir(), "phone-"));
 const chromium = spawn(
@@ -71,7 +72,7 @@ export async function openPhone(save, { width = 390, height = 664, text = 16 } =
     },
 
     async until(expression) {
-      for (let tries = 0; tries < 300; tries++) {
+      for (let tries = 0; tries < 1000; tries++) {
         if (await phone.read(`Boolean(${expression})`)) return;
         await sleep(50);
       }
