@@ -78,7 +78,8 @@ And for matches:
 18. The whole match is saved, and every tab follows it. *Next dinner* moves on by one dinner, however
     many tabs press it.
 19. On an upright phone, *See the table* leaves *Next dinner* or Rematch, and *Read the treaty*, wholly
-    in view, and they hide none of the cloth.
+    in view, and they hide none of the cloth. That holds wherever the page was scrolled, and with text
+    of up to 24 px. The page may scroll to show them.
 
 And for names:
 
@@ -164,7 +165,8 @@ Where neither says, the page decides:
 - Names are saved apart from the match. If the browser has no room, the page says so, and the name
   stays in that tab until another tab does save one.
 - On an upright screen, the table shrinks a little once its treaty has come out, to make room for the
-  buttons.
+  buttons. Once the dinner is over, putting any treaty away, by Escape or a press outside too, scrolls
+  to the top, or as near it as leaves them in view. With large text, *Read the treaty* wraps.
 
 ## What's proved
 
@@ -248,7 +250,8 @@ takes just one turn, is only tested.
   totals while the last cap slides, and saves the whole match. That the computer plays for leftovers.
 - That the plaques, prompt, treaty and copied text show the right names, as plain text, and that names
   last through reloads and matches and reach every tab.
-- That the widest names fit a phone, and that *See the table* leaves the buttons in view on one.
+- That the widest names fit a phone, and that *See the table* leaves the buttons in view on one, from
+  any scroll and with large text.
 - That each table is fair and uncrowded, and that a flick does the same from either seat, to within
   2 mm of rounding.
 - That the older relatives usually beat the younger, and that the page plays the one you invited.

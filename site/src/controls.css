@@ -10,9 +10,11 @@
 }
 
 /* Rematch or Next dinner has a place kept for it at the left, where neither Flick nor Read the treaty has been. */
-.afters { grid-area: controls; display: grid; grid-template-columns: minmax(7rem, 1fr) auto 1fr; justify-items: end; gap: 0.6rem; }
+.afters { grid-area: controls; display: grid; grid-template-columns: minmax(7rem, 1fr) auto 1fr; justify-items: end; gap: 0.6rem; scroll-margin-bottom: 0.3rem; }
 .afters .primary { min-width: 6.3rem; padding-inline: 0.7rem; }
-.afters .read { grid-column: 2; }
+
+/* With large text on a narrow screen, it gives up its padding, and then wraps. */
+.afters .read { grid-column: 2; padding-inline: clamp(0.3rem, 50vw - 8.2rem, 1.4rem); white-space: normal; }
 
 .reading { font-variant-numeric: tabular-nums; white-space: nowrap; color: #cfc8b2; }
 button { padding-inline: 1.4rem; }

@@ -6,7 +6,7 @@ import ./rules/slide { widest_angle }
 
 pub view Controls() {
   if play.is_over {
-    <div class="afters">
+    <div id="afters" class="afters">
       if parchment.has_been_shown {
         <button class="primary" on.click={play.move_on()}>{parchment.way_on}</button>
       }

@@ -58,5 +58,5 @@ button > :global(svg) { grid-area: picture; width: 100%; height: auto; }
 
 @media (orientation: portrait), (max-width: 1000px), (max-height: 500px) {
   .menu { max-height: none; margin-top: 0.6rem; }
-  ul { display: grid; grid-template-columns: repeat(auto-fill, minmax(14rem, 1fr)); column-gap: 1rem; }
+  ul { display: grid; grid-template-columns: repeat(auto-fill, minmax(min(14rem, 100%), 1fr)); column-gap: 1rem; }
 }

@@ -11,6 +11,7 @@ import ../rules/series { Series }
 import ../rules/standings { Standings }
 import ../rules/survey { Survey }
 import ../rules/treaty { Article, Treaty }
+import ../screen
 import ./ledger { Ledger }
 import ./wording
 
@@ -36,7 +37,14 @@ pub fn reread(past: Series) {
   hold_open()
 }
 
-fn put_away() { (@is_open, @earlier) = (false, none) }
+// On an upright screen, it goes back to the top, and then only as far down as the buttons need.
+fn put_away() {
+  (@is_open, @earlier) = (false, none)
+  if screen.is_upright and play.is_over {
+    Window.scroll("html", 0, 0)
+    Window.scroll_into_view("afters")
+  }
+}
 
 // This runs for as long as the parchment takes to unroll, and a press outside can't close it
 // meanwhile, since that was meant for whatever was there before.
