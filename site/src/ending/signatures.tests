@@ -143,3 +143,15 @@ test "a match from before there were names opens as it was, and its treaties sta
   tab.click("Dinner 1: Country prevails, 3 to 0")
   expect signatures(tab) == ["Town", "Country"] and not copied_text(tab).contains("Signed")
 }
+
+test "a name that can't be seen is no name, on the plaque, in the prompt or on the treaty" {
+  set_time_limit(120s)
+  tab = open_game(opening_caps)
+  give_name(tab, :town, "Ann")
+  give_name(tab, :town, each("\u{200b}", "\u{200b} \u{2060}"))
+  expect tab.texts(css(".town .rename i")) == ["Add your name"]
+  expect tab.texts(css(".prompt")) == ["Town to flick"]
+  drop_caps(tab, 11)
+  finish(tab)
+  expect signatures(tab) == ["Town", "Country"] and not copied_text(tab).contains("Signed")
+}

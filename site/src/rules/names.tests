@@ -28,3 +28,15 @@ test "a relative takes Country's place, even with a name that's too long for a p
   expect names.seated_with(none) == names
   expect names.seated_with(Relative.agatha) == Names { town: "Ann", country: "Great-Aunt Agatha" }
 }
+
+test "characters that can't be seen are dropped from the ends, and aren't counted" {
+  expect after_typing(each("\u{200b}", "\u{200b} \u{2060}")) is none
+  expect after_typing("\u{202d}Grandma Winifred\u{202c}") == "Grandma Winifred"
+  expect after_typing("\u{202d}Grandma Winifreda\u{202c}") fails TooLong { characters: 17 }
+}
+
+test "an emoji at either end stays whole" {
+  england = "\u{1f3f4}\u{e0067}\u{e0062}\u{e0065}\u{e006e}\u{e0067}\u{e007f}"
+  name = each("Bob\u{2764}\u{fe0f}", "\u{1f468}\u{200d}\u{1f469}\u{200d}\u{1f467}", england)
+  expect after_typing(name) == name
+}
