@@ -40,3 +40,47 @@ test "an emoji at either end stays whole" {
   name = each("Bob\u{2764}\u{fe0f}", "\u{1f468}\u{200d}\u{1f469}\u{200d}\u{1f467}", england)
   expect after_typing(name) == name
 }
+
+// Spaces, the zero-width spaces, the word joiner, and whatever Unicode lists as a direction mark.
+fn unseen_characters() -> List<Text> {
+  var codes: List<Int> = [0x200b, 0xfeff, 0x2060]
+  for property in ["White_Space", "Bidi_Control"] {
+    ranges = unicode.property_ranges(property) else panic("Unicode has {property}")
+    for range in ranges.chunks(2) {
+      for code in range[0]..=range[1] { codes.push(code) }
+    }
+  }
+
+  codes.map(code => "{Char(code)}")
+}
+
+fn mixture(picks: [u8]) -> Text {
+  unseen = unseen_characters()
+  picks.map(pick => unseen[Int(pick) % unseen.size]).join("")
+}
+
+test "any mixture of unseen characters is dropped from the ends, and kept inside" (
+  before: List<u8>,
+  inside: List<u8>,
+  after: List<u8>,
+) {
+  (start, middle, end) = (mixture(before), mixture(inside), mixture(after))
+  expect after_typing(start + end) is none
+  expect after_typing("{start}Grandma Winifred{end}") == "Grandma Winifred"
+  name = "A{middle}z"
+  if unicode.grapheme_count(name) <= 16 {
+    expect after_typing(start + name + end) == name
+  } else {
+    expect after_typing(start + name + end) fails TooLong { .. }
+  }
+}
+
+test "each unseen character is dropped, and no other in all of Unicode" {
+  var dropped = List<Text>()
+  for code in 0..=0x10ffff {
+    character = "{Char.of(code) else continue}"
+    if after_typing(character) != character { dropped.push(character) }
+  }
+
+  expect dropped == unseen_characters().sorted()
+}
