@@ -85,8 +85,11 @@ And for names:
 
 20. Pressing a family's plaque, by mouse, touch or keyboard, asks for its player's name, at any time.
     Enter keeps it, and Escape or Cancel leaves it as it was. The computer's relatives can't be renamed.
-21. Spaces at either end are dropped. An empty name removes it, and one of more than 16 characters is
-    refused, with the reason. Both players may have the same name.
+21. Blanks at either end are dropped, in any mixture. Those are Unicode's white space, the zero-width
+    spaces (U+200B and U+FEFF), the word joiner (U+2060), and the direction marks (U+061C, U+200E,
+    U+200F, U+202A to U+202E, and U+2066 to U+2069). Emoji stay whole, and the inside of a name is kept
+    as typed. An empty name removes it, and one of more than 16 characters is refused, with the reason.
+    Both players may have the same name.
 22. The plaque shows the name at once, and may shorten it. With two players, the prompt uses it too.
 23. A named player, or the computer's relative, signs the treaty as "Ann, for Town", and its copied text
     ends with a "Signed:" line for each, Town's first. A family with no name signs as Town or Country,
@@ -217,9 +220,10 @@ takes just one turn, is only tested.
 
 **Names,** for any text:
 
-- A name is refused exactly when it has more than 16 characters, not counting spaces at either end,
-  and then nothing changes. Otherwise it's kept without those spaces, or removed if it's empty. The
-  other player's name is never touched. Stet's Unicode library decides what a space or a character is.
+- A name is refused exactly when it has more than 16 characters, once its ends are trimmed,
+  and then nothing changes. Otherwise it's kept as trimmed, or removed if that's empty. The other
+  player's name is never touched. That trimming drops just rule 21's blanks is only tested, with every
+  character in Unicode. Stet's Unicode library decides what counts as one character.
 - When the computer plays, its relative signs for Country, and Town's player still signs for Town.
 - A treaty is signed as its last cap is flicked. No later flick, next dinner or rereading changes its
   signatures.
@@ -234,7 +238,8 @@ takes just one turn, is only tested.
   for where its plates stand.
 - So is each dinner of a saved match, with their number, and that the earlier ones are finished. Who
   opened them, and on which tables, isn't checked.
-- Saved names aren't checked for their length.
+- Saved names aren't checked for their length, or trimmed. One that an earlier version kept with blanks
+  at its ends has them until it's given again.
 - A flick would panic, and the turn not be taken, if a cap had no room to rest anywhere.
 
 ## What's only tested
