@@ -6,9 +6,9 @@ border moves as the caps slide, and one deep shot can cut off half the dinner. T
 out a treaty.
 
 **To play,** drag back anywhere on the table and let go. A swipe forward works too, and so do the
-two sliders, for a keyboard. Point at a dish, or tap it, to see its way home. You start against Uncle
-Norbert, and *New dinner* offers an easier relative, a harder one, or a second player on the same
-screen.
+two sliders, for a keyboard. Point at a dish, or tap it, to see its way home. On a phone, pinch to
+look closer, and swipe on the floor to scroll. You start against Uncle Norbert, and *New dinner* offers
+an easier relative, a harder one, or a second player on the same screen.
 
 **For a match,** choose *A weekend* (two dinners) or *The holidays* (four) under *New dinner*. Each
 table is played twice, so each family has the last cap on it once, and the higher total takes the
@@ -133,6 +133,7 @@ Where neither says, the page decides:
   by 24 px it's as strong as a mouse's.
 - A second finger counts wherever on the page it lands. A diner's chair is part of the diner. On the
   floor a pen is like a finger, and a tap there still clears the dish that's shown.
+- One finger on the table flicks even while the page is zoomed in, so it takes two to move about there.
 - While caps slide, the scores, flags, stripes, routes and menu card follow the border that's drawn.
 - A cap's place is rounded to the millimeter, on a table of 2000 by 1200. From there on, the rules
   use only whole numbers and exact fractions.
@@ -170,6 +171,15 @@ Where neither says, the page decides:
 - On an upright screen, the table shrinks a little once its treaty has come out, to make room for the
   buttons. Once the dinner is over, putting any treaty away, by Escape or a press outside too, scrolls
   to the top, or as near it as leaves them in view. With large text, *Read the treaty* wraps.
+
+## Limits
+
+The owner has chosen to leave these as they are:
+
+- A name that's given after the last flick isn't on that treaty.
+- On a phone, an earlier treaty's *See the table* can lie over Rematch, so a slow second tap starts one.
+- The notice that it couldn't save can cover the buttons until it's dismissed.
+- Sound is reported to be hard to see in a light high-contrast theme.
 
 ## What's proved
 
