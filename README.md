@@ -16,8 +16,7 @@ match. A dish that nobody wins comes back as a leftover, worth a point more.
 
 **To sign with your own name,** press your family's plaque.
 
-It's a page of HTML and SVG with no server, written in Stet. Stet's pages are experimental, and this
-one has been tried only in Chromium. It needs Node 22.15 or later to build.
+It's a page of HTML and SVG with no server, written in Stet. It needs Node 22.15 or later to build.
 
     stet run --watch    # serves it at http://127.0.0.1:8080
     stet test --scripts # some of the tests need Chromium
@@ -26,160 +25,162 @@ one has been tried only in Chromium. It needs Node 22.15 or later to build.
 
 ## The rules
 
-From [the brief](SPEC.md):
+The numbered rules must always hold. The lines under them say how the rest of the game goes.
 
-1. Territory is worked out afresh from the caps that are still on the table, and an exact tie is neutral.
-2. A dish that's cut off from its owner's seat scores nothing.
-3. The treaty lists every dish exactly once, as won, stranded or neutral.
+### Territory and scores
 
-From the owner, since then:
+The first three rules are from [the brief](SPEC.md).
 
-4. No tab can undo a flick that has been saved, and only Rematch and *New dinner* replace a game or a
-   match. The one limit is that a browser has no lock on its storage. So if two tabs flick within a
-   few milliseconds of each other, one flick stands, and both end up showing it.
-5. Rematch never clears a game whose treaty that tab hasn't shown. It's offered only once the treaty
-   has come out there, by itself or by *Read the treaty*, and that starts over after a reload. A
-   double click, a double tap or a repeated Enter on Flick or *Read the treaty* never starts one.
-6. Every tab of one browser follows the one saved game and its opponent, and jumps to where the caps
-   stop. A hidden tab catches up before anyone can flick in it. A drag, a slide, the computer's aiming
-   or news that belonged to the earlier position is dropped, and spends no cap. The computer takes
-   each turn once, in whichever tab is ready first.
-7. The aiming dots run half as far as the cap would go if it hit nothing, so that their length shows
-   the power. A cap that hits something may stop where they end.
-8. The Aim slider moves by half a degree, and a drag aims to a tenth.
-9. A tap on a dish shows its way home, on either player's turn and after the game. That stays until a
-   tap elsewhere on the table, the next flick or a new game. A drag that starts on a dish still flicks.
-   A tap on the menu card lasts in just the same way, and a finger that only scrolls marks nothing.
-10. The treaty's buttons stay in view while its text and map scroll.
-
-And for matches:
-
-11. *New dinner* asks how long, with any opponent, and offers the current length first. One dinner has
-    no standings or leftovers, and is what a first visit or a save from before matches opens as.
-12. Town opens a new match, and the families take turns to open its dinners. The second dinner is on
-    the first one's table, the third on a fresh one, and the fourth on the third's. Each starts with
-    just the seats' caps, and six each to flick.
-13. A dish is worth its usual points, plus one for each dinner in a row, just before this one in the
-    match, that left it stranded or neutral. Only a won dish scores. The flags, menu card, scores,
-    stranded points, treaty and computer all use this dinner's worths. The flags and menu card mark a
-    leftover, and the treaty notes its worth. Plates keep their size. Nothing carries into another match.
-14. A family's total is the sum of its scores in this match's signed treaties, each counted exactly
-    once. A dinner joins the totals when its last cap stops, and no sooner. The page shows which dinner
-    this is and both totals, apart from the live scores, and without pushing the table off a phone.
-15. Each treaty has the standings: a row for each finished dinner, and the totals. Until the match
-    ends, *Next dinner* takes Rematch's place, under all of Rematch's rules. *New dinner* warns before
-    it clears an unfinished match, even between dinners.
-16. The higher total takes the match, and equal totals leave honors even. The last treaty and the page
-    announce that apart from the dinner's own result. Rematch starts a match of the same length and
-    opponent on a fresh table, opened by the family that didn't open the last match.
-17. A signed treaty never changes, and any earlier one of this match can be reread, and copied, at any
-    time. That changes nothing in play, offers neither *Next dinner* nor Rematch, and doesn't count as
-    having shown the current treaty.
-18. The whole match is saved, and every tab follows it. *Next dinner* moves on by one dinner, however
-    many tabs press it.
-19. On an upright phone, *See the table* leaves *Next dinner* or Rematch, and *Read the treaty*, wholly
-    in view, and they hide none of the cloth. That holds wherever the page was scrolled, and with text
-    of up to 24 px. The page may scroll to show them.
-
-And for names:
-
-20. Pressing a family's plaque, by mouse, touch or keyboard, asks for its player's name, at any time.
-    Enter keeps it, and Escape or Cancel leaves it as it was. The computer's relatives can't be renamed.
-21. Blanks at either end are dropped, in any mixture. Those are Unicode's white space, the zero-width
-    spaces (U+200B and U+FEFF), the word joiner (U+2060), and the direction marks (U+061C, U+200E,
-    U+200F, U+202A to U+202E, and U+2066 to U+2069). Emoji stay whole, and the inside of a name is kept
-    as typed. An empty name removes it, and one of more than 16 characters is refused, with the reason.
-    Both players may have the same name.
-22. The plaque shows the name at once, and may shorten it. With two players, the prompt uses it too.
-23. A named player, or the computer's relative, signs the treaty as "Ann, for Town", and its copied text
-    ends with a "Signed:" line for each, Town's first. A family with no name signs as Town or Country,
-    and has no such line. Everything else says Town and Country.
-24. Names last through reloads, dinners and matches, and every tab shows them. While the computer plays
-    Country, that player's name is kept for next time.
-25. Giving a name spends no cap, and changes no verdict or score.
-26. A name is only ever shown as the plain text that was typed.
-
-And against slips:
-
-27. A tap, a pinch or a scroll never spends a cap. The mouse still flicks from anywhere round the table.
-28. A second finger calls off a drag, and nothing flicks until both have lifted. A pinch on the table
-    zooms, as it does on the rest of the page.
-29. A finger or pen that stays within 10 px of where it landed is a tap, however small the table is
-    drawn. A flick of 1% is still possible by finger.
-30. A finger that lands on the floor, clear of the table and the two diners, scrolls the page and never
-    flicks. One that lands on the table or a diner flicks, wherever it lifts.
-31. Repeating the press that opened *New dinner* never clears a game, at any pace. From the keyboard, a
-    player has to move to *Lay the table* and press it.
-
-Where neither says, the page decides:
+1. **Territory is worked out afresh from the caps still on the table, and an exact tie is neutral.**
+2. **A dish that's cut off from its owner's seat scores nothing.**
+3. **The treaty lists every dish exactly once, as won, stranded or neutral.**
 
 - A dish goes by the center of its plate, and is usually worth 1, 2, 3 or 5 points. The higher score
-  wins the dinner.
-- A seat is one spot, the gold coaster. It can be taken or tied like any other, and then all of that
-  family's dishes are stranded.
+  wins the dinner. A stranded dish has a cross beside its number, on its flag and the menu card.
+- A seat is one spot, the gold coaster. If it's taken or tied, all of that family's dishes are stranded.
 - Any gap joins two pieces of territory, however thin, even under a plate. A tied point doesn't.
-- Each family starts with a cap on its seat, and flicks six more. The cap that's waiting holds
-  nothing until it's flicked. If others are in its way, it moves aside, trying its family's right
-  first, or failing that, a row back.
+- The table is 2000 by 1200 mm, and is laid at random, but is the same from both seats. A cap's place
+  is rounded to the millimeter, and from there on the rules use only exact numbers.
+
+### Turns
+
+- A dinner starts with a cap on each seat, and the families take turns to flick six more each.
+- The waiting cap holds nothing until it's flicked. If others are in its way, it moves aside, trying
+  its family's right first, or failing that, a row back.
+- A drag aims to a tenth of a degree, and the Aim slider to a half. The aiming dots run half as far as
+  the cap would go if it hit nothing, so a cap that hits something may stop where they end.
+- A cap keeps its family, stays put unless it's hit, and leaves the table only when its center goes
+  over the edge. One that stops in a squeeze is nudged to the nearest place clear of caps and plates.
+- While caps slide, the scores, flags, stripes, routes and menu card follow the border that's drawn.
+  The news then names the dishes that changed hands, in the menu card's order.
 - The next turn begins once the caps have stopped, and at least 0.6 s after the flick, so a double
   click takes one turn.
-- A cap leaves the table only by falling, which it does once its center is over the edge. It keeps
-  its family, and stays put unless it's hit.
-- Caps come to rest clear of each other and of the plates. One that stops in a squeeze is nudged to
-  the nearest place with room.
-- A stranded dish's number has a cross beside it, on its flag and the menu card.
-- A finger or a pen also taps if it stays within 40 of the table's millimeters, since no shorter drag
-  flicks. A mouse only points. On a small table, a finger's pull is 1% from just over 10 px to 12, and
-  by 24 px it's as strong as a mouse's.
-- A second finger counts wherever on the page it lands. A diner's chair is part of the diner. On the
-  floor a pen is like a finger, and a tap there still clears the dish that's shown.
-- One finger on the table flicks even while the page is zoomed in, so it takes two to move about there.
-- While caps slide, the scores, flags, stripes, routes and menu card follow the border that's drawn.
-- A cap's place is rounded to the millimeter, on a table of 2000 by 1200. From there on, the rules
-  use only whole numbers and exact fractions.
-- Each table is laid at random, but is the same from both seats. Town opens a new dinner, and a
-  rematch swaps who opens, since the last cap is an advantage.
-- Rematch stands to the left of wherever Flick and *Read the treaty* were, and a press outside the
-  treaty doesn't put it away in the 0.6 s that it takes to unroll.
-- The game is saved in the browser as each cap is flicked, so a reload can't take back a shot. If the
-  browser has no room for it, the page says so, and play goes on unsaved in that tab, until another
-  tab does save a game.
-- Opening the page saves nothing, so until the very first flick or new dinner, each tab has a table
-  of its own. A flick or a rematch in a tab that turns out to be behind only brings it up to date.
-- The computer's luck comes from the position, so it makes the same flick in whichever tab it plays.
-- A saved game that has more turns than a game can, or more caps than were flicked, gives way to a
-  fresh one. So does a match with too many dinners, or an earlier one that's unfinished.
-- A leftover has a gold arrow beside its number, and is marked from the start of the dinner that it's
-  served at. The news names dishes in the menu card's order, whatever they're worth.
-- *Earlier treaties* is beside the totals, from the second dinner on. Play goes on behind one that's
-  being reread, the computer's too. If the dinner ends meanwhile, its treaty waits until that one is
-  put away. It's put away by itself only if another tab replaces the match.
-- *New dinner* warns of an unfinished match even before its first flick. It opens with the focus on the
-  current opponent, so a repeated Space changes no choice.
-- A tab that's still running the page from before matches sees only the dinner on the table, and
-  would save that as a single dinner. One from before names keeps the players' names, but its next save
-  drops them from the treaties that are already signed. Reloading the tab first avoids both.
-- A treaty is signed with the names as they are when its last cap is flicked. By rule 17, a name that's
-  given, changed or removed after that shows only on later treaties. One that was signed before there
-  were names stays signed by Town and Country, even against the computer.
-- A character is one that a person sees, so a letter with its accents, a flag or an emoji counts once.
-- Play goes on while a name is asked for, the computer's too. If the dinner ends meanwhile, its treaty
-  waits. A press outside the question is the same as Cancel.
-- A plaque that can be pressed has a pencil. With two players and no name, it says "Add your name".
-- Names are saved apart from the match. If the browser has no room, the page says so, and the name
-  stays in that tab until another tab does save one.
-- On an upright screen, the table shrinks a little once its treaty has come out, to make room for the
-  buttons. Once the dinner is over, putting any treaty away, by Escape or a press outside too, scrolls
-  to the top, or as near it as leaves them in view. With large text, *Read the treaty* wraps.
+
+### Presses
+
+4. **A tap, a pinch or a scroll never spends a cap.**
+
+- The mouse flicks from anywhere on or round the table. A finger flicks if it lands on the table, a
+  dish, a diner or a chair, wherever it lifts, and on the floor it scrolls the page. A pen counts as a
+  finger.
+- No drag of 40 mm or less flicks. A finger that stays that close to where it landed, or within 10 px,
+  is a tap. On a small table, its pull is 1% from just over 10 px to 12, and a mouse's by 24 px.
+- A second finger anywhere on the page calls off a drag, and nothing flicks until both have lifted. A
+  pinch zooms, on the table too. Escape also calls off a drag, and so does turning the screen.
+- A tap on a dish, on the table or the menu card, shows its way home at any time. That stays until
+  the next tap on the table, the floor or the card, the next flick or a new game. A finger that only
+  scrolls marks nothing, and the mouse and the keyboard show a dish only while they point at it.
+
+### Matches
+
+5. **A dish is worth its usual points, plus one for each dinner in a row, just before this one in the
+   match, that left it stranded or neutral.** Only a won dish scores.
+6. **A family's total is the sum of its scores in this match's signed treaties, each counted exactly
+   once.** A dinner joins the totals when its last cap stops.
+
+- *New dinner* offers one, two or four dinners against any opponent, and starts from the current
+  choices. A first visit, or a save from before matches, is one dinner, with no standings or leftovers.
+- Town opens whatever *New dinner* starts, and the families take turns to open a match's dinners. The
+  second dinner is on the first one's table, and the third and fourth share a fresh one.
+- The whole page, and the computer, go by this dinner's worths. From the start of the dinner, a leftover
+  has a gold arrow on its flag and the menu card, and the treaty notes its worth.
+- The page shows which dinner this is and both totals, apart from the live scores. Each treaty has a
+  row for each finished dinner, and the totals.
+- The higher total takes the match, and equal totals leave honors even. The last treaty and the page
+  announce that apart from the dinner's own result.
+- *Next dinner* leads on until the last dinner, and then Rematch starts afresh on a new table, with the
+  same length and opponent. The family that didn't open the last match opens, since the last cap is
+  an advantage.
+
+### Treaties
+
+7. **A signed treaty never changes.**
+
+- The treaty comes out by itself once the last cap has stopped, or by *Read the treaty*. Its buttons
+  stay in view while its text and map scroll. A press outside puts it away, but not in the 0.6 s that
+  it takes to unroll.
+- From the second dinner on, *Earlier treaties* lets a player reread and copy any of this match's. That
+  changes nothing in play, offers neither *Next dinner* nor Rematch, and doesn't count as showing the
+  current treaty. One that's being reread goes away by itself only if another tab replaces the match.
+- Play goes on, the computer's too, while a treaty is reread or a name is asked for. If the dinner
+  ends meanwhile, its treaty waits.
+- On an upright phone, putting any treaty away after the dinner scrolls to the top, or as near it as
+  leaves both buttons wholly in view, clear of the cloth. The table shrinks a little to make room. That
+  holds with text of up to 24 px, where *Read the treaty* may wrap. The totals never push the table off
+  a phone's screen.
+
+### Clearing the table
+
+8. **Only Rematch, *Next dinner* and *New dinner* replace a game.** Neither of the first two is offered
+   until that tab has shown the game's treaty, and that starts over after a reload.
+9. **A repeated press never clears a game.** That covers a double click, a double tap or a repeated
+   Enter on Flick or *Read the treaty*, and repeating the press that opened *New dinner*, at any pace.
+
+- Rematch and *Next dinner* stand to the left of wherever Flick and *Read the treaty* were.
+- *New dinner* opens with the focus on the current opponent, so a player at the keyboard has to move to
+  *Lay the table*. It warns of an unfinished match, even before its first flick or between dinners, and
+  of a single dinner from its first flick until its last cap stops.
+
+### Names
+
+10. **Giving a name spends no cap, and changes no verdict or score.**
+11. **A name is only ever shown as the plain text that was typed.**
+
+- Pressing a plaque, by mouse, touch or keyboard, asks for its player's name at any time. Enter keeps
+  it, and Escape, Cancel or a press outside leaves it as it was. The computer's relatives can't be
+  renamed. A plaque that can be pressed has a pencil, and with two players and no name it says "Add
+  your name".
+- Blanks are dropped from both ends, and the inside is kept as typed, with emoji whole. The blanks are
+  Unicode's white space, the zero-width spaces (U+200B and U+FEFF), the word joiner (U+2060), and the
+  direction marks (U+061C, U+200E, U+200F, U+202A to U+202E, and U+2066 to U+2069).
+- An empty name removes the one that's there, and one of more than 16 characters is refused, with the
+  reason. A letter with its accents, a flag or an emoji counts once. Both players may have the same name.
+- The plaque shows a name at once, and may shorten it. With two players, the prompt uses it too.
+- A treaty is signed with the names as they are when its last cap is flicked. A named player, or the
+  computer's relative, signs as "Ann, for Town", and has a "Signed:" line at the end of the copied text,
+  Town's first. A family with no name signs as Town or Country, as both do on a treaty from before there
+  were names. Everything else says Town and Country.
+- Names last through dinners and matches. While the computer plays Country, that player's name is kept.
+
+### Saving, and other tabs
+
+12. **No tab can undo a flick that has been saved.** A browser has no lock on its storage, so if two
+    tabs flick within a few milliseconds of each other, one flick stands, and both end up showing it.
+
+- The whole match and its opponent are saved in the browser as each cap is flicked, so a reload can't
+  take back a shot. Names are saved apart from the match. Opening the page saves nothing, so until the
+  very first flick or new dinner, each tab has a table of its own.
+- Every tab of one browser follows what's saved, and jumps to where the caps stop. A hidden tab catches
+  up before anyone can flick in it. A drag, a slide, the computer's aiming or news that belonged to the
+  earlier position is dropped, and spends no cap.
+- A flick, Rematch or *Next dinner* in a tab that turns out to be behind only brings it up to date. So
+  *Next dinner* moves on by one dinner, however many tabs press it.
+- The computer takes each turn once, in whichever tab is ready first. Its luck comes from the position,
+  so it makes the same flick in any of them.
+- If the browser has no room to save a match or a name, the page says so, and that tab goes on with it
+  unsaved, until another tab does save one.
+- A saved match gives way to a fresh dinner if it has more turns or dinners than it can, more caps than
+  were flicked, or an earlier dinner that's unfinished.
 
 ## Limits
 
 The owner has chosen to leave these as they are:
 
-- A name that's given after the last flick isn't on that treaty.
+- One finger on the table flicks even while the page is zoomed in, so it takes two to move about there.
 - On a phone, an earlier treaty's *See the table* can lie over Rematch, so a slow second tap starts one.
 - The notice that it couldn't save can cover the buttons until it's dismissed.
-- Sound is reported to be hard to see in a light high-contrast theme.
+- The Sound button is reported to be hard to see in a light high-contrast theme.
+- A name that's given after the last flick isn't on that treaty.
+- Invisible characters that the rule on blanks doesn't list can still make an invisible name.
+- A name that's already saved stays as it is until it's given again, even if it has blanks at its ends.
+
+Stet's pages are experimental. This one has been tried only in Chromium, and with touch and pens only
+as Chromium emulates them.
+
+The pages from before matches and from before names have been tried by hand, built with today's Stet,
+and no test covers them. A tab that was still running one after today's page had opened said that it
+couldn't save, and played on unsaved. When one was served again in place of today's page, its first
+save dropped the treaties' signatures, and the older one's also turned the match into a single dinner.
 
 ## What's proved
 
@@ -232,7 +233,7 @@ takes just one turn, is only tested.
 
 - A name is refused exactly when it has more than 16 characters, once its ends are trimmed,
   and then nothing changes. Otherwise it's kept as trimmed, or removed if that's empty. The other
-  player's name is never touched. That trimming drops just rule 21's blanks is only tested, with every
+  player's name is never touched. That trimming drops just the listed blanks is only tested, with every
   character in Unicode. Stet's Unicode library decides what counts as one character.
 - When the computer plays, its relative signs for Country, and Town's player still signs for Town.
 - A treaty is signed as its last cap is flicked. No later flick, next dinner or rereading changes its
