@@ -53,6 +53,23 @@ test("a pen that rolls 10 px taps a dish, and one that goes 11 px flicks at 1%",
   await phone.close();
 });
 
+test("a pen points at a dish on the menu card while it hovers, and marks the one that it taps", async () => {
+  const phone = await openPhone(raid(2), { width: 1280, height: 800 });
+  async function pen(type, selector) {
+    const button = type == "mouseMoved" ? "none" : "left";
+    await phone.send("Input.dispatchMouseEvent", { type, ...await phone.middle(selector), button, clickCount: 1, pointerType: "pen" });
+  }
+
+  const shows = name => phone.until(`document.querySelector(".pointed-at .name")?.textContent == ${JSON.stringify(name)}`);
+  const [turkey, pie] = [".menu li:nth-child(1)", ".menu li:nth-child(2)"];
+  for (const type of ["mouseMoved", "mousePressed", "mouseReleased"]) await pen(type, turkey);
+  await pen("mouseMoved", pie);
+  await shows("Cherry pie");
+  await pen("mouseMoved", "h1");
+  await shows("Roast turkey");
+  await phone.close();
+});
+
 // Scrolls so far down while the dinner ends, presses See the table, and expects both buttons to be
 // in view, and the table above them.
 async function checkSeeTheTable(save, device, scroll) {

@@ -70,6 +70,30 @@ test "a swipe on the floor scrolls, and one from a diner or the cloth flicks, wh
   expect hands(tab) == [5, 5] and scrolled(tab) == 0.0
 }
 
+test "a swipe from a chair, beside the diner's shoulders, flicks and doesn't scroll" {
+  set_time_limit(120s)
+  tab = move_to_phone(open_game(opening_caps))
+
+  // This part of the chair is bare, between the shoulders and the table.
+  chair = tab.bounding_box(css(".town .chair"))
+  swipe(tab, vec2(chair.x + chair.width * 0.16, chair.y + chair.height * 0.32), vec2(0.0, -40.0))
+  expect hands(tab) == [5, 6] and tab.texts(css(".reading"))[0] == "straight"
+  expect scrolled(tab) == 0.0
+}
+
+test "turning the phone calls off a drag" {
+  set_time_limit(120s)
+  tab = move_to_phone(open_game(opening_caps))
+  start = from_turkey(tab, 0.0, 40.0)
+  land(tab, start)
+  slide(tab, start + vec2(0.0, 40.0))
+  expect tab.count(css(".guide")) == 1
+  tab.resize(664, 390)
+  expect tab.count(css(".guide")) == 0
+  tab.finger_up()
+  expect hands(tab) == [6, 6]
+}
+
 fn draw_point(edit rng: random.Rng, box: BoundingBox) -> Vector {
   vec2(box.x + box.width * rng.float(), box.y + box.height * rng.float())
 }

@@ -1,7 +1,7 @@
 // Repeating the press that opened New dinner never clears a game.
 import random
 import test_tabs { BrowserTab, css, wait }
-import ./helpers { hands, move_to_phone, open_game, open_match, raid, tally }
+import ./helpers { flick, hands, move_to_phone, open_game, open_match, opening_caps, raid, tally }
 import ./rules/computer { Relative }
 
 with test_tabs
@@ -64,6 +64,33 @@ test "a repeated key leaves the current opponent and length chosen" {
   tab.focus("New dinner")
   for _ in 0..3 { tab.press(key) }
   expect tab.texts(css("input:checked + span b")) == ["Great-Aunt Agatha", "One dinner"]
+}
+
+// Opens New dinner, reads its warning if it has one, and cancels.
+fn warnings(tab: BrowserTab) -> List<Text> {
+  tab.click("New dinner")
+  shown = tab.texts(css(".caution"))
+  tab.click("Cancel")
+  shown
+}
+
+test "New dinner warns of a single dinner from its first flick until its last cap has stopped" {
+  set_time_limit(120s)
+  tab = open_game(opening_caps)
+  tab.set_frame_rate(10)
+  expect warnings(tab) == []
+  for _ in 0..11 {
+    flick(tab, 850, 100)
+    expect warnings(tab) == ["The game that’s on the table will be cleared away."]
+  }
+
+  flick(tab, 850, 100)
+  expect warnings(tab) == []
+}
+
+test "New dinner warns of a weekend even before its first flick" {
+  expect warnings(open_match(:weekend, [:quiet], turns_taken: 0))
+    == ["This match isn’t finished. It will be cleared away, treaties and all."]
 }
 
 // The page can scroll New dinner up, but never down.

@@ -69,6 +69,26 @@ test "a name of seventeen characters is refused with the reason, and the old one
   expect tab.value("Name") == "Grandma Winifred" and tab.count(css(".refusal")) == 0
 }
 
+test "a saved name is trimmed only when it's given again, and a click outside gives none" {
+  set_time_limit(120s)
+  tab = open_game(opening_caps)
+  tab.store(:local, "names", "\{\"town\": \"\u{200b}Ann\"}")
+  tab.reload()
+  expect players_shown(tab) == ["\u{200b}Ann"]
+  tab.click(css(".plaque.town h2"))
+  tab.press("enter")
+  expect players_shown(tab) == ["Ann"]
+
+  // The pointer is left over the table, and clear of the question.
+  tab.point_at(css(".stage"), 150.0, 150.0)
+  tab.press_in(css(".town .rename"), "enter")
+  tab.type("Name", "Zed")
+  wait(1s)
+  tab.pointer_down()
+  tab.pointer_up()
+  expect tab.count(css("dialog")) == 0 and players_shown(tab) == ["Ann"] and hands(tab) == [6, 6]
+}
+
 test "the computer's relative can't be renamed, and Country's player's name is kept meanwhile" {
   tab = open_game(opening_caps)
   name_ann_and_bob(tab)

@@ -2,7 +2,8 @@ import random
 import test_tabs { BrowserTab, becomes_true, css, open_tab, wait }
 import vectors { vec2 }
 import ./helpers {
-  flick, hands, invite, middle, move_to_phone, open_game, opening_caps, raid, scrolled, swipe,
+  flick, hands, invite, land, middle, move_to_phone, open_game, opening_caps, pull, raid, scrolled,
+  swipe,
 }
 import ./rules/computer { Relative }
 import ./rules/dinner { Dish }
@@ -205,4 +206,48 @@ test "a dish that was pressed on the card isn't marked again when the treaty giv
   wait(4s)
   tab.tap("See the table")
   expect tab.is_focused(css(".menu button", showing: "Peas")) and shows_nothing(tab)
+}
+
+test "two fingers that land on dishes and lift without moving leave the marked dish as it was" {
+  set_time_limit(120s)
+  tab = move_to_phone(open_game(raid, turns_taken: 2))
+  tab.tap(css("#dish-eggs .foot"))
+  expect shows_route_to_eggs(tab)
+  land(tab, middle(tab, css("#dish-turkey .foot")))
+  land(tab, middle(tab, css("#dish-peas .foot")), finger: 2)
+  for finger in each([1, 2], [2, 1]) { tab.finger_up(finger: finger) }
+  expect shows_route_to_eggs(tab) and tab.count(css(".reach")) == 1 and hands(tab) == [5, 5]
+}
+
+test "the mouse shows a dish while it points at it, and then the tapped one comes back" {
+  set_time_limit(120s)
+  tab = open_game(raid, turns_taken: 2)
+  tab.tap(css("#dish-eggs .foot"))
+  tab.hover(css("#dish-turkey .foot"))
+  expect tab.texts(css(".pointed-at .name")) == ["Roast turkey"] and tab.count(css(".route")) == 0
+  tab.hover(css("h1"))
+  expect shows_route_to_eggs(tab)
+}
+
+test "a finger that rests on a dish still taps it after Escape, or another tab's flick" {
+  set_time_limit(120s)
+  tab = open_game(raid, turns_taken: 2)
+  put_finger(tab, 1500.0, 780.0)
+  if each(false, true) { tab.press("escape") } else { flick(open_tab("/"), 850, 100) }
+  tab.finger_up()
+  expect shows_route_to_eggs(tab)
+}
+
+test "a finger taps a dish while the mouse drags, and neither takes over from the other" {
+  set_time_limit(120s)
+  tab = open_game(raid, turns_taken: 2)
+  pull(tab, -65.0, 0.0)
+  tap(tab, 1500.0, 780.0)
+  expect shows_route_to_eggs(tab)
+  put_finger(tab, 1000.0, 600.0)
+  tab.finger_move(css(".scene"), 700.0, 700.0)
+  tab.finger_up()
+  expect tab.texts(css(".reading")) == ["straight", "5%"] and hands(tab) == [5, 5]
+  tab.pointer_up()
+  expect hands(tab) == [4, 5]
 }

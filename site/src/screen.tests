@@ -277,6 +277,20 @@ test "See the table comes back from the foot of the menu card, after Uncle Norbe
   expect shows_table_and_buttons(tab, width, height)
 }
 
+test "a tap outside the treaty comes back from the foot of the menu card too" {
+  set_time_limit(120s)
+  tab = move_to_phone(open_match(:weekend, [:raid]), width: 375, height: 553)
+  tab.scroll_by(css("html"), 0.0, 2000.0)
+  expect tab.count(css("dialog")) == 0
+  expect becomes_true(5s, () => tab.is_visible("See the table")) and scrolled(tab) > 400.0
+  wait(1s)
+  tab.finger_down(css("dialog"), -4.0, 100.0)
+  tab.finger_up()
+  expect tab.count(css("dialog")) == 0 and scrolled(tab) == 0.0
+  expect tab.texts(css(".afters button")) == ["Next dinner", "Read the treaty"]
+  expect shows_table_and_buttons(tab, 375, 553)
+}
+
 test "on any upright phone, however it's scrolled, putting a treaty away shows the table and buttons" {
   set_time_limit(120s)
   length = each(Length.weekend, Length.holidays)

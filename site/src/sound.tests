@@ -1,5 +1,6 @@
-import test_tabs { BrowserTab, becomes_true, css, open_blank_tab, open_tab }
-import ./helpers { open_game, opening_caps, pull }
+import test_tabs { BrowserTab, becomes_true, css, open_blank_tab, open_tab, wait }
+import ./helpers { cap_places, open_game, opening_caps, pull }
+import ./rules/cloth { town }
 import ./rules/computer { Relative }
 
 test "the sound can be turned off, and stays off" with test_tabs {
@@ -36,6 +37,32 @@ test "the computer's flick can be heard once the sound is turned on"
   tab.click("Sound")
   expect becomes_true(10s, () => tab.is_visible("Your flick"))
   expect flicks_heard() == 1
+}
+
+// The two notes for a family that's cut off, each time that they've sounded.
+fn falling_notes() -> List<F64> {
+  Speaker.play.calls.map(call => call.args.tone.frequency).filter(hz => hz == 311.0 or hz == 220.0)
+}
+
+test "two falling notes sound once when a family is cut off" with test_tabs, Speaker = Listener {} {
+  tab = open_game(opening_caps + [town(1400, 900)], turns_taken: 1)
+  tab.click("Sound")
+  expect tab.texts(css(".score")) == ["22", "1"]
+  helpers.flick(tab, -100, 30)
+  wait(2s)
+  expect cap_places(tab).last() == "1111 725" and tab.texts(css(".score")) == ["3", "15"]
+  expect tab.texts(css(".facts"))
+    == ["Country takes the turkey and 5 more dishes. Town is cut off from the cake and the eggs!"]
+  expect falling_notes() == [311.0, 220.0]
+}
+
+test "neither note sounds for dishes that are only taken" with test_tabs, Speaker = Listener {} {
+  tab = open_game(opening_caps)
+  tab.click("Sound")
+  helpers.flick(tab, 0, 5)
+  wait(2s)
+  expect tab.texts(css(".facts")) == ["Town takes the turkey and the sprouts."]
+  expect flicks_heard() == 1 and falling_notes() == []
 }
 
 type Way = drag | finger | click | enter

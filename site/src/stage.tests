@@ -1,7 +1,7 @@
 import random
 import test_tabs { BrowserTab, css, open_blank_tab, open_tab, wait }
 import vectors { vec2 }
-import ./helpers { cap_places, open_game, opening, opening_caps, pull }
+import ./helpers { cap_places, hands, open_game, opening, opening_caps, pull }
 import ./rules/cloth { Vector }
 
 with test_tabs
@@ -21,6 +21,15 @@ test "pulling back and letting go slides a cap, and the border follows it" {
   expect cap_places(tab) == opening + ["300 600"]
   expect tab.attribute(css(".border"), "d") == "M1120,0 1120,1200"
   expect tab.count(css(".tee.country")) == 1
+}
+
+test "the mouse flicks from the floor too" {
+  tab = open_game(opening_caps)
+  tab.point_at(css(".stage"), 6.0, 6.0)
+  tab.pointer_down()
+  tab.point_at(css(".stage"), 46.0, 6.0)
+  tab.pointer_up()
+  expect hands(tab) == [5, 6] and tab.texts(css(".reading"))[0] == "straight"
 }
 
 test "a click, or a pull that's brought back, flicks nothing" {
