@@ -54,7 +54,7 @@ html, body { background: #15231c; }
 .stage.ready:active { cursor: grabbing; }
 .scene { display: block; width: 100%; height: 100%; }
 
-/* A press on the floor goes through the picture to the stage, which is how fingers.stet knows it. */
+/* A press on the floor goes through the picture to the stage, which is how presses.stet knows it. */
 .scene, .scene .floor-shadow { pointer-events: none; }
 .scene > g { pointer-events: auto; }
 

@@ -1,15 +1,13 @@
 import icons { Icon }
-import ./aiming
 import ./controls { Controls }
 import ./ending/parchment { Parchment }
-import ./fingers
 import ./house_rules { HouseRules }
 import ./invitation { Invitation }
 import ./menu { Menu }
 import ./place_card { PlaceCard }
 import ./play
 import ./players
-import ./pointing
+import ./presses
 import ./scoreboard { Scoreboard }
 import ./sound
 import ./speaker { Speaker, WebAudio }
@@ -25,15 +23,8 @@ view Page() {
   <main
     class="room dark"
     class.in-match={play.series.is_match()}
-    on.keydown.escape={aiming.cancel()}
-    on.pointerdown={
-      // A second finger makes a pinch, wherever it lands. The table has heard it first, so this
-      // also calls off whatever that finger began.
-      if fingers.is_second(event) {
-        aiming.cancel()
-        pointing.cancel()
-      }
-    }
+    on.keydown.escape={presses.call_off_drag()}
+    on.pointerdown={presses.press_page(event)}
     on.pointerup={sound.wake()}
     on.keyup={sound.wake()}
   >

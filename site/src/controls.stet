@@ -2,6 +2,7 @@
 import ./aiming
 import ./ending/parchment
 import ./play
+import ./presses
 import ./rules/slide { widest_angle }
 
 pub view Controls() {
@@ -18,10 +19,15 @@ pub view Controls() {
 }
 
 view Sliders() {
-  live aim = aiming.pulled else aiming.dialed
+  live aim = presses.pulled else aiming.dialed
+
+  fn flick() {
+    presses.call_off_drag()
+    aiming.flick_as_dialed()
+  }
 
   // The button isn't disabled between turns, since it would lose the keyboard's focus.
-  <form class="controls" on.submit={aiming.flick_as_dialed()}>
+  <form class="controls" on.submit={flick()}>
     <label for="aim">"Aim"</label>
     <input
       id="aim"

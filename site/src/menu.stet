@@ -1,21 +1,13 @@
 // The menu card, which says who has each dish. Pointing at one shows its route on the table.
 import page
-import ./fingers
 import ./picture/dishes { LeftoverMark, Strike, Thumbnail, verdict_class }
 import ./play
 import ./pointing { point_at }
+import ./presses
 import ./rules/dinner { Dish }
 import ./rules/survey { Verdict }
 
 pub view Menu() {
-  // Not every browser says whether a click came from a finger, so the press before it is asked.
-  var was_finger = false
-
-  fn choose(dish: Dish, click: PointerEvent) {
-    is_by_key = click.click_count == 0
-    if @was_finger and not is_by_key { pointing.mark(dish) } else { point_at(dish) }
-  }
-
   // A press gives the focus too, but only the keyboard's points, since that moves on in time.
   fn focus(dish: Dish) {
     if page.exists(".menu :focus-visible") { point_at(dish) }
@@ -29,12 +21,12 @@ pub view Menu() {
           <button
             class="plain"
             class.pointed-at={pointing.shown == clause.dish}
-            on.pointerenter={if not event.touch { point_at(clause.dish) }}
-            on.pointerleave={if not event.touch { point_at(none) }}
+            on.pointerenter={presses.hover_over_card(clause.dish, event)}
+            on.pointerleave={presses.hover_over_card(none, event)}
             on.focus={focus(clause.dish)}
             on.blur={point_at(none)}
-            on.pointerdown={@was_finger = fingers.is_finger(event)}
-            on.click={choose(clause.dish, event)}
+            on.pointerdown={presses.press_card(event)}
+            on.click={presses.click_card(clause.dish, event)}
           >
             <Thumbnail dish={clause.dish}/>
             <span class="name">{clause.dish.label}</span>

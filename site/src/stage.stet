@@ -1,31 +1,25 @@
 // The table as something to play on.
 import ./aiming
-import ./fingers
 import ./opponent
 import ./picture/scene { Scene }
 import ./picture/shot { Impacts, Tee }
 import ./play
 import ./pointing
+import ./presses
 import ./screen
 
 pub view Stage() {
+  live persons_aim = if presses.is_dragging { presses.pulled } else { aiming.shown }
+  live aim = if play.is_computers_turn { opponent.aim } else { @persons_aim }
+
   <div
     class="stage"
     class.ready={play.is_persons_turn}
-    on.pointerdown={
-      aiming.press(event)
-      pointing.press(event)
-    }
-    on.pointermove={
-      aiming.move(event)
-      pointing.move(event)
-    }
-    on.pointerup={
-      aiming.release(event)
-      pointing.release(event)
-    }
-    on.pointercancel={aiming.cancel()}
-    on.touchmove={fingers.hold_page_still(event.handle)}
+    on.pointerdown={presses.press_stage(event)}
+    on.pointermove={presses.move(event)}
+    on.pointerup={presses.release(event)}
+    on.pointercancel={presses.cancel(event)}
+    on.touchmove={presses.hold_page_still(event.handle)}
   >
     <Scene
       dinner={play.game.dinner}
@@ -34,15 +28,9 @@ pub view Stage() {
       is_upright={screen.is_upright}
       pointed_at={pointing.shown}
       on.point={pointing.point_at(value)}
-      on.press={pointing.press_dish(value)}
     >
       <Impacts impacts={play.impacts}/>
-      if play.turn is not none {
-        <Tee
-          game={play.game}
-          aim={if play.is_computers_turn { opponent.aim } else { aiming.shown }}
-        />
-      }
+      if play.turn is not none { <Tee game={play.game} aim={@aim}/> }
     </Scene>
   </div>
 }

@@ -1,4 +1,5 @@
 // The plates, and the little flags that say who has each one.
+import browser
 import ../rules/dinner { Dish, Plate }
 import ../rules/survey { Verdict }
 import ../rules/treaty { Clause }
@@ -29,11 +30,10 @@ pub view Thumbnail(dish: Dish) {
   </svg>
 }
 
-pub view PlacedDish(plate: Plate, clause: Clause, on.point: Dish?, on.press) {
+pub view PlacedDish(plate: Plate, clause: Clause, on.point: Dish?) {
   <g
     on.pointerenter={on.point(plate.dish)}
     on.pointerleave={on.point(none)}
-    on.pointerdown={on.press()}
     class="dish {verdict_class(clause.verdict)}"
     id="dish-{plate.dish.name}"
     transform="translate({plate.at.x} {plate.at.y})"
@@ -44,6 +44,12 @@ pub view PlacedDish(plate: Plate, clause: Clause, on.point: Dish?, on.press) {
     <circle class="rim" r={plate.dish.radius - 4}/>
     <Flag key={verdict_class(clause.verdict)} clause={clause}/>
   </g>
+}
+
+// The placed dish that a press has landed on, which includes its flag.
+pub fn dish_at(press: PointerEvent) -> Dish? {
+  placed = try browser.event_of(press.handle)?.target?.as<Element>()?.closest(".dish")
+  Dish.from_name(try placed.id.strip_prefix("dish-"))
 }
 
 // It's planted at the plate's center, which is the spot that decides the dish.

@@ -35,7 +35,6 @@ pub view Scene(
   is_upright: Bool,
   pointed_at: Dish?,
   on.point: Dish?,
-  on.press: Dish,
   children: view(),
 ) {
   <svg
@@ -55,12 +54,7 @@ pub view Scene(
         <Route plate={dinner.plates[Int(dish)]} survey={survey}/>
       }
       for plate in dinner.plates {
-        <PlacedDish
-          plate={plate}
-          clause={treaty.clause(plate.dish)}
-          on.point={on.point(value)}
-          on.press={on.press(plate.dish)}
-        />
+        <PlacedDish plate={plate} clause={treaty.clause(plate.dish)} on.point={on.point(value)}/>
       }
       <g class="caps">
         for i, cap in survey.caps key i { <BottleCap cap={cap}/> }
