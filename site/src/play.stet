@@ -13,6 +13,7 @@ import ./rules/slide { Flick, Impact, Slide, step_seconds }
 import ./rules/survey { Survey }
 import ./rules/treaty { Treaty }
 import ./sound
+import ./tabs { Follower }
 
 // The one match that every tab follows. A save from before there were matches is of one dinner.
 data Saved is Json {
@@ -28,9 +29,7 @@ fn Saved.series(self) -> Series? { Series.restore(@length, @earlier, try @game, 
 const save_key = "dinner"
 
 live saved = storage.slot(save_key, Saved { opponent: :norbert })
-
-// What this tab last read or saved. If the browser can't save, `series` goes on ahead of it.
-var last_known = @saved.value
+var follower = Follower(save_key, @saved.value)
 
 pub var series = @saved.value.series() else Series(:one_dinner, fresh_table())
 pub live game = @series.game
@@ -128,33 +127,23 @@ fn show(take next: Series, guest: Relative?) {
 fn fresh_table() -> Dinner { Dinner.lay(Random.below(1_000_000)) }
 
 fn save() {
-  @saved.set(Saved {
+  @follower = @follower.save(@saved, Saved {
     game: @game,
     opponent: @opponent,
     length: @series.length,
     earlier: @series.earlier,
     signers: @series.signers,
   })
-
-  if not @saved.has_failed { @last_known = @saved.value }
 }
 
-// Shows the match that another tab has saved, and returns false if there's nothing new. It reads
-// the storage itself, since a slot can miss a save, and takes no more once one of its own has
-// failed.
+// Shows the match that another tab has saved, and returns false if there's nothing new.
 fn catch_up() -> Bool {
-  text = Storage.get(:local, save_key) else return false
-  latest = json.try_decode<Saved>(text) else return false
-  if latest == @last_known { return false }
-  show(latest.series() else return false, latest.opponent)
-  @last_known = latest
+  (next, guest) =
+    @follower.catch_up(latest => some((try latest.series(), latest.opponent))) else return false
+  show(next, guest)
   true
 }
 
-// A browser may not tell a hidden tab of a save, so it also looks whenever it's shown.
 task follow_other_tabs {
-  loop {
-    _ = catch_up()
-    await Window.wait_for(["storage", "visibilitychange"])
-  }
+  await tabs.keep_looking(() => { _ = catch_up() })
 }

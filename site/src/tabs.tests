@@ -3,11 +3,12 @@ import json { Json }
 import random
 import test_tabs { BrowserTab, becomes_true, css, open_blank_tab, open_tab, wait }
 import ./helpers {
-  cap_places, flick, hands, invite, layout, open_game, opening, opening_caps, pull, raid,
+  cap_places, flick, hands, invite, layout, open_game, opening, opening_caps, pull, raid, save_of,
 }
 import ./rules/computer { Relative }
 import ./rules/dinner { Dinner }
 import ./rules/game { Game }
+import ./rules/series { plain_series }
 import ./rules/slide { Flick }
 
 with test_tabs
@@ -246,6 +247,17 @@ test "a save that's erased or spoiled doesn't end the game that's on the table" 
   tab.store(:local, "dinner", each(none, some("\{}"), some("nonsense")))
   flick(tab, 850, 100)
   expect hands(tab) == [4, 5] and shows(tab, saved_game(tab))
+}
+
+test "a save that can't be opened is passed over, and the one before it isn't news afterwards" {
+  tab = open_game(opening_caps)
+  flick(tab, 0, 5)
+  good = tab.stored(:local, "dinner")
+  too_long = save_of(plain_series(:holidays, [:raid, :raid, :raid])).replace("holidays", "weekend")
+  for save in [some(too_long), good] {
+    tab.store(:local, "dinner", save)
+    expect cap_places(tab) == opening + ["300 600"] and tab.count(css(".facts")) == 1
+  }
 }
 
 test "tabs that were opened before anything was saved follow the first flick" {
