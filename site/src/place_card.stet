@@ -1,5 +1,6 @@
 // Asking a player for their name.
 import widgets/dialog
+import ./motion
 import ./play
 import ./players
 import ./rules/cloth { Family }
@@ -10,6 +11,10 @@ pub view PlaceCard(family: Family) {
   claim never uses play.shoot
   claim never uses play.show
   claim never uses play.save
+
+  // Nor does it start or stop a slide on the screen.
+  claim never uses motion.act_out
+  claim never uses motion.clear
 
   var typed = players.given.for_family(family) else ""
   var refusal: Text? = none

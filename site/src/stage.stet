@@ -1,5 +1,6 @@
 // The table as something to play on.
 import ./aiming
+import ./motion
 import ./opponent
 import ./picture/scene { Scene }
 import ./picture/shot { Impacts, Tee }
@@ -29,7 +30,7 @@ pub view Stage() {
       pointed_at={pointing.shown}
       on.point={pointing.point_at(value)}
     >
-      <Impacts impacts={play.impacts}/>
+      <Impacts impacts={motion.impacts}/>
       if play.turn is not none { <Tee game={play.game} aim={@aim}/> }
     </Scene>
   </div>
