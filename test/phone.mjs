@@ -13,9 +13,10 @@ const plates = Object.entries({
 const caps = [["town", 60, 600], ["country", 1940, 600], ["town", 1000, 400], ["country", 400, 600]]
   .map(([family, x, y]) => ({ family, at: { x, y } }));
 
-// The raid on the plain table, at a weekend's first dinner.
+// The raid on the plain table, at a weekend's first dinner, saved in today's form.
 function raid(turns_taken, opponent = null) {
-  return { game: { dinner: { plates }, opener: "town", caps, turns_taken }, opponent, length: "weekend" };
+  const game = { dinner: { plates }, opener: "town", caps, turns_taken };
+  return { game, opponent, length: "weekend", earlier: [], signers: turns_taken == 12 ? [{}] : [] };
 }
 
 const turnsTaken = "JSON.parse(localStorage.dinner).game.turns_taken";

@@ -1,10 +1,11 @@
-import json
 import test_tabs { BrowserTab, becomes_true, css, open_blank_tab, open_tab }
 import vectors { vec2 }
 import ./rules/cloth { Cap, Family, Vector, country, town }
 import ./rules/computer { Relative }
-import ./rules/dinner { Dish, plain_dinner }
-import ./rules/series { Finish, Length, Series, plain_series }
+import ./rules/dinner { Dish }
+import ./rules/game { plain_game }
+import ./rules/series { Finish, Length, plain_series, single_dinner }
+import ./save_format { save_of }
 
 // Where the caps on the table are drawn, such as "60 600", from the oldest to the newest.
 pub fn cap_places(tab: BrowserTab) -> List<Text> {
@@ -25,18 +26,9 @@ pub fn pull(tab: BrowserTab, x: F64, y: F64) {
 
 pub const opening: List<Text> = ["60 600", "1940 600"]
 
-// Opens the page on `plain_dinner`, partway through a game that Town opened.
-pub fn open_game(caps: List<Cap>, turns_taken: Int = 0, guest: Relative? = none) -> BrowserTab {
-  tab = open_saved(caps, turns_taken, guest: guest)
-  expect cap_places(tab) == caps.map(cap => "{cap.at.x} {cap.at.y}")
-  tab
-}
-
-// The same, for a saved game that the page may refuse.
-pub fn open_saved(caps: List<Cap>, turns_taken: Int, guest: Relative? = none) -> BrowserTab {
+pub fn open_save(save: Text) -> BrowserTab {
   tab = open_tab("/")
-  game = "\{\"dinner\":{json.encode(plain_dinner())},\"opener\":\"town\",\"caps\":{json.encode(caps)},\"turns_taken\":{turns_taken}}"
-  tab.store(:local, "dinner", "\{\"game\":{game},\"opponent\":{json.encode(guest)}}")
+  tab.store(:local, "dinner", save)
 
   // Sound needs Chromium, which is slower. The tests that open the page afresh leave it on.
   tab.store(:local, "sound", "false")
@@ -44,14 +36,11 @@ pub fn open_saved(caps: List<Cap>, turns_taken: Int, guest: Relative? = none) ->
   tab
 }
 
-pub fn save_of(series: Series, guest: Relative? = none) -> Text {
-  json.fill(
-    `{"game": ?, "opponent": ?, "length": ?, "earlier": ?}`,
-    series.game,
-    guest,
-    series.length,
-    series.earlier,
-  )
+// Opens the page on `plain_dinner`, partway through a game that Town opened.
+pub fn open_game(caps: List<Cap>, turns_taken: Size = 0, guest: Relative? = none) -> BrowserTab {
+  tab = open_save(save_of(single_dinner(plain_game(caps, turns_taken)), guest: guest))
+  expect cap_places(tab) == caps.map(cap => "{cap.at.x} {cap.at.y}")
+  tab
 }
 
 // Opens the page on a match, with the last of these dinners on the table.
@@ -61,15 +50,7 @@ pub fn open_match(
   turns_taken: Size = 12,
   guest: Relative? = none,
 ) -> BrowserTab {
-  tab = open_tab("/")
-  tab.store(
-    :local,
-    "dinner",
-    save_of(plain_series(length, finishes, turns_taken: turns_taken), guest: guest),
-  )
-  tab.store(:local, "sound", "false")
-  tab.reload()
-  tab
+  open_save(save_of(plain_series(length, finishes, turns_taken: turns_taken), guest: guest))
 }
 
 // Closes a tab, and opens its saved match on a phone with a touch screen.

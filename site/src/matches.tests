@@ -1,11 +1,12 @@
 // Starting a match, going from one dinner to the next, and saving it.
 import test_tabs { BrowserTab, becomes_true, css, open_tab, wait }
 import ./helpers {
-  cap_places, flick, hands, layout, open_game, open_match, opening, raid, save_of,
-  start_next_dinner, start_rematch,
+  cap_places, flick, hands, layout, open_match, open_save, opening, start_next_dinner,
+  start_rematch,
 }
 import ./rules/computer { Relative }
 import ./rules/series { plain_series }
+import ./save_format { SaveForm, save_of }
 
 with test_tabs
 
@@ -15,9 +16,10 @@ fn offered(tab: BrowserTab) -> List<Text> {
   tab.texts(css("input:checked + span b"))
 }
 
-test "a first visit and an old save are of one dinner, and New dinner offers the current length" {
+test "a first visit and a save from before matches are of one dinner, and New dinner offers the current length" {
   expect offered(open_tab("/")) == ["Uncle Norbert", "One dinner"]
-  tab = open_game(raid, turns_taken: 2, guest: Relative.pip)
+  begun = plain_series(:one_dinner, [:raid], turns_taken: 2)
+  tab = open_save(save_of(begun, guest: Relative.pip, form: :before_matches))
   expect hands(tab) == [5, 5] and offered(tab) == ["Cousin Pip", "One dinner"]
   length = each("A weekend", "The holidays")
   tab.click(css("label b", text: length))
@@ -105,9 +107,8 @@ test "the computer opens the second dinner" {
 }
 
 test "a saved match with too many dinners gives way to a single fresh one" {
-  tab = open_tab("/")
-  save = save_of(plain_series(:holidays, [:raid, :raid, :raid]))
-  tab.store(:local, "dinner", save.replace("holidays", "weekend"))
-  tab.reload()
+  form = each(SaveForm.before_names, SaveForm.today)
+  save = save_of(plain_series(:holidays, [:raid, :raid, :raid]), form: form)
+  tab = open_save(save.replace("holidays", "weekend"))
   expect cap_places(tab) == opening and offered(tab)[1] == "One dinner"
 }

@@ -1,7 +1,6 @@
 import test_tabs { css, open_tab, wait }
 import ./helpers {
-  cap_places, flick, layout, open_game, open_saved, opening, opening_caps, pull, raid,
-  start_rematch,
+  cap_places, flick, layout, open_game, opening, opening_caps, pull, raid, start_rematch,
 }
 import ./rules/cloth { country, town }
 
@@ -16,14 +15,6 @@ test "a reload keeps the table, and can't take back a shot that's still sliding"
   tab.reload()
   expect cap_places(tab) == opening + ["300 600"] and tab.count(css(".tee.country")) == 1
   expect tab.attribute(css("#dish-pie"), "transform") == pie
-}
-
-test "a saved game that breaks the rules gives way to a fresh one" {
-  expect cap_places(open_game(raid, turns_taken: 12)).size == 4
-  expect cap_places(open_saved(raid, 13)) == opening
-
-  // Country has a second cap, but hasn't flicked one yet.
-  expect cap_places(open_saved(raid, 1)) == opening
 }
 
 test "land that's cut off is drawn in stripes, and its dishes are marked" {

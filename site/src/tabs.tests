@@ -1,15 +1,15 @@
 // Several tabs of one browser, which all follow the one saved game.
-import json { Json }
 import random
 import test_tabs { BrowserTab, becomes_true, css, open_blank_tab, open_tab, wait }
 import ./helpers {
-  cap_places, flick, hands, invite, layout, open_game, opening, opening_caps, pull, raid, save_of,
+  cap_places, flick, hands, invite, layout, open_game, opening, opening_caps, pull, raid,
 }
 import ./rules/computer { Relative }
 import ./rules/dinner { Dinner }
 import ./rules/game { Game }
-import ./rules/series { plain_series }
+import ./rules/series { plain_series, single_dinner }
 import ./rules/slide { Flick }
+import ./save_format { Saved, save_of }
 
 with test_tabs
 
@@ -95,15 +95,14 @@ test "the computer answers once in two tabs, and a new dinner sends it home from
   }
 }
 
-data Save is Json { game: Game }
-
 fn saved_game(tab: BrowserTab) -> Game {
-  json.decode<Save>(tab.stored(:local, "dinner") else panic("nothing is saved")).game
+  save = tab.stored(:local, "dinner") else panic("nothing is saved")
+  json.decode<Saved>(save).game else panic("no game is saved")
 }
 
 // Saves a game without telling this tab, as happens while a browser has it frozen.
 fn save_unheard(tab: BrowserTab, game: Game) {
-  tab.store(:local, "dinner", json.encode(Save { game }), is_heard: false)
+  tab.store(:local, "dinner", save_of(single_dinner(game)), is_heard: false)
 }
 
 fn shows(tab: BrowserTab, game: Game) -> Bool {
@@ -218,7 +217,7 @@ test "if two tabs flick at the same instant, both show the flick that stood" {
   tab.click("Flick")
 
   // The other tab hadn't heard of this flick, and its save comes second.
-  tab.store(:local, "dinner", json.encode(Save { game: theirs }))
+  tab.store(:local, "dinner", save_of(single_dinner(theirs)))
   wait(2s)
   expect shows(tab, theirs) and saved_game(tab) == theirs and tab.count(css(".facts")) == 0
 }

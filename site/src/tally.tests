@@ -1,9 +1,9 @@
 import test_tabs { css, open_tab, wait }
 import ./helpers {
-  flick, hands, invite, open_game, open_match, raid, save_of, start_next_dinner, start_rematch,
-  tally,
+  flick, hands, invite, open_game, open_match, raid, start_next_dinner, start_rematch, tally,
 }
 import ./rules/series { plain_series }
+import ./save_format { save_of }
 
 with test_tabs
 

@@ -1,10 +1,12 @@
 // Who signs a treaty, on the parchment and in its copied text.
 import test_tabs { BrowserTab, css, open_tab, wait }
 import ../helpers {
-  flick, give_name, hands, invite, name_ann_and_bob, open_game, open_match, opening_caps,
+  flick, give_name, hands, invite, name_ann_and_bob, open_game, open_match, open_save, opening_caps,
   players_shown, raid, start_next_dinner, tally,
 }
 import ../rules/computer { Relative }
+import ../rules/series { plain_series }
+import ../save_format { save_of }
 
 with test_tabs
 
@@ -130,7 +132,8 @@ test "a treaty has the names that were saved when its last cap was flicked, even
 }
 
 test "a match from before there were names opens as it was, and its treaties stay as signed" {
-  tab = open_match(:holidays, [:raid, :towns_nudge], turns_taken: 11)
+  series = plain_series(:holidays, [:raid, :towns_nudge], turns_taken: 11)
+  tab = open_save(save_of(series, form: :before_names))
   expect not (tab.stored(:local, "dinner") else "signers").contains("signers")
   expect tally(tab) == "Dinner 2 of 4. Totals: Town 0, Country 3" and hands(tab) == [1, 0]
   expect players_shown(tab) == [] and tab.texts(css(".prompt")) == ["Town has the last cap"]

@@ -29,6 +29,10 @@ pub fn plain_series(length: Length, finishes: [Finish], turns_taken: Size = 12) 
   Series.restore(length, games, game, []) else panic("the match has too many dinners")
 }
 
+pub fn single_dinner(game: Game) -> Series {
+  Series.restore(:one_dinner, [], game, []) else panic("any game makes a single dinner")
+}
+
 fn scores(treaty: Treaty) -> (Int, Int) { (treaty.score(:town), treaty.score(:country)) }
 
 fn totals(standings: Standings) -> (Int, Int) {
