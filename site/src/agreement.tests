@@ -1,7 +1,7 @@
 // The caps, cloth, flags, thread, menu card and scores are drawn by separate views. These tests
 // read the caps off the page, and expect all the rest to say what the rules say of those caps.
 import test_tabs { BrowserTab, css, wait }
-import ./helpers { cap_places, open_game, opening_caps, raid }
+import ./helpers { cap_places, open_game, opening_caps, raid, start_flick }
 import ./rules/cloth { Cap, Family, Spot, country, town }
 import ./rules/dinner { Dish, plain_dinner }
 import ./rules/survey { Survey, Verdict }
@@ -78,9 +78,7 @@ fn expect_agreement(tab: BrowserTab) {
 // Checks each frame of a flick, and returns the scores that were shown, such as "9-9".
 fn watch_flick(tab: BrowserTab, angle: Int, power: Int) -> List<Text> {
   tab.set_frame_rate(20)
-  tab.type("Aim", "{angle}")
-  tab.type("Power", "{power}")
-  tab.click("Flick")
+  start_flick(tab, angle, power)
   tab.hover(css(".menu .name", text: "Roast turkey"))
   var scores = List<Text>()
   for _ in 0..60 {

@@ -3,7 +3,7 @@ import vectors { vec2 }
 import ./rules/cloth { Cap, Family, Vector, country, town }
 import ./rules/computer { Relative }
 import ./rules/dinner { Dish }
-import ./rules/game { plain_game }
+import ./rules/game { off_the_table, plain_game }
 import ./rules/series { Finish, Length, plain_series, single_dinner }
 import ./save_format { save_of }
 
@@ -53,11 +53,16 @@ pub fn open_match(
   open_save(save_of(plain_series(length, finishes, turns_taken: turns_taken), guest: guest))
 }
 
-// Closes a tab, and opens its saved match on a phone with a touch screen.
-pub fn move_to_phone(other: BrowserTab, width: Int = 390, height: Int = 664) -> BrowserTab {
+// Closes a tab, and opens its saved match on a phone. A touch screen makes the buttons larger.
+pub fn move_to_phone(
+  other: BrowserTab,
+  width: Int = 390,
+  height: Int = 664,
+  has_touch_screen: Bool = true,
+) -> BrowserTab {
   other.close()
   tab = open_blank_tab()
-  tab.add_touch_screen()
+  if has_touch_screen { tab.add_touch_screen() }
   tab.resize(width, height)
   tab.visit("/")
   tab
@@ -92,12 +97,27 @@ pub const raid: List<Cap> = [town(60, 600), country(1940, 600), town(1000, 400),
 
 pub const opening_caps: List<Cap> = [town(60, 600), country(1940, 600)]
 
-// Takes a turn with the sliders, and waits for the caps to stop.
-pub fn flick(tab: BrowserTab, angle: Int, power: Int) {
+// Flicks with the sliders, and returns while the cap is still sliding.
+pub fn start_flick(tab: BrowserTab, angle: Int, power: Int) {
   tab.type("Aim", "{angle}")
   tab.type("Power", "{power}")
   tab.click("Flick")
+}
+
+// The same, but it waits for the caps to stop.
+pub fn flick(tab: BrowserTab, angle: Int, power: Int) {
+  start_flick(tab, angle, power)
   expect becomes_true(5s, () => not tab.is_visible("The border is moving…"))
+}
+
+// These take turns that change no territory, by sending the cap straight off the table.
+pub fn start_drop(tab: BrowserTab) { start_flick(tab, off_the_table.angle, off_the_table.power) }
+pub fn drop_cap(tab: BrowserTab) { flick(tab, off_the_table.angle, off_the_table.power) }
+
+// It also lowers the frame rate, to get through them sooner.
+pub fn drop_caps(tab: BrowserTab, count: Int) {
+  tab.set_frame_rate(10)
+  for _ in 0..count { drop_cap(tab) }
 }
 
 // How many caps Town and Country have left to flick.
@@ -133,14 +153,10 @@ pub fn name_ann_and_bob(tab: BrowserTab) {
 // The names on the plaques.
 pub fn players_shown(tab: BrowserTab) -> List<Text> { tab.texts(css(".player")) }
 
-pub fn start_rematch(tab: BrowserTab) {
+// Opens the treaty, and presses its Rematch or Next dinner.
+pub fn go_on(tab: BrowserTab, button: Str) {
   tab.click("Read the treaty")
-  tab.click(css("dialog button", text: "Rematch"))
-}
-
-pub fn start_next_dinner(tab: BrowserTab) {
-  tab.click("Read the treaty")
-  tab.click(css("dialog button", text: "Next dinner"))
+  tab.click(css("dialog button", text: button))
 }
 
 // Where each dish stands.

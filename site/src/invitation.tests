@@ -1,7 +1,9 @@
 // Repeating the press that opened New dinner never clears a game.
 import random
 import test_tabs { BrowserTab, css, wait }
-import ./helpers { flick, hands, move_to_phone, open_game, open_match, opening_caps, raid, tally }
+import ./helpers {
+  drop_cap, hands, move_to_phone, open_game, open_match, opening_caps, raid, tally,
+}
 import ./rules/computer { Relative }
 
 with test_tabs
@@ -80,11 +82,11 @@ test "New dinner warns of a single dinner from its first flick until its last ca
   tab.set_frame_rate(10)
   expect warnings(tab) == []
   for _ in 0..11 {
-    flick(tab, 850, 100)
+    drop_cap(tab)
     expect warnings(tab) == ["The game that’s on the table will be cleared away."]
   }
 
-  flick(tab, 850, 100)
+  drop_cap(tab)
   expect warnings(tab) == []
 }
 

@@ -1,7 +1,7 @@
 // Rereading the earlier treaties of a match.
 import test_tabs { BrowserTab, css, open_tab, wait }
 import ./ending/ledger { ledger_rows }
-import ./helpers { cap_places, flick, hands, invite, open_match, start_next_dinner }
+import ./helpers { cap_places, drop_caps, flick, go_on, hands, invite, open_match }
 import ./rules/computer { Relative }
 
 with test_tabs
@@ -60,8 +60,8 @@ test "a treaty reads and copies as it was signed, after the match has ended on a
   signed = impression(tab)
   tab.click("See the table")
   for _ in 0..2 {
-    start_next_dinner(tab)
-    for _ in 0..12 { flick(tab, 850, 100) }
+    go_on(tab, "Next dinner")
+    drop_caps(tab, 12)
   }
 
   wait(2s)
@@ -87,7 +87,7 @@ test "an earlier treaty doesn't count as the current one, which waits until it's
 test "an earlier treaty stays out while another tab plays on, and goes with its match" {
   (reader, player) = (open_match(:holidays, [:raid, :quiet]), open_tab("/"))
   reread(reader, first)
-  start_next_dinner(player)
+  go_on(player, "Next dinner")
   flick(player, 0, 5)
   expect hands(reader) == [5, 6] and reader.texts(css(".occasion")) == ["Dinner 1 of 4"]
   invite(player, "A real relative")

@@ -1,8 +1,7 @@
 // Starting a match, going from one dinner to the next, and saving it.
 import test_tabs { BrowserTab, becomes_true, css, open_tab, wait }
 import ./helpers {
-  cap_places, flick, hands, layout, open_match, open_save, opening, start_next_dinner,
-  start_rematch,
+  cap_places, drop_cap, drop_caps, go_on, hands, layout, open_match, open_save, opening,
 }
 import ./rules/computer { Relative }
 import ./rules/series { plain_series }
@@ -34,19 +33,19 @@ test "the families take turns to open the holidays' dinners, and play each table
   tab.set_frame_rate(10)
   var tables: List<List<Text?>> = [layout(tab)]
   for opener in ["Country", "Town", "Country"] {
-    start_next_dinner(tab)
+    go_on(tab, "Next dinner")
     tab.reload()
     expect tab.is_visible("{opener} to flick")
       and cap_places(tab) == opening
       and hands(tab) == [6, 6]
     tables.push(layout(tab))
-    for _ in 0..12 { flick(tab, 850, 100) }
+    drop_caps(tab, 12)
   }
 
   expect tables[0] == tables[1] and tables[1] != tables[2] and tables[2] == tables[3]
 
   // Country opened the last dinner, but Town opened the match.
-  start_rematch(tab)
+  go_on(tab, "Rematch")
   expect tab.is_visible("Country to flick") and not tables.has(layout(tab))
   expect offered(tab) == ["A real relative", "The holidays"]
 }
@@ -55,7 +54,7 @@ test "a double click or a repeated Enter on Next dinner starts one dinner, and s
   set_time_limit(120s)
   tab = open_match(:holidays, [:quiet], turns_taken: 11)
   table = layout(tab)
-  flick(tab, 850, 100)
+  drop_cap(tab)
   wait(2s)
   is_from_treaty = each(false, true)
   if not is_from_treaty { tab.click("See the table") }
@@ -101,7 +100,7 @@ test "New dinner warns until the match is over, even between dinners" {
 test "the computer opens the second dinner" {
   tab = open_match(:weekend, [:raid], guest: Relative.pip)
   tab.set_frame_rate(10)
-  start_next_dinner(tab)
+  go_on(tab, "Next dinner")
   expect becomes_true(10s, () => tab.is_visible("Your flick"))
   expect hands(tab) == [6, 5]
 }

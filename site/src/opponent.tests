@@ -1,7 +1,5 @@
 import test_tabs { becomes_true, css, open_tab, wait }
-import ./helpers {
-  cap_places, flick, hands, invite, open_game, opening, opening_caps, raid, start_rematch,
-}
+import ./helpers { cap_places, flick, go_on, hands, invite, open_game, opening, opening_caps, raid }
 import ./rules/computer { Relative }
 
 with test_tabs
@@ -69,7 +67,7 @@ test "after a rematch the computer opens, and you have the last cap" {
   set_time_limit(120s)
   tab = open_game(raid, turns_taken: 12, guest: Relative.pip)
   tab.set_frame_rate(10)
-  start_rematch(tab)
+  go_on(tab, "Rematch")
   expect tab.texts(css(".player")) == ["You", "Cousin Pip"]
   for _ in 0..5 {
     expect becomes_true(10s, () => tab.is_visible("Your flick"))

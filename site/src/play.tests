@@ -1,6 +1,6 @@
 import test_tabs { css, open_tab, wait }
 import ./helpers {
-  cap_places, flick, layout, open_game, opening, opening_caps, pull, raid, start_rematch,
+  cap_places, drop_caps, flick, go_on, layout, open_game, opening, opening_caps, pull, raid,
 }
 import ./rules/cloth { country, town }
 
@@ -59,13 +59,13 @@ test "each rematch swaps who opens, on a newly laid table, even across a reload"
     layouts.add(layout(tab))
     tab.reload()
     expect tab.texts(css(".prompt")) == ["{opener} to flick"]
-    for _ in 0..12 { flick(tab, 850, 100) }
+    drop_caps(tab, 12)
   }
 }
 
 test "Town opens a new dinner, whoever opened the last" {
   tab = open_game(raid, turns_taken: 12)
-  if each(false, true) { start_rematch(tab) }
+  if each(false, true) { go_on(tab, "Rematch") }
   before = layout(tab)
   tab.click("New dinner")
   tab.click("Lay the table")

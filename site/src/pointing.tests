@@ -2,8 +2,8 @@ import random
 import test_tabs { BrowserTab, becomes_true, css, open_tab, wait }
 import vectors { vec2 }
 import ./helpers {
-  flick, hands, invite, land, middle, move_to_phone, open_game, opening_caps, pull, raid, scrolled,
-  swipe,
+  drop_cap, flick, hands, invite, land, middle, move_to_phone, open_game, opening_caps, pull, raid,
+  scrolled, swipe,
 }
 import ./rules/computer { Relative }
 import ./rules/dinner { Dish }
@@ -64,7 +64,7 @@ test "a flick in this tab or another clears a tap" {
   tab = open_game(raid, turns_taken: 2)
   tap(tab, 1500.0, 780.0)
   expect shows_route_to_eggs(tab)
-  flick(if each(false, true) { open_tab("/") } else { tab }, 850, 100)
+  drop_cap(if each(false, true) { open_tab("/") } else { tab })
   expect shows_nothing(tab)
 }
 
@@ -233,7 +233,7 @@ test "a finger that rests on a dish still taps it after Escape, or another tab's
   set_time_limit(120s)
   tab = open_game(raid, turns_taken: 2)
   put_finger(tab, 1500.0, 780.0)
-  if each(false, true) { tab.press("escape") } else { flick(open_tab("/"), 850, 100) }
+  if each(false, true) { tab.press("escape") } else { drop_cap(open_tab("/")) }
   tab.finger_up()
   expect shows_route_to_eggs(tab)
 }

@@ -3,8 +3,8 @@ import random
 import test_tabs { BoundingBox, BrowserTab, css, wait }
 import vectors { vec2 }
 import ./helpers {
-  cap_places, hands, land, middle, move_to_phone, open_game, open_match, opening, opening_caps,
-  raid, scrolled, slide, swipe,
+  cap_places, hands, land, middle, move_to_phone, open_game, open_match, opening_caps, raid,
+  scrolled, slide, swipe,
 }
 import ./rules/cloth { Vector }
 

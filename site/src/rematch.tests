@@ -1,6 +1,6 @@
 // Rematch clears the result for good, so nobody should be able to press it by accident.
 import test_tabs { BoundingBox, BrowserTab, css, open_tab, wait }
-import ./helpers { cap_places, flick, hands, open_game, open_match, opening, opening_caps, raid }
+import ./helpers { cap_places, drop_cap, hands, open_game, open_match, opening, opening_caps, raid }
 
 with test_tabs
 
@@ -19,7 +19,7 @@ test "on a phone, more taps where Flick was don't start a rematch" {
   tab = open_game(raid, turns_taken: 11)
   tab.resize(390, 800)
   flick_button = tab.bounding_box("Flick")
-  flick(tab, 850, 100)
+  drop_cap(tab)
   scrolled = tab.bounding_box(css("html")).y
   for _ in 0..4 {
     tap_at(tab, flick_button.x + 5.0, flick_button.y + scrolled + 10.0)
@@ -42,10 +42,10 @@ fn come_to(ending: Ending) -> BrowserTab {
   tab = open_game(raid, turns_taken: if is_flicked { 11 } else { 12 })
   if not is_flicked { tab.click("Read the treaty") }
   match ending {
-    :flicked_here => flick(tab, 850, 100)
+    :flicked_here => drop_cap(tab)
     :flicked_in_another_tab => {
       other = open_tab("/")
-      flick(other, 850, 100)
+      drop_cap(other)
       other.click("Read the treaty")
     }
     :reloaded => tab.reload()
@@ -89,7 +89,7 @@ test "at any size of window, no Rematch or Next dinner is in line with Flick or 
   ]
 
   flicks = boxes_at(playing, sizes, "Flick")
-  flick(playing, 850, 100)
+  drop_cap(playing)
   tab = open_tab("/")
   reads = boxes_at(tab, sizes, "Read the treaty")
   tab.click("Read the treaty")

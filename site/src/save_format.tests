@@ -1,8 +1,10 @@
 import json
 import test_tabs { css, wait }
-import ./helpers { cap_places, flick, give_name, hands, open_match, open_save, opening, tally }
+import ./helpers {
+  cap_places, drop_cap, flick, give_name, hands, open_match, open_save, opening, tally,
+}
+import ./rules/game { off_the_table }
 import ./rules/series { plain_series }
-import ./rules/slide { Flick }
 
 with test_tabs
 
@@ -38,9 +40,9 @@ test "today's form is the one that the page writes" {
   tab = open_match(:weekend, [:raid, :quiet], turns_taken: 11, guest: Relative.pip)
   tab.set_frame_rate(10)
   give_name(tab, :town, "Ann")
-  flick(tab, 850, 100)
+  drop_cap(tab)
   var series = plain_series(:weekend, [:raid, :quiet], turns_taken: 11)
-  series.play(Flick { angle: 850, power: 100 }, Names { town: "Ann", country: "Cousin Pip" })
+  series.play(off_the_table, Names { town: "Ann", country: "Cousin Pip" })
   expect tab.stored(:local, "dinner") == save_of(series, guest: Relative.pip)
 }
 
@@ -71,7 +73,7 @@ test "a save in each form opens, or is followed from another tab, with all that 
   if arrival == :unheard { flick(tab, 0, 5) }
   expect cap_places(tab) == opening + ["1000 400", "400 600"] and hands(tab) == [5, 5]
   expect tab.texts(css(".country .player")).join("") == opponent and tally(tab) == standing
-  flick(tab, 850, 100)
+  drop_cap(tab)
   tab.reload()
   expect hands(tab) == [4, 5] and tally(tab) == standing
 }

@@ -1,5 +1,5 @@
 import test_tabs { css, open_tab, wait }
-import ./helpers { flick, give_name, name_ann_and_bob, open_game, opening_caps, raid }
+import ./helpers { drop_cap, flick, give_name, name_ann_and_bob, open_game, opening_caps, raid }
 import ./rules/computer { Relative }
 
 with test_tabs
@@ -35,7 +35,7 @@ test "stranded dishes are shown apart from the score" {
 test "the news says whose cap fell, and only for that flick" {
   tab = open_game(opening_caps)
   for family in ["Town", "Country"] {
-    flick(tab, 850, 100)
+    drop_cap(tab)
     expect tab.texts(css(".facts")) == ["No dish changes hands. {family} loses 1 cap to the floor."]
   }
 }
@@ -57,7 +57,7 @@ test "the last cap is announced by name, and the outcome by family" {
   tab = open_game(raid, turns_taken: 11)
   name_ann_and_bob(tab)
   expect tab.texts(css(".prompt")) == ["Bob has the last cap"]
-  flick(tab, 850, 100)
+  drop_cap(tab)
   expect tab.texts(css(".prompt")) == ["Country prevails, 3 to 0"]
 }
 

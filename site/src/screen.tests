@@ -1,8 +1,8 @@
 import random
-import test_tabs { BoundingBox, BrowserTab, becomes_true, css, open_blank_tab, wait }
+import test_tabs { BoundingBox, BrowserTab, becomes_true, css, wait }
 import ./helpers {
-  cap_places, flick, give_name, move_to_phone, open_game, open_match, opening, opening_caps, raid,
-  scrolled,
+  cap_places, drop_cap, flick, give_name, move_to_phone, open_game, open_match, opening,
+  opening_caps, raid, scrolled,
 }
 import ./rules/cloth { Cap, Family, country, town }
 import ./rules/computer { Relative }
@@ -187,18 +187,10 @@ test "on a phone, New dinner's warning and buttons are in view, and each length 
   }
 }
 
-// Opens the saved match on a phone, where a touch screen makes the buttons larger.
-fn open_on_phone(has_touch_screen: Bool) -> BrowserTab {
-  tab = open_blank_tab()
-  if has_touch_screen { tab.add_touch_screen() }
-  tab.visit("/")
-  tab
-}
-
 test "with the widest names, a phone still shows both scores and the whole table" {
   set_time_limit(120s)
-  open_match(:weekend, [:quiet], turns_taken: 0).close()
-  tab = open_on_phone(each(false, true))
+  playing = open_match(:weekend, [:quiet], turns_taken: 0)
+  tab = move_to_phone(playing, has_touch_screen: each(false, true))
   give_widest_names(tab)
   for (width, height) in [(360, 640), (320, 568), (667, 375)] {
     tab.resize(width, height)
@@ -214,7 +206,7 @@ test "the treaty has the widest names whole, on any screen" {
   set_time_limit(120s)
   tab = open_match(:weekend, [:raid], turns_taken: 11)
   give_widest_names(tab)
-  flick(tab, 850, 100)
+  drop_cap(tab)
   wait(4s)
   expect tab.texts(css(".signature > span"))
     == ["{widest_name}, for Town", "{widest_name}, for Country"]
@@ -224,29 +216,6 @@ test "the treaty has the widest names whole, on any screen" {
     pane = tab.bounding_box(css(".pane"))
     for box in tab.bounding_boxes(css(".signature > span")) {
       expect pane.x <= box.x and box.x + box.width <= pane.x + pane.width
-    }
-  }
-}
-
-test "on an upright phone, See the table leaves the buttons in view, and clear of the table" {
-  set_time_limit(120s)
-  (length, guest, way_on) = each(
-    (Length.weekend, Relative.norbert, "Next dinner"),
-    (Length.one_dinner, Relative.agatha, "Rematch"),
-  )
-  open_match(length, [:raid], guest: guest).close()
-  tab = open_on_phone(each(false, true))
-  tab.resize(390, 664)
-  wait(3s)
-  tab.click("See the table")
-  expect tab.texts(css(".afters button")) == [way_on, "Read the treaty"]
-  for (width, height) in [(390, 664), (320, 480), (320, 568), (360, 640), (430, 932), (768, 1024)] {
-    tab.resize(width, height)
-    expect tab.bounding_box(css("html")).y == 0.0
-    stage = tab.bounding_box(css(".stage"))
-    for box in tab.bounding_boxes(css(".afters button")) {
-      expect box.x >= 0.0 and box.x + box.width <= F64(width)
-      expect box.y >= bottom(stage) and bottom(box) <= F64(height)
     }
   }
 }
@@ -261,6 +230,25 @@ fn shows_table_and_buttons(tab: BrowserTab, width: Int, height: Int) -> Bool {
       and box.y >= bottom(stage)
       and bottom(box) <= F64(height)
   })
+}
+
+test "on an upright phone, See the table leaves the buttons in view, and clear of the table" {
+  set_time_limit(120s)
+  (length, guest, way_on) = each(
+    (Length.weekend, Relative.norbert, "Next dinner"),
+    (Length.one_dinner, Relative.agatha, "Rematch"),
+  )
+  tab = move_to_phone(
+    open_match(length, [:raid], guest: guest),
+    has_touch_screen: each(false, true),
+  )
+  wait(3s)
+  tab.click("See the table")
+  expect tab.texts(css(".afters button")) == [way_on, "Read the treaty"]
+  for (width, height) in [(390, 664), (320, 480), (320, 568), (360, 640), (430, 932), (768, 1024)] {
+    tab.resize(width, height)
+    expect scrolled(tab) == 0.0 and shows_table_and_buttons(tab, width, height)
+  }
 }
 
 test "See the table comes back from the foot of the menu card, after Uncle Norbert's last cap" {

@@ -2,7 +2,7 @@
 import random
 import test_tabs { BrowserTab, becomes_true, css, open_blank_tab, open_tab, wait }
 import ./helpers {
-  cap_places, flick, hands, invite, layout, open_game, opening, opening_caps, pull, raid,
+  cap_places, drop_cap, flick, hands, invite, layout, open_game, opening, opening_caps, pull, raid,
 }
 import ./rules/computer { Relative }
 import ./rules/dinner { Dinner }
@@ -38,7 +38,7 @@ test "a drag that's held in one tab can't take back a cap that fell in another" 
   second = open_tab("/")
   pull(second, -65.0, 0.0)
   expect second.count(css(".guide")) == 1
-  flick(first, 850, 100)
+  drop_cap(first)
   second.pointer_up()
   wait(1s)
   for tab in [first, second] {
@@ -244,7 +244,7 @@ test "a tab that can't save plays on and says so, until another tab saves a game
 test "a save that's erased or spoiled doesn't end the game that's on the table" {
   tab = open_game(raid, turns_taken: 2)
   tab.store(:local, "dinner", each(none, some("\{}"), some("nonsense")))
-  flick(tab, 850, 100)
+  drop_cap(tab)
   expect hands(tab) == [4, 5] and shows(tab, saved_game(tab))
 }
 

@@ -1,6 +1,6 @@
 import test_tabs { css, open_tab, wait }
 import ./helpers {
-  flick, hands, invite, open_game, open_match, raid, start_next_dinner, start_rematch, tally,
+  drop_caps, flick, go_on, hands, invite, open_game, open_match, raid, start_drop, tally,
 }
 import ./rules/series { plain_series }
 import ./save_format { save_of }
@@ -15,9 +15,7 @@ test "a dinner joins the totals when its last cap stops, and live scores never d
   set_time_limit(120s)
   tab = open_match(:weekend, [:quiet], turns_taken: 11)
   tab.set_frame_rate(10)
-  tab.type("Aim", "850")
-  tab.type("Power", "100")
-  tab.click("Flick")
+  start_drop(tab)
   wait(300ms)
   expect tab.is_visible("The border is moving…")
   expect tally(tab) == "Dinner 1 of 2. Totals: Town 0, Country 0"
@@ -25,22 +23,20 @@ test "a dinner joins the totals when its last cap stops, and live scores never d
   expect tab.texts(css(".prompt")) == ["Honors are even, at 9 each"]
   expect tally(tab) == "Dinner 1 of 2. Totals: Town 9, Country 9"
 
-  start_next_dinner(tab)
+  go_on(tab, "Next dinner")
   flick(tab, 0, 5)
   expect tally(tab) == "Dinner 2 of 2. Totals: Town 9, Country 9"
-  for _ in 0..11 { flick(tab, 850, 100) }
+  drop_caps(tab, 11)
   expect tally(tab) == "Dinner 2 of 2. Totals: Town 17, Country 25"
 
-  start_rematch(tab)
+  go_on(tab, "Rematch")
   expect tally(tab) == "Dinner 1 of 2. Totals: Town 0, Country 0"
     and tab.is_visible("Country to flick")
 }
 
 test "a dinner is counted once, however often the page is reloaded as it ends" {
   tab = open_match(:holidays, [:quiet], turns_taken: 11)
-  tab.type("Aim", "850")
-  tab.type("Power", "100")
-  tab.click("Flick")
+  start_drop(tab)
   for _ in 0..2 {
     tab.reload()
     expect tally(tab) == "Dinner 1 of 4. Totals: Town 9, Country 9"

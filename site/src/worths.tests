@@ -2,7 +2,7 @@
 import crc
 import json
 import test_tabs { BrowserTab, becomes_true, css }
-import ./helpers { cap_places, flick, open_match, start_next_dinner, start_rematch }
+import ./helpers { cap_places, flick, go_on, open_match }
 import ./rules/computer { Plan, Relative }
 import ./rules/dinner { Dish }
 import ./rules/game { Game }
@@ -26,7 +26,7 @@ test "a neutral turkey is the only leftover, and scores 6 for whoever wins it" {
   tab = open_match(:weekend, [:quiet])
   expect_worths(tab, [5, 3, 3, 2, 2, 2, 2, 1, 1, 1, 1])
   expect tab.count(css(".legend")) == 0
-  start_next_dinner(tab)
+  go_on(tab, "Next dinner")
   expect_worths(tab, [6, 3, 3, 2, 2, 2, 2, 1, 1, 1, 1])
   expect tab.count(css(".legend")) == 1
   flick(tab, 0, 5)
@@ -35,14 +35,14 @@ test "a neutral turkey is the only leftover, and scores 6 for whoever wins it" {
 
 test "a raid leaves nine leftovers" {
   tab = open_match(:weekend, [:raid])
-  start_next_dinner(tab)
+  go_on(tab, "Next dinner")
   expect_worths(tab, [6, 4, 4, 3, 3, 3, 2, 2, 1, 2, 2])
   expect tab.texts(css(".score")) == ["14", "12"]
 }
 
 test "leftovers build up, from one table to the next" {
   tab = open_match(:holidays, [:raid, :raid, :raid])
-  start_next_dinner(tab)
+  go_on(tab, "Next dinner")
   expect_worths(tab, [8, 6, 6, 5, 5, 5, 2, 4, 1, 4, 4])
   expect tab.texts(css(".score")) == ["24", "18"]
 }
@@ -51,7 +51,7 @@ test "stranded leftovers score nothing, and aren't carried into a rematch" {
   tab = open_match(:weekend, [:raid, :raid])
   expect tab.texts(css(".score")) == ["0", "3"]
   expect tab.texts(css(".cut-off-worth")) == ["21 points stranded", "8 points stranded"]
-  start_rematch(tab)
+  go_on(tab, "Rematch")
   expect_worths(tab, [5, 3, 3, 2, 2, 2, 2, 1, 1, 1, 1])
 }
 

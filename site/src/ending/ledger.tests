@@ -1,5 +1,5 @@
 import test_tabs { BrowserTab, css, wait }
-import ../helpers { open_game, open_match, raid }
+import ../helpers { open_game, open_match, raid, start_drop }
 
 with test_tabs
 
@@ -73,9 +73,7 @@ test "the page and the last treaty announce the match's result, apart from the d
 
 test "the match's result isn't given away while its last cap slides" {
   tab = open_match(:weekend, [:raid, :raid], turns_taken: 11)
-  tab.type("Aim", "850")
-  tab.type("Power", "100")
-  tab.click("Flick")
+  start_drop(tab)
   wait(300ms)
   expect announcements(tab) == []
   wait(700ms)

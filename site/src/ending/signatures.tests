@@ -1,8 +1,8 @@
 // Who signs a treaty, on the parchment and in its copied text.
 import test_tabs { BrowserTab, css, open_tab, wait }
 import ../helpers {
-  flick, give_name, hands, invite, name_ann_and_bob, open_game, open_match, open_save, opening_caps,
-  players_shown, raid, start_next_dinner, tally,
+  drop_caps, give_name, hands, name_ann_and_bob, open_game, open_match, open_save, opening_caps,
+  players_shown, raid, tally,
 }
 import ../rules/computer { Relative }
 import ../rules/series { plain_series }
@@ -15,11 +15,6 @@ fn signatures(tab: BrowserTab) -> List<Text> { tab.texts(css(".signature > span"
 fn copied_text(tab: BrowserTab) -> Text {
   tab.click(css("dialog .choices .ghost"))
   tab.copied() else panic("nothing was copied")
-}
-
-fn drop_caps(tab: BrowserTab, count: Int) {
-  tab.set_frame_rate(10)
-  for _ in 0..count { flick(tab, 850, 100) }
 }
 
 // Drops the last cap, and waits for the treaty.

@@ -4,6 +4,9 @@ import ./dinner { plain_dinner }
 
 const tap = Flick { angle: 300, power: 10 }
 
+// From either tee, this misses every plate and goes over the side.
+pub const off_the_table = Flick { angle: 850, power: 100 }
+
 test "the families take six turns each, and then nothing more happens" (opener: Family) {
   var game = Game(plain_dinner(), opener), turns = List<Family>()
   while game.turn() is some(family) {
@@ -20,7 +23,7 @@ test "the families take six turns each, and then nothing more happens" (opener: 
 test "a cap that falls off uses up the turn, and holds nothing" {
   var game = Game(plain_dinner(), :town)
   opening = game.treaty(Leftovers())
-  game.play(Flick { angle: 850, power: 100 })
+  game.play(off_the_table)
   expect game.caps == [town(60, 600), country(1940, 600)]
   expect game.caps_left(:town) == 5 and game.turn() == Family.country
   expect game.treaty(Leftovers()) == opening
@@ -54,13 +57,9 @@ test "all fourteen caps can stay on the table, each where it stopped" {
   expect game.caps.size == 14
 }
 
-fn game_with(caps: List<Cap>) -> Game {
-  Game { dinner: plain_dinner(), opener: :town, caps, turns_taken: 10 }
-}
-
 test "the next cap finds room when all seven places round the tee are blocked" {
   blockers: List<Cap> = [town(180, 420), town(180, 500), country(180, 635), country(180, 775)]
-  expect game_with(blockers).next_cap() == town(180, 880)
+  expect plain_game(blockers, 10).next_cap() == town(180, 880)
 }
 
 test "the next cap waits a row further back when its whole row is blocked" {
@@ -69,8 +68,8 @@ test "the next cap waits a row further back when its whole row is blocked" {
     at: Spot { x: 180, y: 75 + i * 140 },
   })
 
-  expect game_with(row).next_cap() == town(50, 600)
-  expect game_with(row + [town(60, 600)]).next_cap() == town(50, 670)
+  expect plain_game(row, 10).next_cap() == town(50, 600)
+  expect plain_game(row + [town(60, 600)], 10).next_cap() == town(50, 670)
 }
 
 fn expect_nothing_overlaps(game: Game) {
