@@ -1,8 +1,8 @@
 // The caps, cloth, flags, thread, menu card and scores are drawn by separate views. These tests
 // read the caps off the page, and expect all the rest to say what the rules say of those caps.
 import test_tabs { BrowserTab, css, wait }
-import ./helpers { cap_places, open_game, opening_caps, raid, start_flick }
-import ./rules/cloth { Cap, Family, Spot, country, town }
+import ./helpers { cap_places, open_game, start_flick }
+import ./rules/cloth { Cap, Spot, country, raid, seat_caps, town }
 import ./rules/dinner { Dish, plain_dinner }
 import ./rules/survey { Survey, Verdict }
 
@@ -98,15 +98,15 @@ fn watch_flick(tab: BrowserTab, angle: Int, power: Int) -> List<Text> {
 test "the scores climb as the border passes each dish, and not before" {
   // The border is halfway from the cap to Country's seat. The cap slides from 180 to 780, so it
   // starts with the turkey, and takes the sprouts at 220, and the cake and the corn at 660.
-  expect watch_flick(open_game(opening_caps), 0, 25) == ["14-9", "15-8", "20-3"]
+  expect watch_flick(open_game(seat_caps), 0, 25) == ["14-9", "15-8", "20-3"]
 }
 
 test "the page agrees with its caps in each frame of a raid, a rescue and a knock-off" {
   set_time_limit(120s)
   (caps, turns_taken, angle, power) = each(
-    (opening_caps + [town(1000, 400), town(1500, 150)], 11, -140, 62),
+    (seat_caps + [town(1000, 400), town(1500, 150)], 11, -140, 62),
     (raid, 2, -700, 18),
-    (opening_caps + [country(228, 1150)], 2, 850, 60),
+    (seat_caps + [country(228, 1150)], 2, 850, 60),
   )
   scores = watch_flick(open_game(caps, turns_taken: turns_taken), angle, power)
 

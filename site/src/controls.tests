@@ -1,12 +1,12 @@
 import random
 import test_tabs { css, wait }
-import ./helpers { cap_places, open_game, opening, opening_caps, pull }
-import ./rules/cloth { country }
+import ./helpers { cap_places, open_game, pull, seat_places }
+import ./rules/cloth { country, seat_caps }
 
 with test_tabs
 
 test "the sliders aim a flick, and the dots run half as far as a clear slide" {
-  tab = open_game(opening_caps)
+  tab = open_game(seat_caps)
   tab.type("Aim", "-300")
   tab.type("Power", "10")
   expect tab.texts(css(".reading")) == ["30.0° left", "10%"]
@@ -16,11 +16,11 @@ test "the sliders aim a flick, and the dots run half as far as a clear slide" {
   expect 284.0 <= end <= 287.0
   tab.click("Flick")
   wait(1s)
-  expect cap_places(tab) == opening + ["388 480"]
+  expect cap_places(tab) == seat_places + ["388 480"]
 }
 
 test "the dots are as long if there's a cap in the way, so they can end where the slide does" {
-  tab = open_game(opening_caps + [country(400, 600)], turns_taken: 2)
+  tab = open_game(seat_caps + [country(400, 600)], turns_taken: 2)
   tab.type("Power", "20")
   end = ["cx", "cy"].map(axis => tab.attribute(css(".guide-end"), axis)?.to_float()?.round())
   expect end == [339.0, 600.0]
@@ -35,31 +35,31 @@ test "the dots are as long if there's a cap in the way, so they can end where th
 }
 
 test "a turn can be taken with the keyboard alone" {
-  tab = open_game(opening_caps)
+  tab = open_game(seat_caps)
   tab.type("Power", "10")
   tab.press_in("Power", "right")
   tab.press("tab")
   tab.press("enter")
   wait(1s)
-  expect cap_places(tab) == opening + ["444 600"] and tab.is_focused("Flick")
+  expect cap_places(tab) == seat_places + ["444 600"] and tab.is_focused("Flick")
 }
 
 test "a double click on Flick takes one turn" {
-  tab = open_game(opening_caps)
+  tab = open_game(seat_caps)
   tab.type("Power", "10")
   tab.double_click("Flick")
   wait(2s)
-  expect cap_places(tab) == opening + ["420 600"]
+  expect cap_places(tab) == seat_places + ["420 600"]
 }
 
 test "a double click takes one turn even if the cap stops between the clicks" {
-  tab = open_game(opening_caps)
+  tab = open_game(seat_caps)
   tab.type("Power", "1")
   tab.click("Flick")
   wait(250ms)
   tab.click("Flick")
   wait(2s)
-  expect cap_places(tab) == opening + ["204 600"]
+  expect cap_places(tab) == seat_places + ["204 600"]
 }
 
 // Two presses count as a double click if they're up to half a second apart.
@@ -67,7 +67,7 @@ test "however soon the caps stop, presses within half a second take one turn" {
   set_time_limit(120s)
   var rng = random.new(each(0..15))
   is_keyboard = each(false, true)
-  tab = open_game(opening_caps)
+  tab = open_game(seat_caps)
   tab.set_frame_rate(20)
   tab.type("Aim", "{rng.between(-170, 170) * 5}")
   tab.type("Power", "{rng.between(1, 100)}")
@@ -81,7 +81,7 @@ test "however soon the caps stop, presses within half a second take one turn" {
 }
 
 test "the sliders follow a pull, and keep it once it's flicked" {
-  tab = open_game(opening_caps)
+  tab = open_game(seat_caps)
   pull(tab, -192.0, -144.0)
   expect tab.texts(css(".reading")) == ["36.9° right", "40%"]
   tab.pointer_up()

@@ -1,6 +1,6 @@
 import test_tabs { BrowserTab, becomes_true, css, open_blank_tab, open_tab }
 import vectors { vec2 }
-import ./rules/cloth { Cap, Family, Vector, country, town }
+import ./rules/cloth { Cap, Family, Vector, seat_caps }
 import ./rules/computer { Relative }
 import ./rules/dinner { Dish }
 import ./rules/game { off_the_table, plain_game }
@@ -15,6 +15,11 @@ pub fn cap_places(tab: BrowserTab) -> List<Text> {
   })
 }
 
+// What `cap_places` gives for these caps.
+pub fn places_of(caps: [Cap]) -> List<Text> { caps.map(cap => "{cap.at.x} {cap.at.y}") }
+
+pub const seat_places: List<Text> = places_of(seat_caps)
+
 // Presses on the table and drags by so many of the table's millimeters, without letting go.
 pub fn pull(tab: BrowserTab, x: F64, y: F64) {
   box = tab.bounding_box(css(".stage"))
@@ -23,8 +28,6 @@ pub fn pull(tab: BrowserTab, x: F64, y: F64) {
   tab.pointer_down()
   tab.point_at(css(".stage"), 300.0 + x * scale, 250.0 + y * scale)
 }
-
-pub const opening: List<Text> = ["60 600", "1940 600"]
 
 pub fn open_save(save: Text) -> BrowserTab {
   tab = open_tab("/")
@@ -39,7 +42,7 @@ pub fn open_save(save: Text) -> BrowserTab {
 // Opens the page on `plain_dinner`, partway through a game that Town opened.
 pub fn open_game(caps: List<Cap>, turns_taken: Size = 0, guest: Relative? = none) -> BrowserTab {
   tab = open_save(save_of(single_dinner(plain_game(caps, turns_taken)), guest: guest))
-  expect cap_places(tab) == caps.map(cap => "{cap.at.x} {cap.at.y}")
+  expect cap_places(tab) == places_of(caps)
   tab
 }
 
@@ -91,11 +94,6 @@ pub fn swipe(tab: BrowserTab, from: Vector, shift: Vector) {
   slide(tab, from + shift)
   tab.finger_up()
 }
-
-// Country's raider has cut Town's forward cap off from its seat, and is cut off itself.
-pub const raid: List<Cap> = [town(60, 600), country(1940, 600), town(1000, 400), country(400, 600)]
-
-pub const opening_caps: List<Cap> = [town(60, 600), country(1940, 600)]
 
 // Flicks with the sliders, and returns while the cap is still sliding.
 pub fn start_flick(tab: BrowserTab, angle: Int, power: Int) {

@@ -1,9 +1,8 @@
 // Repeating the press that opened New dinner never clears a game.
 import random
 import test_tabs { BrowserTab, css, wait }
-import ./helpers {
-  drop_cap, hands, move_to_phone, open_game, open_match, opening_caps, raid, tally,
-}
+import ./helpers { drop_cap, hands, move_to_phone, open_game, open_match, tally }
+import ./rules/cloth { raid, seat_caps }
 import ./rules/computer { Relative }
 
 with test_tabs
@@ -78,7 +77,7 @@ fn warnings(tab: BrowserTab) -> List<Text> {
 
 test "New dinner warns of a single dinner from its first flick until its last cap has stopped" {
   set_time_limit(120s)
-  tab = open_game(opening_caps)
+  tab = open_game(seat_caps)
   tab.set_frame_rate(10)
   expect warnings(tab) == []
   for _ in 0..11 {

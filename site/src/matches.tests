@@ -1,7 +1,7 @@
 // Starting a match, going from one dinner to the next, and saving it.
 import test_tabs { BrowserTab, becomes_true, css, open_tab, wait }
 import ./helpers {
-  cap_places, drop_cap, drop_caps, go_on, hands, layout, open_match, open_save, opening,
+  cap_places, drop_cap, drop_caps, go_on, hands, layout, open_match, open_save, seat_places,
 }
 import ./rules/computer { Relative }
 import ./rules/series { plain_series }
@@ -36,7 +36,7 @@ test "the families take turns to open the holidays' dinners, and play each table
     go_on(tab, "Next dinner")
     tab.reload()
     expect tab.is_visible("{opener} to flick")
-      and cap_places(tab) == opening
+      and cap_places(tab) == seat_places
       and hands(tab) == [6, 6]
     tables.push(layout(tab))
     drop_caps(tab, 12)
@@ -109,5 +109,5 @@ test "a saved match with too many dinners gives way to a single fresh one" {
   form = each(SaveForm.before_names, SaveForm.today)
   save = save_of(plain_series(:holidays, [:raid, :raid, :raid]), form: form)
   tab = open_save(save.replace("holidays", "weekend"))
-  expect cap_places(tab) == opening and offered(tab)[1] == "One dinner"
+  expect cap_places(tab) == seat_places and offered(tab)[1] == "One dinner"
 }

@@ -1,6 +1,6 @@
 import test_tabs { css, wait }
-import ./helpers { open_game, opening_caps, raid }
-import ./rules/cloth { town }
+import ./helpers { open_game }
+import ./rules/cloth { raid, seat_caps, town }
 
 with test_tabs
 
@@ -28,7 +28,7 @@ test "a dish that's won has a route from the seat, and a stranded one has none" 
 }
 
 test "the keyboard can point at a dish too" {
-  tab = open_game(opening_caps)
+  tab = open_game(seat_caps)
   tab.focus(css(".menu .neutral button"))
   expect tab.texts(css(".pointed-at .standing")) == ["Neutral"]
   expect tab.attribute(css(".reach"), "r") == "940"

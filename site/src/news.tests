@@ -1,13 +1,11 @@
-import ./rules/cloth { Cap, country, town }
+import ./rules/cloth { Cap, country, raid, seat_caps, town }
 import ./rules/dinner { plain_dinner }
 import ./rules/leftovers { Leftovers }
 import ./rules/survey { Survey }
 
-const seats: List<Cap> = [town(60, 600), country(1940, 600)]
+fn treaty_for(caps: List<Cap>) -> Treaty { Treaty(plain_dinner(), Survey(caps), Leftovers()) }
 
-fn treaty_with(others: List<Cap>) -> Treaty {
-  Treaty(plain_dinner(), Survey(seats + others), Leftovers())
-}
+fn treaty_with(others: List<Cap>) -> Treaty { treaty_for(seat_caps + others) }
 
 test "the news names what was taken, and who minds" {
   expect news_of(treaty_with([]), treaty_with([town(300, 600)]), []) == News {
@@ -17,8 +15,7 @@ test "the news names what was taken, and who minds" {
 }
 
 test "a raid is reported for both families" {
-  news =
-    news_of(treaty_with([town(1000, 400)]), treaty_with([town(1000, 400), country(400, 600)]), [])
+  news = news_of(treaty_with([town(1000, 400)]), treaty_for(raid), [])
   expect news.facts
     == "Town is cut off from the turkey and 5 more dishes! Country is cut off from the potatoes and 2 more dishes!"
   expect news.remark == "“I basted that for six hours,” says Town." and news.is_cut

@@ -1,5 +1,6 @@
 import test_tabs { becomes_true, css, open_tab, wait }
-import ./helpers { cap_places, flick, go_on, hands, invite, open_game, opening, opening_caps, raid }
+import ./helpers { cap_places, flick, go_on, hands, invite, open_game, seat_places }
+import ./rules/cloth { raid, seat_caps }
 import ./rules/computer { Relative }
 
 with test_tabs
@@ -40,7 +41,7 @@ test "a new dinner stops the computer's turn, or a cap that's sliding" {
   wait(each(200ms, 1500ms, 2700ms, 3300ms))
   invite(tab, "Great-Aunt Agatha")
   wait(5s)
-  expect cap_places(tab) == opening and hands(tab) == [6, 6] and tab.count(css(".facts")) == 0
+  expect cap_places(tab) == seat_places and hands(tab) == [6, 6] and tab.count(css(".facts")) == 0
   expect tab.texts(css(".player")) == ["You", "Great-Aunt Agatha"]
 }
 
@@ -87,7 +88,7 @@ test "the computer weighs as many ideas as the relative who was invited" {
     (Relative.norbert, 2600ms, 5100ms),
     (Relative.agatha, 28s, 32100ms),
   )
-  tab = open_game(opening_caps, turns_taken: 1, guest: guest)
+  tab = open_game(seat_caps, turns_taken: 1, guest: guest)
   tab.set_frame_rate(2)
   wait(too_soon)
   expect hands(tab) == [5, 6]

@@ -1,15 +1,16 @@
 // Giving a name, and seeing it on the plaque.
 import test_tabs { css, open_tab, role, wait }
 import ./helpers {
-  cap_places, flick, give_name, hands, invite, name_ann_and_bob, open_game, opening, opening_caps,
-  players_shown, raid, type_name,
+  cap_places, flick, give_name, hands, invite, name_ann_and_bob, open_game, players_shown,
+  seat_places, type_name,
 }
+import ./rules/cloth { raid, seat_caps }
 import ./rules/computer { Relative }
 
 with test_tabs
 
 test "the plaques show the names at once, under Town and Country" {
-  tab = open_game(opening_caps)
+  tab = open_game(seat_caps)
   expect players_shown(tab) == [] and tab.count(css(".rename i", text: "Add your name")) == 2
   name_ann_and_bob(tab)
   expect tab.texts(css(".plaque h2")) == ["Town", "Country"] and tab.count(css("dialog")) == 0
@@ -22,7 +23,7 @@ type Press = click | double_click | tap | enter | space
 
 test "a mouse, a finger or a key asks for the name, and its field has the focus" {
   set_time_limit(120s)
-  tab = open_game(opening_caps)
+  tab = open_game(seat_caps)
   button = role(:button, "Country’s player: Add your name")
   press = each(Press.all)
   match press {
@@ -43,7 +44,7 @@ test "a mouse, a finger or a key asks for the name, and its field has the focus"
 }
 
 test "Escape and Cancel leave a name, a blank one removes it, and none of them touches the game" {
-  tab = open_game(opening_caps)
+  tab = open_game(seat_caps)
   flick(tab, 0, 5)
   save = tab.stored(:local, "dinner")
   for (typed, key, shown) in [
@@ -53,13 +54,13 @@ test "Escape and Cancel leave a name, a blank one removes it, and none of them t
     type_name(tab, :country, typed)
     if key == "Cancel" { tab.click(key) } else { tab.press(key) }
     expect players_shown(tab).join("") == shown and tab.count(css("dialog")) == 0
-    expect cap_places(tab) == opening + ["300 600"] and tab.texts(css(".score")) == ["15", "8"]
+    expect cap_places(tab) == seat_places + ["300 600"] and tab.texts(css(".score")) == ["15", "8"]
     expect hands(tab) == [5, 6] and tab.stored(:local, "dinner") == save
   }
 }
 
 test "a name of seventeen characters is refused with the reason, and the old one stays" {
-  tab = open_game(opening_caps)
+  tab = open_game(seat_caps)
   give_name(tab, :town, "Grandma Winifred")
   give_name(tab, :town, "Grandma Winifreda")
   expect tab.texts(css(".refusal")) == ["A name can have at most 16 characters, and that has 17."]
@@ -71,7 +72,7 @@ test "a name of seventeen characters is refused with the reason, and the old one
 
 test "a saved name is trimmed only when it's given again, and a click outside gives none" {
   set_time_limit(120s)
-  tab = open_game(opening_caps)
+  tab = open_game(seat_caps)
   tab.store(:local, "names", "\{\"town\": \"\u{200b}Ann\"}")
   tab.reload()
   expect players_shown(tab) == ["\u{200b}Ann"]
@@ -90,7 +91,7 @@ test "a saved name is trimmed only when it's given again, and a click outside gi
 }
 
 test "the computer's relative can't be renamed, and Country's player's name is kept meanwhile" {
-  tab = open_game(opening_caps)
+  tab = open_game(seat_caps)
   name_ann_and_bob(tab)
   invite(tab, "Uncle Norbert")
   tab.reload()
@@ -104,7 +105,7 @@ test "the computer's relative can't be renamed, and Country's player's name is k
 }
 
 test "a name that's typed while another tab invites the computer is kept for next time" {
-  (tab, other) = (open_game(opening_caps), open_tab("/"))
+  (tab, other) = (open_game(seat_caps), open_tab("/"))
   type_name(tab, :country, "Bob")
   invite(other, "Cousin Pip")
   tab.press("enter")
@@ -129,7 +130,7 @@ test "if the dinner ends while a name is being typed, its treaty waits" {
 
 test "a repeated Enter on a name doesn't reach Flick, even if that had the focus before" {
   set_time_limit(120s)
-  tab = open_game(opening_caps)
+  tab = open_game(seat_caps)
   tab.focus("Flick")
   if each(false, true) { tab.tap(css(".town h2")) } else { tab.click(css(".town h2")) }
   tab.type("Name", "Ann")

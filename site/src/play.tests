@@ -1,8 +1,6 @@
 import test_tabs { css, open_tab, wait }
-import ./helpers {
-  cap_places, drop_caps, flick, go_on, layout, open_game, opening, opening_caps, pull, raid,
-}
-import ./rules/cloth { country, town }
+import ./helpers { cap_places, drop_caps, flick, go_on, layout, open_game, pull, seat_places }
+import ./rules/cloth { country, raid, seat_caps, town }
 
 with test_tabs
 
@@ -13,7 +11,7 @@ test "a reload keeps the table, and can't take back a shot that's still sliding"
   tab.pointer_up()
   wait(50ms)
   tab.reload()
-  expect cap_places(tab) == opening + ["300 600"] and tab.count(css(".tee.country")) == 1
+  expect cap_places(tab) == seat_places + ["300 600"] and tab.count(css(".tee.country")) == 1
   expect tab.attribute(css("#dish-pie"), "transform") == pie
 }
 
@@ -34,7 +32,7 @@ test "each flag shows what its dish is worth" {
 }
 
 test "a cap that's knocked off the table takes its territory with it" {
-  tab = open_game(opening_caps + [country(228, 1150)], turns_taken: 2)
+  tab = open_game(seat_caps + [country(228, 1150)], turns_taken: 2)
 
   // The intruder has the potatoes and the gravy, and the turkey is still tied.
   expect tab.texts(css(".score")) == ["6", "12"]
@@ -54,7 +52,7 @@ test "each rematch swaps who opens, on a newly laid table, even across a reload"
     tab.click("Read the treaty")
     if not is_from_treaty { tab.click("See the table") }
     tab.click(css(if is_from_treaty { "dialog button" } else { ".afters button" }, text: "Rematch"))
-    expect tab.texts(css(".prompt")) == ["{opener} to flick"] and cap_places(tab) == opening
+    expect tab.texts(css(".prompt")) == ["{opener} to flick"] and cap_places(tab) == seat_places
     expect not layouts.has(layout(tab))
     layouts.add(layout(tab))
     tab.reload()
@@ -74,27 +72,27 @@ test "Town opens a new dinner, whoever opened the last" {
 
 test "a cap that has had to move aside is flicked from where it's shown" {
   blockers = [town(180, 420), town(180, 500), country(180, 635), country(180, 775)]
-  tab = open_game(opening_caps + blockers, turns_taken: 4)
+  tab = open_game(seat_caps + blockers, turns_taken: 4)
   expect tab.attribute(css(".tee .cap.town"), "transform") == "translate(180 880)"
   flick(tab, 0, 5)
-  expect cap_places(tab) == opening + ["180 420", "180 500", "180 635", "180 775", "300 880"]
+  expect cap_places(tab) == seat_places + ["180 420", "180 500", "180 635", "180 775", "300 880"]
 }
 
 test "a game goes on when the browser has no room to save it" {
-  tab = open_game(opening_caps)
+  tab = open_game(seat_caps)
   tab.set_storage_full(true)
   flick(tab, 0, 5)
-  expect cap_places(tab) == opening + ["300 600"] and tab.texts(css(".score")) == ["15", "8"]
+  expect cap_places(tab) == seat_places + ["300 600"] and tab.texts(css(".score")) == ["15", "8"]
 }
 
 test "a game that was saved with two caps overlapping still opens, and they stay put" {
-  tab = open_game(opening_caps + [town(300, 200), country(359, 200)], turns_taken: 2)
+  tab = open_game(seat_caps + [town(300, 200), country(359, 200)], turns_taken: 2)
   flick(tab, 0, 5)
-  expect cap_places(tab) == opening + ["300 200", "359 200", "300 600"]
+  expect cap_places(tab) == seat_places + ["300 200", "359 200", "300 600"]
 }
 
 test "a slide takes as long, and ends in the same place, at any frame rate" {
-  tab = open_game(opening_caps)
+  tab = open_game(seat_caps)
   tab.set_frame_rate(each(20, 60, 144))
   tab.type("Power", "20")
   tab.click("Flick")
@@ -103,5 +101,5 @@ test "a slide takes as long, and ends in the same place, at any frame rate" {
   wait(750ms)
   expect tab.is_visible("The border is moving…")
   wait(200ms)
-  expect tab.is_visible("Country to flick") and cap_places(tab) == opening + ["660 600"]
+  expect tab.is_visible("Country to flick") and cap_places(tab) == seat_places + ["660 600"]
 }

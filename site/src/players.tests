@@ -1,21 +1,22 @@
 // Keeping the names, and sharing them between tabs.
 import test_tabs { css, open_tab, wait }
 import ./helpers {
-  cap_places, flick, give_name, hands, layout, name_ann_and_bob, open_game, opening, opening_caps,
-  players_shown, type_name,
+  cap_places, flick, give_name, hands, layout, name_ann_and_bob, open_game, players_shown,
+  seat_places, type_name,
 }
+import ./rules/cloth { seat_caps }
 
 with test_tabs
 
 test "names last through a reload, and every tab shows them" {
-  (first, second) = (open_game(opening_caps), open_tab("/"))
+  (first, second) = (open_game(seat_caps), open_tab("/"))
   name_ann_and_bob(first)
   first.reload()
   for tab in [first, second, open_tab("/")] { expect players_shown(tab) == ["Ann", "Bob"] }
 }
 
 test "two tabs that are asking at once each keep their name" {
-  tabs = [open_game(opening_caps), open_tab("/")]
+  tabs = [open_game(seat_caps), open_tab("/")]
   type_name(tabs[0], :town, "Ann")
   type_name(tabs[1], :country, "Bob")
   for tab in tabs { tab.press("enter") }
@@ -23,7 +24,7 @@ test "two tabs that are asking at once each keep their name" {
 }
 
 test "a tab that missed a name doesn't undo it, and catches up when it's shown" {
-  tab = open_game(opening_caps)
+  tab = open_game(seat_caps)
   tab.store(:local, "names", `{"country": "Bob"}`, is_heard: false)
   give_name(tab, :town, "Ann")
   expect players_shown(tab) == ["Ann", "Bob"]
@@ -42,18 +43,18 @@ test "a name that's given on a first visit saves no game, and leaves the table a
 }
 
 test "a name that's given in any tab while a cap slides leaves the slide and its news alone" {
-  tabs = [open_game(opening_caps), open_tab("/")]
+  tabs = [open_game(seat_caps), open_tab("/")]
   tabs[0].type("Power", "20")
   tabs[0].click("Flick")
   give_name(tabs[each(0, 1)], :country, "Bob")
   expect tabs[0].is_visible("The border is moving…") and players_shown(tabs[0]) == ["Bob"]
   wait(2s)
-  expect cap_places(tabs[0]) == opening + ["660 600"] and hands(tabs[0]) == [5, 6]
+  expect cap_places(tabs[0]) == seat_places + ["660 600"] and hands(tabs[0]) == [5, 6]
   expect tabs[0].count(css(".facts")) == 1
 }
 
 test "a tab that can't save a name shows it and says so, until another tab saves one" {
-  (first, second) = (open_game(opening_caps), open_tab("/"))
+  (first, second) = (open_game(seat_caps), open_tab("/"))
   first.set_storage_full(true)
   name_ann_and_bob(first)
   first.hide()
@@ -67,7 +68,7 @@ test "a tab that can't save a name shows it and says so, until another tab saves
 }
 
 test "names that are spoiled in the browser's storage don't touch the game" {
-  tab = open_game(opening_caps)
+  tab = open_game(seat_caps)
   flick(tab, 0, 5)
   tab.store(:local, "names", each("nonsense", `{"town": 7}`))
   tab.reload()

@@ -2,9 +2,9 @@ import random
 import test_tabs { BrowserTab, becomes_true, css, open_tab, wait }
 import vectors { vec2 }
 import ./helpers {
-  drop_cap, flick, hands, invite, land, middle, move_to_phone, open_game, opening_caps, pull, raid,
-  scrolled, swipe,
+  drop_cap, flick, hands, invite, land, middle, move_to_phone, open_game, pull, scrolled, swipe,
 }
+import ./rules/cloth { raid, seat_caps }
 import ./rules/computer { Relative }
 import ./rules/dinner { Dish }
 
@@ -104,7 +104,7 @@ test "a tap on the table takes over from one on the menu card" {
 
 test "a tap reaches a dish through the mark of a cap that hit it" {
   set_time_limit(120s)
-  tab = open_game(opening_caps)
+  tab = open_game(seat_caps)
   flick(tab, 0, 60)
   wait(1s)
   mark = tab.bounding_box(css(".clink"))

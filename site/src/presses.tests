@@ -3,10 +3,9 @@ import random
 import test_tabs { BoundingBox, BrowserTab, css, wait }
 import vectors { vec2 }
 import ./helpers {
-  cap_places, hands, land, middle, move_to_phone, open_game, open_match, opening_caps, raid,
-  scrolled, slide, swipe,
+  cap_places, hands, land, middle, move_to_phone, open_game, open_match, scrolled, slide, swipe,
 }
-import ./rules/cloth { Vector }
+import ./rules/cloth { Vector, raid, seat_caps }
 
 with test_tabs
 
@@ -57,7 +56,7 @@ test "a finger that rolls a little on a dish shows its way home" {
 
 test "a swipe on the floor scrolls, and one from a diner or the cloth flicks, wherever it lifts" {
   set_time_limit(120s)
-  tab = move_to_phone(open_game(opening_caps))
+  tab = move_to_phone(open_game(seat_caps))
   swipe(tab, vec2(30.0, from_turkey(tab, 0.0, 0.0).y), vec2(0.0, -150.0))
   expect hands(tab) == [6, 6] and scrolled(tab) > 100.0
 
@@ -72,7 +71,7 @@ test "a swipe on the floor scrolls, and one from a diner or the cloth flicks, wh
 
 test "a swipe from a chair, beside the diner's shoulders, flicks and doesn't scroll" {
   set_time_limit(120s)
-  tab = move_to_phone(open_game(opening_caps))
+  tab = move_to_phone(open_game(seat_caps))
 
   // This part of the chair is bare, between the shoulders and the table.
   chair = tab.bounding_box(css(".town .chair"))
@@ -83,7 +82,7 @@ test "a swipe from a chair, beside the diner's shoulders, flicks and doesn't scr
 
 test "turning the phone calls off a drag" {
   set_time_limit(120s)
-  tab = move_to_phone(open_game(opening_caps))
+  tab = move_to_phone(open_game(seat_caps))
   start = from_turkey(tab, 0.0, 40.0)
   land(tab, start)
   slide(tab, start + vec2(0.0, 40.0))

@@ -1,6 +1,7 @@
 // Rematch clears the result for good, so nobody should be able to press it by accident.
 import test_tabs { BoundingBox, BrowserTab, css, open_tab, wait }
-import ./helpers { cap_places, drop_cap, hands, open_game, open_match, opening, opening_caps, raid }
+import ./helpers { cap_places, drop_cap, hands, open_game, open_match, seat_places }
+import ./rules/cloth { raid, seat_caps }
 
 with test_tabs
 
@@ -31,7 +32,7 @@ test "on a phone, more taps where Flick was don't start a rematch" {
   expect tab.texts(css(".outcome")) == ["Country prevails, 3 to 0"]
   tab.click("See the table")
   tab.click("Rematch")
-  expect tab.texts(css(".prompt")) == ["Country to flick"] and cap_places(tab) == opening
+  expect tab.texts(css(".prompt")) == ["Country to flick"] and cap_places(tab) == seat_places
 }
 
 type Ending = flicked_here | flicked_in_another_tab | reloaded | in_place_of_another
@@ -49,7 +50,7 @@ fn come_to(ending: Ending) -> BrowserTab {
       other.click("Read the treaty")
     }
     :reloaded => tab.reload()
-    :in_place_of_another => _ = open_game(opening_caps, turns_taken: 12)
+    :in_place_of_another => _ = open_game(seat_caps, turns_taken: 12)
   }
 
   tab

@@ -1,8 +1,10 @@
 import json
 import test_tabs { css, wait }
 import ./helpers {
-  cap_places, drop_cap, flick, give_name, hands, open_match, open_save, opening, tally,
+  cap_places, drop_cap, flick, give_name, hands, open_match, open_save, places_of, seat_places,
+  tally,
 }
+import ./rules/cloth { raid }
 import ./rules/game { off_the_table }
 import ./rules/series { plain_series }
 
@@ -71,7 +73,7 @@ test "a save in each form opens, or is followed from another tab, with all that 
 
   // A flick in a tab that's behind only brings it up to date.
   if arrival == :unheard { flick(tab, 0, 5) }
-  expect cap_places(tab) == opening + ["1000 400", "400 600"] and hands(tab) == [5, 5]
+  expect cap_places(tab) == places_of(raid) and hands(tab) == [5, 5]
   expect tab.texts(css(".country .player")).join("") == opponent and tally(tab) == standing
   drop_cap(tab)
   tab.reload()
@@ -85,7 +87,7 @@ test "a finished dinner that was saved in an older form has its treaty, signed b
   expect tab.texts(css(".outcome")) == ["Country prevails, 3 to 0"]
   expect tab.texts(css(".signature > span")) == ["Town", "Country"]
   tab.click(css("dialog button", text: "Rematch"))
-  expect cap_places(tab) == opening and hands(tab) == [6, 6]
+  expect cap_places(tab) == seat_places and hands(tab) == [6, 6]
 }
 
 test "a saved game that breaks the rules gives way to a fresh one, in any form" {
@@ -95,6 +97,6 @@ test "a saved game that breaks the rules gives way to a fresh one, in any form" 
   // There's no 13th turn, and after the first, Country can't have flicked its second cap.
   for turns in [13, 1] {
     spoiled = save.replace(`"turns_taken":12`, "\"turns_taken\":{turns}")
-    expect cap_places(open_save(spoiled)) == opening
+    expect cap_places(open_save(spoiled)) == seat_places
   }
 }

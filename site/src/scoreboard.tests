@@ -1,5 +1,6 @@
 import test_tabs { css, open_tab, wait }
-import ./helpers { drop_cap, flick, give_name, name_ann_and_bob, open_game, opening_caps, raid }
+import ./helpers { drop_cap, flick, give_name, name_ann_and_bob, open_game }
+import ./rules/cloth { raid, seat_caps }
 import ./rules/computer { Relative }
 
 with test_tabs
@@ -12,7 +13,7 @@ test "the first screen is level, and says what to do" {
 }
 
 test "a flick changes the scores, uses a cap, and is reported" {
-  tab = open_game(opening_caps)
+  tab = open_game(seat_caps)
   tab.type("Power", "5")
   tab.click("Flick")
   expect tab.texts(css(".prompt")) == ["The border is moving…"]
@@ -33,7 +34,7 @@ test "stranded dishes are shown apart from the score" {
 }
 
 test "the news says whose cap fell, and only for that flick" {
-  tab = open_game(opening_caps)
+  tab = open_game(seat_caps)
   for family in ["Town", "Country"] {
     drop_cap(tab)
     expect tab.texts(css(".facts")) == ["No dish changes hands. {family} loses 1 cap to the floor."]
@@ -41,7 +42,7 @@ test "the news says whose cap fell, and only for that flick" {
 }
 
 test "with two players, the prompt uses the name of whoever has one" {
-  tab = open_game(opening_caps)
+  tab = open_game(seat_caps)
   give_name(tab, :town, "Ann")
   expect tab.texts(css(".prompt")) == ["Ann to flick"]
   flick(tab, 0, 5)
@@ -62,8 +63,8 @@ test "the last cap is announced by name, and the outcome by family" {
 }
 
 test "against the computer, the prompts use no player's name" {
-  name_ann_and_bob(open_game(opening_caps))
-  tab = open_game(opening_caps, guest: Relative.norbert)
+  name_ann_and_bob(open_game(seat_caps))
+  tab = open_game(seat_caps, guest: Relative.norbert)
   expect tab.texts(css(".player")) == ["Ann", "Uncle Norbert"]
   expect tab.texts(css(".prompt")) == ["Your flick"]
   flick(tab, 0, 5)

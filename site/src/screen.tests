@@ -1,17 +1,17 @@
 import random
 import test_tabs { BoundingBox, BrowserTab, becomes_true, css, wait }
 import ./helpers {
-  cap_places, drop_cap, flick, give_name, move_to_phone, open_game, open_match, opening,
-  opening_caps, raid, scrolled,
+  cap_places, drop_cap, flick, give_name, move_to_phone, open_game, open_match, scrolled,
+  seat_places,
 }
-import ./rules/cloth { Cap, Family, country, town }
+import ./rules/cloth { Cap, Family, country, raid, seat_caps, town }
 import ./rules/computer { Relative }
 import ./rules/series { Length }
 
 with test_tabs
 
 test "on a phone Town sits at the bottom, and a pull down and left goes up and right" {
-  tab = open_game(opening_caps)
+  tab = open_game(seat_caps)
   tab.resize(390, 800)
   stage = tab.bounding_box(css(".stage"))
   town = tab.bounding_box(css(".caps .cap.town"))
@@ -24,7 +24,7 @@ test "on a phone Town sits at the bottom, and a pull down and left goes up and r
   tab.point_at(css(".stage"), 200.0 - 54.0 * scale, 200.0 + 72.0 * scale)
   tab.pointer_up()
   wait(700ms)
-  expect cap_places(tab) == opening + ["372 744"]
+  expect cap_places(tab) == seat_places + ["372 744"]
   flicked = tab.bounding_box(css(".caps .cap:last-child"))
   expect flicked.x > town.x and flicked.y < town.y
 }
@@ -32,13 +32,13 @@ test "on a phone Town sits at the bottom, and a pull down and left goes up and r
 test "the page and the treaty fit small screens" {
   set_time_limit(120s)
   (width, height) = each((320, 640), (844, 390), (768, 1024))
-  tab = open_game(opening_caps)
+  tab = open_game(seat_caps)
   tab.resize(width, height)
   expect not tab.overflows_horizontally(css("html"))
   stage = tab.bounding_box(css(".stage"))
   expect stage.y + stage.height <= F64(height)
 
-  ended = open_game(opening_caps, turns_taken: 12)
+  ended = open_game(seat_caps, turns_taken: 12)
   ended.resize(width, height)
   ended.click("Read the treaty")
   wait(2s)
@@ -138,7 +138,7 @@ test "at any size of window, the longest news stays clear of everything round it
 
 test "on a phone that's held sideways, there's a gap between the title and Town's plaque" {
   set_time_limit(120s)
-  tab = open_game(opening_caps)
+  tab = open_game(seat_caps)
   for (width, height) in [(568, 320), (667, 375), (800, 390), (932, 430)] {
     tab.resize(width, height)
 

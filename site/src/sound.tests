@@ -1,6 +1,6 @@
 import test_tabs { BrowserTab, becomes_true, css, open_blank_tab, open_tab, wait }
-import ./helpers { cap_places, open_game, opening_caps, pull }
-import ./rules/cloth { town }
+import ./helpers { cap_places, open_game, pull }
+import ./rules/cloth { seat_caps, town }
 import ./rules/computer { Relative }
 
 test "the sound can be turned off, and stays off" with test_tabs {
@@ -32,7 +32,7 @@ test "the first flick can be heard" with test_tabs, Speaker = Listener {} {
 
 test "the computer's flick can be heard once the sound is turned on"
     with test_tabs, Speaker = Listener {} {
-  tab = open_game(opening_caps, turns_taken: 1, guest: Relative.pip)
+  tab = open_game(seat_caps, turns_taken: 1, guest: Relative.pip)
   tab.set_frame_rate(10)
   tab.click("Sound")
   expect becomes_true(10s, () => tab.is_visible("Your flick"))
@@ -45,7 +45,7 @@ fn falling_notes() -> List<F64> {
 }
 
 test "two falling notes sound once when a family is cut off" with test_tabs, Speaker = Listener {} {
-  tab = open_game(opening_caps + [town(1400, 900)], turns_taken: 1)
+  tab = open_game(seat_caps + [town(1400, 900)], turns_taken: 1)
   tab.click("Sound")
   expect tab.texts(css(".score")) == ["22", "1"]
   helpers.flick(tab, -100, 30)
@@ -57,7 +57,7 @@ test "two falling notes sound once when a family is cut off" with test_tabs, Spe
 }
 
 test "neither note sounds for dishes that are only taken" with test_tabs, Speaker = Listener {} {
-  tab = open_game(opening_caps)
+  tab = open_game(seat_caps)
   tab.click("Sound")
   helpers.flick(tab, 0, 5)
   wait(2s)

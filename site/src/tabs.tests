@@ -2,8 +2,9 @@
 import random
 import test_tabs { BrowserTab, becomes_true, css, open_blank_tab, open_tab, wait }
 import ./helpers {
-  cap_places, drop_cap, flick, hands, invite, layout, open_game, opening, opening_caps, pull, raid,
+  cap_places, drop_cap, flick, hands, invite, layout, open_game, places_of, pull, seat_places,
 }
+import ./rules/cloth { raid, seat_caps }
 import ./rules/computer { Relative }
 import ./rules/dinner { Dinner }
 import ./rules/game { Game }
@@ -17,15 +18,15 @@ fn prompt(tab: BrowserTab) -> Text { tab.texts(css(".prompt"))[0] }
 
 test "two people can take their turns in different tabs" {
   set_time_limit(120s)
-  first = open_game(opening_caps)
+  first = open_game(seat_caps)
   second = open_tab("/")
   flick(first, 0, 5)
-  expect cap_places(second) == opening + ["300 600"] and prompt(second) == "Country to flick"
+  expect cap_places(second) == seat_places + ["300 600"] and prompt(second) == "Country to flick"
   expect first.count(css(".facts")) == 1
 
   flick(second, 0, 10)
   for tab in [first, second, open_tab("/")] {
-    expect cap_places(tab) == opening + ["300 600", "1580 600"]
+    expect cap_places(tab) == seat_places + ["300 600", "1580 600"]
     expect tab.texts(css(".score")) == ["9", "14"] and prompt(tab) == "Town to flick"
   }
 
@@ -34,7 +35,7 @@ test "two people can take their turns in different tabs" {
 
 test "a drag that's held in one tab can't take back a cap that fell in another" {
   set_time_limit(120s)
-  first = open_game(opening_caps)
+  first = open_game(seat_caps)
   second = open_tab("/")
   pull(second, -65.0, 0.0)
   expect second.count(css(".guide")) == 1
@@ -42,15 +43,15 @@ test "a drag that's held in one tab can't take back a cap that fell in another" 
   second.pointer_up()
   wait(1s)
   for tab in [first, second] {
-    expect cap_places(tab) == opening and hands(tab) == [5, 6]
+    expect cap_places(tab) == seat_places and hands(tab) == [5, 6]
     tab.reload()
-    expect cap_places(tab) == opening and hands(tab) == [5, 6]
+    expect cap_places(tab) == seat_places and hands(tab) == [5, 6]
   }
 }
 
 test "looking at an old tab doesn't let the computer flick there" {
   set_time_limit(120s)
-  first = open_game(opening_caps, guest: Relative.pip)
+  first = open_game(seat_caps, guest: Relative.pip)
   first.set_frame_rate(10)
   flick(first, 0, 5)
   first.hide()
@@ -74,7 +75,7 @@ test "looking at an old tab doesn't let the computer flick there" {
 
 test "the computer answers once in two tabs, and a new dinner sends it home from both" {
   set_time_limit(120s)
-  tabs = [open_game(opening_caps, guest: Relative.norbert), open_tab("/")]
+  tabs = [open_game(seat_caps, guest: Relative.norbert), open_tab("/")]
   for tab in tabs { tab.set_frame_rate(10) }
   flick(tabs[0], 0, 5)
   wait(10s)
@@ -85,7 +86,7 @@ test "the computer answers once in two tabs, and a new dinner sends it home from
   invite(tabs[1], "A real relative")
   expect layout(tabs[0]) == layout(tabs[1]) and layout(tabs[0]) != old_table
   for tab in tabs {
-    expect prompt(tab) == "Town to flick" and cap_places(tab) == opening
+    expect prompt(tab) == "Town to flick" and cap_places(tab) == seat_places
   }
 
   flick(tabs[0], 0, 5)
@@ -106,7 +107,7 @@ fn save_unheard(tab: BrowserTab, game: Game) {
 }
 
 fn shows(tab: BrowserTab, game: Game) -> Bool {
-  cap_places(tab) == game.caps.map(cap => "{cap.at.x} {cap.at.y}")
+  cap_places(tab) == places_of(game.caps)
     and hands(tab) == [game.caps_left(:town), game.caps_left(:country)]
     and layout(tab) == game.dinner.plates.map(plate => some("translate({plate.at.x} {plate.at.y})"))
 }
@@ -116,7 +117,7 @@ type Step = flick | flick_unheard | look_away | reload | new_dinner
 test "whatever three tabs do, the save has every flick since the last new dinner, and all show it" {
   set_time_limit(120s)
   var rng = random.new(each(0..6))
-  tabs = [open_game(opening_caps), open_tab("/"), open_tab("/")]
+  tabs = [open_game(seat_caps), open_tab("/"), open_tab("/")]
   for tab in tabs { tab.set_frame_rate(5) }
   var game = saved_game(tabs[0])
   for _ in 0..12 {
@@ -154,7 +155,7 @@ test "whatever three tabs do, the save has every flick since the last new dinner
 
 test "a slide is dropped, with its news, if the next cap is flicked in another tab" {
   set_time_limit(120s)
-  first = open_game(opening_caps)
+  first = open_game(seat_caps)
   second = open_tab("/")
   for (tab, power) in [(first, "20"), (second, "5")] {
     tab.type("Power", power)
@@ -163,13 +164,16 @@ test "a slide is dropped, with its news, if the next cap is flicked in another t
 
   expect prompt(first) == "Town to flick"
   wait(2s)
-  for tab in [first, second] { expect cap_places(tab) == opening + ["660 600", "1700 600"] }
+  for tab in [first, second] {
+    expect cap_places(tab) == seat_places + ["660 600", "1700 600"]
+  }
+
   expect first.count(css(".facts")) == 0 and second.count(css(".facts")) == 1
 }
 
 test "the computer's turn goes on in either tab, if the other is closed" {
   set_time_limit(120s)
-  tabs = [open_game(opening_caps, guest: Relative.pip), open_tab("/")]
+  tabs = [open_game(seat_caps, guest: Relative.pip), open_tab("/")]
   for tab in tabs { tab.set_frame_rate(10) }
   flick(tabs[0], 0, 5)
   wait(each(0ms, 1s, 1700ms))
@@ -180,7 +184,7 @@ test "the computer's turn goes on in either tab, if the other is closed" {
 }
 
 test "the computer's aim is dropped if its turn has been taken, even unheard" {
-  tab = open_game(opening_caps, turns_taken: 1, guest: Relative.pip)
+  tab = open_game(seat_caps, turns_taken: 1, guest: Relative.pip)
   tab.set_frame_rate(10)
   expect becomes_true(5s, () => tab.count(css(".guide")) == 1)
   var game = saved_game(tab)
@@ -211,7 +215,7 @@ test "a tab that missed a rematch joins it, and doesn't start another" {
 }
 
 test "if two tabs flick at the same instant, both show the flick that stood" {
-  tab = open_game(opening_caps)
+  tab = open_game(seat_caps)
   var theirs = saved_game(tab)
   theirs.play(Flick { angle: 0, power: 5 })
   tab.click("Flick")
@@ -224,21 +228,22 @@ test "if two tabs flick at the same instant, both show the flick that stood" {
 
 test "a tab that can't save plays on and says so, until another tab saves a game" {
   set_time_limit(120s)
-  first = open_game(opening_caps)
+  first = open_game(seat_caps)
   second = open_tab("/")
   first.set_storage_full(true)
   flick(first, 0, 5)
   first.hide()
   first.show()
   flick(first, 0, 10)
-  expect cap_places(first) == opening + ["300 600", "1580 600"] and cap_places(second) == opening
+  expect cap_places(first) == seat_places + ["300 600", "1580 600"]
+    and cap_places(second) == seat_places
   expect first.has_text(css("body"), "couldn't be saved")
 
   first.set_storage_full(false)
   flick(second, 0, 20)
-  expect cap_places(first) == opening + ["660 600"]
+  expect cap_places(first) == seat_places + ["660 600"]
   flick(first, 0, 5)
-  expect cap_places(second) == opening + ["660 600", "1700 600"]
+  expect cap_places(second) == seat_places + ["660 600", "1700 600"]
 }
 
 test "a save that's erased or spoiled doesn't end the game that's on the table" {
@@ -249,13 +254,13 @@ test "a save that's erased or spoiled doesn't end the game that's on the table" 
 }
 
 test "a save that can't be opened is passed over, and the one before it isn't news afterwards" {
-  tab = open_game(opening_caps)
+  tab = open_game(seat_caps)
   flick(tab, 0, 5)
   good = tab.stored(:local, "dinner")
   too_long = save_of(plain_series(:holidays, [:raid, :raid, :raid])).replace("holidays", "weekend")
   for save in [some(too_long), good] {
     tab.store(:local, "dinner", save)
-    expect cap_places(tab) == opening + ["300 600"] and tab.count(css(".facts")) == 1
+    expect cap_places(tab) == seat_places + ["300 600"] and tab.count(css(".facts")) == 1
   }
 }
 
@@ -264,7 +269,7 @@ test "tabs that were opened before anything was saved follow the first flick" {
   tabs = [open_tab("/"), open_tab("/")]
   tabs[0].click("Sound")
   flick(tabs[0], 0, 5)
-  expect layout(tabs[1]) == layout(tabs[0]) and cap_places(tabs[1]) == opening + ["300 600"]
+  expect layout(tabs[1]) == layout(tabs[0]) and cap_places(tabs[1]) == seat_places + ["300 600"]
   expect tabs[1].texts(css(".player")) == ["You", "Uncle Norbert"]
 }
 

@@ -1,7 +1,8 @@
 import test_tabs { css, open_tab, wait }
 import ./helpers {
-  drop_caps, flick, go_on, hands, invite, open_game, open_match, raid, start_drop, tally,
+  drop_caps, flick, go_on, hands, invite, open_game, open_match, start_drop, tally,
 }
+import ./rules/cloth { raid }
 import ./rules/series { plain_series }
 import ./save_format { save_of }
 

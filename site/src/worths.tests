@@ -2,7 +2,7 @@
 import crc
 import json
 import test_tabs { BrowserTab, becomes_true, css }
-import ./helpers { cap_places, flick, go_on, open_match }
+import ./helpers { cap_places, flick, go_on, open_match, places_of }
 import ./rules/computer { Plan, Relative }
 import ./rules/dinner { Dish }
 import ./rules/game { Game }
@@ -68,7 +68,7 @@ fn after_norberts_flick(take game: Game, leftovers: Leftovers) -> List<Text> {
   var plan = Plan(:norbert, crc.crc32(0, json.encode(game)))
   while not plan.is_ready() { plan.think(game, leftovers) }
   game.play(plan.flick())
-  game.caps.map(cap => "{cap.at.x} {cap.at.y}")
+  places_of(game.caps)
 }
 
 test "the page's computer plays for this dinner's worths" {

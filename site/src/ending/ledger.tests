@@ -1,5 +1,6 @@
 import test_tabs { BrowserTab, css, wait }
-import ../helpers { open_game, open_match, raid, start_drop }
+import ../helpers { open_game, open_match, start_drop }
+import ../rules/cloth { raid }
 
 with test_tabs
 

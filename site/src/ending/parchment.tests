@@ -1,7 +1,7 @@
 import random
 import test_tabs { BrowserTab, css, wait }
-import ../helpers { cap_places, flick, open_game, opening, opening_caps, raid }
-import ../rules/cloth { Cap, Family, Spot, country, town }
+import ../helpers { cap_places, flick, open_game, seat_places }
+import ../rules/cloth { Cap, Family, Spot, country, raid, seat_caps, town }
 import ../rules/dinner { Dish }
 
 with test_tabs
@@ -13,7 +13,7 @@ fn open_treaty(caps: List<Cap>) -> BrowserTab {
 }
 
 test "the last cap brings out a treaty, which counts that cap" {
-  tab = open_game(opening_caps, turns_taken: 11)
+  tab = open_game(seat_caps, turns_taken: 11)
   expect tab.count(css("dialog")) == 0
   flick(tab, 0, 5)
   expect tab.count(css("dialog")) == 0 and tab.count(css(".tee")) == 0
@@ -40,7 +40,7 @@ test "stranded dishes have their own articles" {
 
 test "the treaty is as fair to Town when the raid is theirs" {
   // This is `raid` with the table turned round, so each dish swaps with the other of its pair.
-  tab = open_treaty(opening_caps + [country(1000, 800), town(1600, 600)])
+  tab = open_treaty(seat_caps + [country(1000, 800), town(1600, 600)])
   expect tab.texts(css(".outcome")) == ["Town prevails, 3 to 0"]
   expect tab.texts(css(".article h3")) == [
     "I. Won by Town, for 3 points",
@@ -65,7 +65,7 @@ test "the treaty's map shows the table as it ended" {
 }
 
 test "a draw is a draw, and can be copied" {
-  tab = open_treaty(opening_caps)
+  tab = open_treaty(seat_caps)
   tab.click("Copy the text")
   expect tab.is_visible("Copied")
   expect tab.copied() == """
@@ -110,10 +110,12 @@ test "a rematch clears the table, and the other family opens" {
   tab = open_treaty(raid)
   tab.click(css("dialog button", text: "Rematch"))
   wait(3s)
-  expect tab.count(css("dialog")) == 0 and cap_places(tab) == opening and tab.is_visible("Flick")
+  expect tab.count(css("dialog")) == 0
+    and cap_places(tab) == seat_places
+    and tab.is_visible("Flick")
   expect tab.texts(css(".prompt")) == ["Country to flick"]
   tab.reload()
-  expect cap_places(tab) == opening
+  expect cap_places(tab) == seat_places
 }
 
 test "Escape puts the treaty away at once, and a click outside does once it has unrolled" {

@@ -1,9 +1,10 @@
 // Who signs a treaty, on the parchment and in its copied text.
 import test_tabs { BrowserTab, css, open_tab, wait }
 import ../helpers {
-  drop_caps, give_name, hands, name_ann_and_bob, open_game, open_match, open_save, opening_caps,
-  players_shown, raid, tally,
+  drop_caps, give_name, hands, name_ann_and_bob, open_game, open_match, open_save, players_shown,
+  tally,
 }
+import ../rules/cloth { raid, seat_caps }
 import ../rules/computer { Relative }
 import ../rules/series { plain_series }
 import ../save_format { save_of }
@@ -27,7 +28,7 @@ const ann_and_bob: List<Text> = ["Ann, for Town", "Bob, for Country"]
 
 test "Ann and Bob play a dinner, and both sign" {
   set_time_limit(120s)
-  tab = open_game(opening_caps)
+  tab = open_game(seat_caps)
   name_ann_and_bob(tab)
   expect tab.texts(css(".prompt")) == ["Ann to flick"]
   drop_caps(tab, 11)
@@ -57,7 +58,7 @@ test "a family with no name signs as itself, and has no line in the copied text"
 test "the computer's relative signs for Country, and still does after a reload" {
   (guest, name) = each((Relative.norbert, "Uncle Norbert"), (Relative.agatha, "Great-Aunt Agatha"))
   set_time_limit(120s)
-  name_ann_and_bob(open_game(opening_caps))
+  name_ann_and_bob(open_game(seat_caps))
   tab = open_game(raid, turns_taken: 11, guest: guest)
   tab.set_frame_rate(20)
   wait(15s)
@@ -144,7 +145,7 @@ test "a match from before there were names opens as it was, and its treaties sta
 
 test "a name that can't be seen is no name, on the plaque, in the prompt or on the treaty" {
   set_time_limit(120s)
-  tab = open_game(opening_caps)
+  tab = open_game(seat_caps)
   give_name(tab, :town, "Ann")
   give_name(tab, :town, each("\u{200b}", "\u{200b} \u{2060}"))
   expect tab.texts(css(".town .rename i")) == ["Add your name"]

@@ -1,6 +1,12 @@
 pub fn town(x: Across, y: Down) -> Cap { Cap { family: :town, at: Spot { x, y } } }
 pub fn country(x: Across, y: Down) -> Cap { Cap { family: :country, at: Spot { x, y } } }
 
+// The caps that a dinner starts with.
+pub const seat_caps: List<Cap> = [town(60, 600), country(1940, 600)]
+
+// Country's raider has cut Town's forward cap off from its seat, and is cut off itself.
+pub const raid: List<Cap> = seat_caps + [town(1000, 400), country(400, 600)]
+
 const middle = Spot { x: 1000, y: 600 }
 
 test "a spot goes to the nearest cap, however many others crowd round" {

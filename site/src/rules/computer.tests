@@ -1,4 +1,4 @@
-import ./cloth { Cap, country, town }
+import ./cloth { raid, seat_caps, town }
 import ./dinner { Dinner, plain_dinner }
 import ./game { plain_game }
 
@@ -37,15 +37,14 @@ test "Agatha opens by taking the lead, from either seat" (family: Family) {
 }
 
 test "the computer would rather win the eggs than the peas, until the peas are worth more" {
-  seats: List<Cap> = [town(60, 600), country(1940, 600)]
-  game = plain_game(seats + [town(1400, 900)], 11)
+  game = plain_game(seat_caps + [town(1400, 900)], 11)
   (for_peas, for_eggs) = (Flick { angle: -260, power: 15 }, Flick { angle: -460, power: 10 })
 
   // A dish that's taken from Town moves the lead by twice its worth.
   expect merit_of(for_eggs, game, Leftovers()) - merit_of(for_peas, game, Leftovers()) == 2.0
 
-  raid = plain_game(seats + [town(1000, 400), country(400, 600)], 12)
+  raided = plain_game(raid, 12)
   var leftovers = Leftovers()
-  for _ in 0..3 { leftovers = raid.treaty(leftovers).leftovers() }
+  for _ in 0..3 { leftovers = raided.treaty(leftovers).leftovers() }
   expect merit_of(for_peas, game, leftovers) - merit_of(for_eggs, game, leftovers) == 4.0
 }

@@ -1,5 +1,5 @@
 import random
-import ./cloth { Spot, country, town }
+import ./cloth { Spot, country, seat_caps, town }
 import ./dinner { plain_dinner }
 
 const tap = Flick { angle: 300, power: 10 }
@@ -24,7 +24,7 @@ test "a cap that falls off uses up the turn, and holds nothing" {
   var game = Game(plain_dinner(), :town)
   opening = game.treaty(Leftovers())
   game.play(off_the_table)
-  expect game.caps == [town(60, 600), country(1940, 600)]
+  expect game.caps == seat_caps
   expect game.caps_left(:town) == 5 and game.turn() == Family.country
   expect game.treaty(Leftovers()) == opening
 }

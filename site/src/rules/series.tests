@@ -1,5 +1,5 @@
 import random
-import ./cloth { Cap, country, town }
+import ./cloth { Cap, country, raid, seat_caps, town }
 import ./dinner { Dish, plain_dinner }
 import ./game { plain_game }
 import ./survey { Survey }
@@ -8,12 +8,11 @@ import ./survey { Survey }
 pub type Finish = quiet | towns_nudge | countrys_nudge | raid
 
 pub fn Finish.caps(self) -> List<Cap> {
-  seats: List<Cap> = [town(60, 600), country(1940, 600)]
   match self {
-    :quiet => seats
-    :towns_nudge => seats + [town(300, 600)]
-    :countrys_nudge => seats + [country(1700, 600)]
-    :raid => seats + [town(1000, 400), country(400, 600)]
+    :quiet => seat_caps
+    :towns_nudge => seat_caps + [town(300, 600)]
+    :countrys_nudge => seat_caps + [country(1700, 600)]
+    :raid => raid
   }
 }
 

@@ -1,17 +1,16 @@
 import random
-import ./cloth { country, height, town, width }
+import ./cloth { country, height, seat_caps, town, width }
 
 fn verdict_at(x: Int, y: Int, caps: List<Cap>) -> Verdict { Survey(caps).verdict(Spot { x, y }) }
 
 test "at the start each family has its own half, and the middle line is neutral" {
-  caps: List<Cap> = [town(60, 600), country(1940, 600)]
-  expect verdict_at(999, 50, caps) == :won(:town)
-  expect verdict_at(1000, 50, caps) == :neutral
-  expect verdict_at(1001, 50, caps) == :won(:country)
+  expect verdict_at(999, 50, seat_caps) == :won(:town)
+  expect verdict_at(1000, 50, seat_caps) == :neutral
+  expect verdict_at(1001, 50, seat_caps) == :won(:country)
 }
 
 test "one deep shot strands all that lies beyond it" {
-  before: List<Cap> = [town(60, 600), town(1000, 600), country(1940, 600)]
+  before = seat_caps + [town(1000, 600)]
   expect verdict_at(1100, 300, before) == :won(:town)
 
   after = before + [country(400, 600)]
@@ -25,9 +24,7 @@ test "one deep shot strands all that lies beyond it" {
 }
 
 test "a cap on the flank opens a way round the raider" {
-  caps: List<Cap> = [
-    town(60, 600), town(1000, 600), country(1940, 600), country(400, 600), town(450, 200),
-  ]
+  caps = seat_caps + [town(1000, 600), country(400, 600), town(450, 200)]
   expect verdict_at(1100, 900, caps) == :won(:town)
 }
 
@@ -67,7 +64,7 @@ fn distance_to(family: Family, spot: Spot, caps: [Cap]) -> F64 {
 
 test "no land that paint can reach from the seat is stranded" (seed: u8) {
   var rng = random.new(seed)
-  var caps: List<Cap> = [town(60, 600), country(1940, 600)]
+  var caps: List<Cap> = seat_caps
   for turn in 0..rng.between(2, 12) {
     at = Spot { x: rng.between(1, width - 1), y: rng.between(1, height - 1) }
     caps.push(Cap { family: Family.all[turn % 2], at })

@@ -1,4 +1,4 @@
-import ./cloth { country, town }
+import ./cloth { raid, seat_caps, town }
 import ./dinner { plain_dinner }
 
 fn treaty_for(caps: List<Cap>, leftovers: Leftovers = Leftovers()) -> Treaty {
@@ -6,7 +6,7 @@ fn treaty_for(caps: List<Cap>, leftovers: Leftovers = Leftovers()) -> Treaty {
 }
 
 test "the opening is a draw, with the turkey exactly on the border" {
-  treaty = treaty_for([town(60, 600), country(1940, 600)])
+  treaty = treaty_for(seat_caps)
   expect treaty.dishes(:won(:town)) == [:pie, :potatoes, :rolls, :gravy, :peas]
   expect treaty.dishes(:neutral) == [:turkey]
   expect treaty.score(:town) == 9 and treaty.score(:country) == 9
@@ -14,7 +14,7 @@ test "the opening is a draw, with the turkey exactly on the border" {
 }
 
 test "stranded dishes are listed, and score for nobody" {
-  treaty = treaty_for([town(60, 600), town(1000, 400), country(1940, 600), country(400, 600)])
+  treaty = treaty_for(raid)
   expect treaty.articles().map(article => article.dishes) == [
     [],
     [:eggs, :cranberry],
@@ -32,12 +32,11 @@ test "with no caps left on the table, everything is neutral" {
 }
 
 test "a dish gains a point each time that it's left, and is back to its usual worth once it's won" {
-  seats: List<Cap> = [town(60, 600), country(1940, 600)]
-  second = treaty_for(seats, leftovers: treaty_for([]).leftovers())
+  second = treaty_for(seat_caps, leftovers: treaty_for([]).leftovers())
   expect second.clauses.map(clause => clause.points()) == [6, 4, 4, 3, 3, 3, 3, 2, 2, 2, 2]
   expect second.score(:town) == 14 and second.worth(:neutral) == 6
 
-  third = treaty_for(seats + [town(300, 600)], leftovers: second.leftovers())
+  third = treaty_for(seat_caps + [town(300, 600)], leftovers: second.leftovers())
   expect third.clauses.map(clause => clause.points()) == [7, 3, 3, 2, 2, 2, 2, 1, 1, 1, 1]
   expect third.score(:town) == 17 and third.leftovers() == Leftovers()
 }
