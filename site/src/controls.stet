@@ -1,6 +1,7 @@
 // Another way to flick, for a keyboard or a careful hand.
 import ./aiming
-import ./ending/parchment
+import ./ending/reading
+import ./ending/way_on
 import ./play
 import ./presses
 import ./rules/slide { widest_angle }
@@ -8,10 +9,10 @@ import ./rules/slide { widest_angle }
 pub view Controls() {
   if play.is_over {
     <div id="afters" class="afters">
-      if parchment.has_been_shown {
-        <button class="primary" on.click={play.move_on()}>{parchment.way_on}</button>
+      if way_on.label is some(label) {
+        <button class="primary" on.click={play.move_on()}>{label}</button>
       }
-      <button class="read" on.click={parchment.unroll()}>"Read the treaty"</button>
+      <button class="read" on.click={reading.read_current()}>"Read the treaty"</button>
     </div>
   } else {
     <Sliders/>

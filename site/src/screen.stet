@@ -1,4 +1,6 @@
-// The shape of the window. style.css asks the same question to lay out the page.
+// The window's shape, and its scrolling.
+
+// style.css asks the same question to lay out the page.
 const portrait = "(orientation: portrait)"
 
 pub var is_upright = Window.matches_media(portrait)
@@ -8,4 +10,10 @@ task follow_the_window {
     await Window.wait_for(["resize"])
     @is_upright = Window.matches_media(portrait)
   }
+}
+
+// Goes back to the top of the page, and then only as far down as this element needs.
+pub fn scroll_from_top_to(id: Str) {
+  Window.scroll("html", 0, 0)
+  Window.scroll_into_view(id)
 }

@@ -1,7 +1,7 @@
 // How the match stands, on a strip of its own, apart from this dinner's scores.
 import icons { Icon }
 import widgets/menus
-import ./ending/parchment
+import ./ending/reading
 import ./ending/wording
 import ./play
 
@@ -33,7 +33,7 @@ view EarlierTreaties() {
       <Icon name={icons.scroll_text}/><span class="words">"Earlier treaties"</span>
     }
     for i, past in play.series.history() key i {
-      <menus.MenuItem on.click={parchment.reread(past)}>
+      <menus.MenuItem on.click={reading.reread(past)}>
         "Dinner {past.number()}: {wording.outcome(past.treaty())}"
       </menus.MenuItem>
     }

@@ -1,91 +1,34 @@
-// The signed treaty, which is brought out once the last cap has stopped.
+// How a signed treaty is drawn. reading.stet says when one is out.
 import icons { Icon }
 import widgets/dialog
 import ../picture/bottle_cap { CapFace }
 import ../picture/dishes { Thumbnail, verdict_class }
 import ../picture/scene { Chart }
 import ../play
-import ../players
 import ../rules/cloth { Family }
 import ../rules/series { Series }
 import ../rules/standings { Standings }
 import ../rules/survey { Survey }
 import ../rules/treaty { Article, Treaty }
-import ../screen
 import ./ledger { Ledger }
+import ./reading
+import ./way_on
 import ./wording
 
-var is_open = false
-
-// The match as it stood at the latest treaty that this tab has shown.
-var shown: Series? = none
-
-pub live has_been_shown = @shown == play.series
-
-pub live way_on: Text = if play.is_match_over { "Rematch" } else { "Next dinner" }
-
-// An earlier treaty that's being reread, as the match stood when it was signed.
-var earlier: Series? = none
-
-pub fn unroll() {
-  (@is_open, @shown) = (true, play.series)
-  hold_open()
-}
-
-pub fn reread(past: Series) {
-  @earlier = past
-  hold_open()
-}
-
-// On an upright screen, it goes back to the top, and then only as far down as the buttons need.
-fn put_away() {
-  (@is_open, @earlier) = (false, none)
-  if screen.is_upright and play.is_over {
-    Window.scroll("html", 0, 0)
-    Window.scroll_into_view("afters")
-  }
-}
-
-// This runs for as long as the parchment takes to unroll, and a press outside can't close it
-// meanwhile, since that was meant for whatever was there before.
-action hold_open() {
-  restart if running
-
-  await sleep(600ms)
-}
-
-// The pause lets everyone see where the last cap ended up. It waits for anyone who is rereading, or
-// typing a name.
-task bring_out {
-  restart on play.is_over, play.series, @earlier, players.asked
-
-  @is_open = false
-  if play.is_over and @earlier is none and players.asked is none {
-    await sleep(1500ms)
-    if not @has_been_shown { unroll() }
-  }
-}
-
-task forget_other_matches {
-  restart on play.series
-
-  if @earlier is some(past) and not play.series.history().has(past) { @earlier = none }
-}
-
 pub view Parchment() {
-  if @earlier is some(past) {
-    <Scroll series={past} is_current={false}/>
-  } else if @is_open and play.is_over {
-    <Scroll series={play.series} is_current={true}/>
+  if reading.rereading is some(past) {
+    <TreatyDialog series={past} is_current={false}/>
+  } else if reading.is_current_out {
+    <TreatyDialog series={play.series} is_current={true}/>
   }
 }
 
-view Scroll(series: Series, is_current: Bool) {
+view TreatyDialog(series: Series, is_current: Bool) {
   <dialog.Dialog
     class="parchment light"
     aria-label={wording.title}
-    on.close={if not hold_open.running { put_away() }}
-    on.keydown.escape={put_away()}
+    on.close={reading.press_outside()}
+    on.keydown.escape={reading.put_away()}
   >
     <div class="pane">
       <div class="sheet">
@@ -94,11 +37,11 @@ view Scroll(series: Series, is_current: Bool) {
       </div>
     </div>
     <div class="choices">
-      // This is at the left, away from any late press on Flick or Read the treaty.
-      if is_current {
-        <button class="primary" on.click={play.move_on()}>{@way_on}</button>
+      // This has to come first, for the reason in way_on.stet.
+      if is_current and way_on.label is some(label) {
+        <button class="primary" on.click={play.move_on()}>{label}</button>
       }
-      <button on.click={put_away()}>"See the table"</button>
+      <button on.click={reading.put_away()}>"See the table"</button>
       <CopyButton series={series}/>
     </div>
   </dialog.Dialog>
