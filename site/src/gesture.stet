@@ -32,7 +32,7 @@ fn Movement.pull(self) -> F64 {
 pub fn flick_for(movement: Movement, family: Family) -> Flick? {
   if movement.is_tap() { return none }
   drag = movement.millimeters
-  forward = if family == :town { 1.0 } else { -1.0 }
+  forward = F64(family.forward())
   is_swipe = drag.x * forward > 0.0
   aim = drag * if is_swipe { forward } else { -forward }
   angle = aim.y.atan2(aim.x.abs()).to_degrees() * 10.0

@@ -1,7 +1,6 @@
 import math { tau }
 import vectors { vec2 }
-import ../rules/cloth { Cap, Family }
-import ../rules/slide { cap_radius }
+import ../rules/cloth { Cap, Family, Spot, cap_radius }
 import ./patches { pair }
 
 // A real crown cap has 21 teeth, but fewer read better at this size.
@@ -10,7 +9,7 @@ const teeth = 14
 const crimped_edge: Text = List
   .filled_by(2 * teeth, i => {
     angle = tau * F64(i) / F64(2 * teeth)
-    pair(vec2(angle.cos(), angle.sin()) * (cap_radius + if i % 2 == 0 { 3.0 } else { -3.0 }))
+    pair(vec2(angle.cos(), angle.sin()) * F64(cap_radius + if i % 2 == 0 { 3 } else { -3 }))
   })
   .join(" ")
 
@@ -29,10 +28,16 @@ pub view CapFace(family: Family) {
   </g>
 }
 
-// Its angle comes from where it is, so it spins as it slides.
+// A cap's angle comes from where it is, so it spins as it slides. That's counted from Town's seat,
+// where the star stands unturned.
+fn spin(at: Spot) -> Int {
+  seat = Family.town.seat()
+  at.x - seat.x + at.y - seat.y
+}
+
 pub view BottleCap(cap: Cap) {
   <g class="cap {cap.family.name}" transform="translate({cap.at.x} {cap.at.y})">
-    <circle class="shadow" cx="4" cy="7" r={cap_radius + 2.0}/>
-    <g transform="rotate({cap.at.x + cap.at.y - 660})"><CapFace family={cap.family}/></g>
+    <circle class="shadow" cx="4" cy="7" r={cap_radius + 2}/>
+    <g transform="rotate({spin(cap.at)})"><CapFace family={cap.family}/></g>
   </g>
 }

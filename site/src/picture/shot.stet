@@ -1,7 +1,7 @@
 // A flick as it's lined up, and the marks that it leaves.
-import ../rules/cloth { Vector }
+import ../rules/cloth { Vector, cap_radius }
 import ../rules/game { Game }
-import ../rules/slide { Flick, Impact, cap_radius, reach_per_power }
+import ../rules/slide { Flick, Impact, reach_per_power }
 import ./bottle_cap { BottleCap, CapFace }
 import ./patches { pair }
 
@@ -38,7 +38,7 @@ view Guide(path: [Vector]) {
 
 // It sits behind the cap, and grows with the power.
 view Wedge(at: Vector, heading: Vector, power: Int) {
-  live back = cap_radius + 22.0 + F64(power) * 1.6
+  live back = F64(cap_radius) + 22.0 + F64(power) * 1.6
   live spread = 12.0 + F64(power) * 0.28
 
   <path

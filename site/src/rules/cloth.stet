@@ -7,6 +7,10 @@ import vectors { Vec2, vec2 }
 pub const width = 2000
 pub const height = 1200
 
+// A cap's size. The claims spell out their own numbers for it, so that a slip here can't pass.
+pub const cap_radius = 30
+pub const cap_width = 2 * cap_radius
+
 // The two branches of the family.
 pub table Family | label: Str {
   town           | "Town"
@@ -39,6 +43,12 @@ pub fn cap_count(family: Family, caps: [Cap]) -> Int { caps.count(cap => cap.fam
 pub table Family.seat(self) -> Spot {
   :town    => Spot { x: 60, y: 600 }
   :country => Spot { x: 1940, y: 600 }
+}
+
+// Which way a family faces along the table, as a step in x. The same step in y is to its right.
+pub table Family.forward(self) -> Int {
+  :town    => 1
+  :country => -1
 }
 
 // Where a family flicks from, which is just in front of its seat.

@@ -1,7 +1,7 @@
 // The dishes, and how the table is laid.
 import json { Json }
 import random { Rng }
-import ./cloth { Family, Spot, height, width }
+import ./cloth { Family, Spot, cap_radius, height, width }
 
 // After the turkey, the dishes come in pairs of the same worth and size.
 pub table Dish | label: Str        | points: Int | radius: Int {
@@ -91,7 +91,8 @@ fn has_open_lanes(plates: [Plate]) -> Bool {
   })
 }
 
-const lane_margin = 32.0
+// An open lane lets a cap by with a little to spare.
+const lane_margin = F64(cap_radius + 2)
 
 fn is_lane_open(goal: Spot, plates: [Plate]) -> Bool {
   from = Family.town.tee().position()

@@ -2,15 +2,15 @@
 // in steps of a fixed length, so a flick ends the same way on any screen, and in the computer's
 // head.
 import vectors { vec2 }
-import ./cloth { Cap, Family, Spot, Vector, cap_count, height, width }
+import ./cloth { Cap, Family, Spot, Vector, cap_count, cap_radius, height, width }
 import ./dinner { Dinner, Dish, Plate }
 import ./room { are_apart, nearest_room }
 
 part proofs/slide
 
-pub const cap_radius = 30.0
 pub const step_seconds = 1.0 / 240.0
 
+const puck_radius = F64(cap_radius)
 const friction = 1500.0
 const plate_bounce = 0.8
 const cap_bounce = 0.9
@@ -31,7 +31,7 @@ pub data Flick { angle: Angle, power: Power }
 // Which way a flick from this family's seat sends the cap.
 pub fn Flick.heading(self, family: Family) -> Vector {
   radians = (F64(@angle) / 10.0).to_radians()
-  vec2(radians.cos(), radians.sin()) * if family == :town { 1.0 } else { -1.0 }
+  vec2(radians.cos(), radians.sin()) * F64(family.forward())
 }
 
 // `hit_cap` has the struck cap's place in the slide's lineup.
@@ -277,8 +277,8 @@ fn contact(from: Vector, to: Vector, reach: F64) -> Vector? {
 }
 
 fn Puck.bounce_off(edit self, rim: Rim) -> Impact? {
-  outward = try contact(rim.center, @position, rim.radius + cap_radius + daylight)
-  @position = rim.center + outward * (rim.radius + cap_radius + daylight)
+  outward = try contact(rim.center, @position, rim.radius + puck_radius + daylight)
+  @position = rim.center + outward * (rim.radius + puck_radius + daylight)
   closing = -@velocity.dot(outward)
   if closing <= 0.0 { return none }
   @velocity += outward * (closing * (1.0 + plate_bounce))
@@ -292,9 +292,9 @@ fn Puck.bounce_off(edit self, rim: Rim) -> Impact? {
 // The moving cap is the one that backs out of an overlap, so that it can't press the other into a
 // plate.
 fn Puck.strike(edit self, edit struck: Puck, index: Int) -> Impact? {
-  along = try contact(@position, struck.position, 2.0 * cap_radius + daylight)
+  along = try contact(@position, struck.position, 2.0 * puck_radius + daylight)
   if not struck.is_on_table() { return none }
-  @position = struck.position - along * (2.0 * cap_radius + daylight)
+  @position = struck.position - along * (2.0 * puck_radius + daylight)
   closing = (@velocity - struck.velocity).dot(along)
 
   // Friction would stop a gentler push within a step. Caps in a jam could hand one round for ever.
@@ -303,5 +303,6 @@ fn Puck.strike(edit self, edit struck: Puck, index: Int) -> Impact? {
   push = along * (closing * (1.0 + cap_bounce) / 2.0)
   @velocity -= push
   struck.velocity += push
-  Impact { mishap: :hit_cap(index), position: struck.position - along * cap_radius, speed: closing }
+  touch = struck.position - along * puck_radius
+  Impact { mishap: :hit_cap(index), position: touch, speed: closing }
 }
