@@ -207,7 +207,7 @@ test "a rematch puts away the treaty in every tab" {
 test "a tab that missed a rematch joins it, and doesn't start another" {
   tab = open_game(raid, turns_taken: 12)
   wait(2s)
-  var game = saved_game(tab).rematch(Dinner.lay(1))
+  var game = single_dinner(saved_game(tab)).rematch(Dinner.lay(1)).game
   game.play(Flick { angle: 0, power: 5 })
   save_unheard(tab, game)
   tab.click(css("dialog button", text: "Rematch"))

@@ -2,7 +2,6 @@
 // likes best, and then makes it with a less than steady hand.
 import json { Json }
 import random { Rng }
-import ./cloth { Family }
 import ./game { Game }
 import ./leftovers { Leftovers }
 import ./slide { Flick, widest_angle }

@@ -1,4 +1,4 @@
-import ./cloth { raid, seat_caps, town }
+import ./cloth { Family, raid, seat_caps, town }
 import ./dinner { Dinner, plain_dinner }
 import ./game { plain_game }
 

@@ -39,8 +39,9 @@ pub fn Game.new(take dinner: Dinner, opener: Family) -> Game {
   Game { dinner, opener, caps, turns_taken: 0 }
 }
 
-// The last cap is an advantage, so the families take turns to open.
-pub fn Game.rematch(self, take dinner: Dinner) -> Game {
+// The game at a match's next dinner. The last cap is an advantage, so the families take turns to
+// open.
+pub fn Game.next_game(self, take dinner: Dinner) -> Game {
   claim result.opener != @opener and result == Game(dinner, result.opener)
 
   Game(dinner, @opener.rival())

@@ -12,7 +12,7 @@ pub fn Leftovers.new() -> Leftovers {
 }
 
 // The extra points are in the order of `Dish.all`.
-pub fn Leftovers.worth(take extras: List<Size>) -> Leftovers {
+pub fn Leftovers.from_extras(take extras: List<Size>) -> Leftovers {
   require extras.size == Dish.all.size
 
   Leftovers { extras }

@@ -97,7 +97,7 @@ pub fn Series.next_dinner(self, fresh: Dinner) -> Series {
 
   if @game.turn() is not none or @is_at_last_dinner() { return self }
   dinner = if @number() % 2 == 0 { fresh } else { @game.dinner }
-  Series { ..self, earlier: @earlier + [@game], game: @game.rematch(dinner) }
+  Series { ..self, earlier: @earlier + [@game], game: @game.next_game(dinner) }
 }
 
 // The family that opened the first dinner.

@@ -52,7 +52,7 @@ pub fn Treaty.leftovers(self) -> Leftovers {
     result.extra(dish) == if @verdict(dish) is :won(_) { 0 } else { @clause(dish).extra + 1 }
   }
 
-  Leftovers.worth(@clauses.map(clause => if clause.verdict is :won(_) {
+  Leftovers.from_extras(@clauses.map(clause => if clause.verdict is :won(_) {
     0
   } else {
     clause.extra + 1
