@@ -1,27 +1,32 @@
 # The Dinner Table Border
 
-Two branches of a family, Town and Country, are settling who gets which dishes. They take turns
-flicking bottle caps among the plates. Every spot on the cloth belongs to the nearest cap, so the
-border moves as the caps slide, and one deep shot can cut off half the dinner. The last cap brings
-out a treaty.
+This is a game for one or two players, in a web page. Two branches of a family, Town and Country, are
+settling who gets which dishes, and take turns flicking bottle caps among the plates. Every spot on the
+cloth belongs to the nearest cap, so the border moves as the caps slide. A dish scores only while it's
+joined to its family's seat, so one deep shot can cut off half the dinner. The last cap brings out a treaty.
 
-**To play,** drag back anywhere on the table and let go. A swipe forward works too, and so do the
-two sliders, for a keyboard. Point at a dish, or tap it, to see its way home. On a phone, pinch to
-look closer, and swipe on the floor to scroll. You start against Uncle Norbert, and *New dinner* offers
-an easier relative, a harder one, or a second player on the same screen.
+## Running it
 
-**For a match,** choose *A weekend* (two dinners) or *The holidays* (four) under *New dinner*. Each
-table is played twice, so each family has the last cap on it once, and the higher total takes the
-match. A dish that nobody wins comes back as a leftover, worth a point more.
-
-**To sign with your own name,** press your family's plaque.
-
-It's a page of HTML and SVG with no server, written in Stet. It needs Node 22.15 or later to build.
+The page is HTML and SVG with no server. It's written in Stet, and needs Node 22.15 or later to build.
 
     stet run --watch    # serves it at http://127.0.0.1:8080
-    stet test --scripts # some of the tests need Chromium
-    stet prove
+    stet test --scripts # runs the tests, some of which need Chromium
+    stet prove          # proves the claims
     stet release        # writes the site to site/dist
+
+## A first turn
+
+On a first visit you play Town, with the red caps, against Uncle Norbert. Each table is laid at random,
+but the turkey is always in the middle, so this works on any of them:
+
+1. Look at the turkey's line on the menu card. It says "Neutral", since it's exactly on the border.
+2. Leave Aim at "straight", set Power to 5%, and press Flick.
+3. Your cap slides 120 mm, and pushes the border past the turkey. The news begins "Town takes the
+   turkey", and the menu card gives it to Town. Uncle Norbert then takes his turn.
+
+You can also drag back anywhere on the table and let go, or swipe forward. Point at a dish, or tap it,
+to see its way home, and press your plaque to give your name. *New dinner* offers an easier relative, a
+harder one or a second player, and a match of two dinners (*A weekend*) or four (*The holidays*).
 
 ## The rules
 
@@ -184,39 +189,35 @@ save dropped the treaties' signatures, and the older one's also turned the match
 
 ## What's proved
 
-The proofs are about the rules. That the page asks the rules the right questions, and shows and saves
-their answers, is only tested. No proof says anything of a call that panics or never ends.
+The proofs are about the game's rules. It's only tested that the page asks them the right questions,
+and shows and saves their answers. No proof says anything of a call that panics or never ends.
 
-**The verdicts,** for any number of caps, anywhere on the table:
+**The verdicts** are proved for any number of caps, anywhere on the table.
 
 - A family holds a spot exactly when it has a cap that's nearer than all of the other family's.
   Otherwise the spot is neutral.
 - A family wins a dish that it holds if there's a route to it from their seat that never leaves their
   territory. If there's none, the dish is stranded. A route is a chain of straight lines, and along
   each line one of the family's caps is nearer than any rival's.
-- A family that doesn't hold its seat wins nothing. A family whose caps are the only ones on the
-  table wins everything.
+- A family that doesn't hold its seat wins nothing, and one with the only caps on the table wins everything.
 - A score is the sum of the points of that family's won dishes, and the winner has the higher score.
 - The treaty lists each dish exactly once, under its verdict.
 - A dish has a way home to show exactly when it's won. The land round a cap is marked as cut off
   exactly when a dish there would be stranded.
 
-**A dinner,** for any flicks:
+**A dinner** is proved for any flicks.
 
 - It starts with one cap on each seat. The families flick in turns, six caps each, and a flick after
   the last changes nothing.
 - A turn adds the flicked cap, and takes away only caps whose centers went over the edge. No cap
-  changes family, and one that wasn't hit is exactly where it was. Which caps get hit, and where a
-  moving cap goes, are only tested.
+  changes family, and one that wasn't hit is exactly where it was.
 - The waiting cap always has a place, and overlaps no cap on the table.
 - No two caps overlap at the start, and if none do before a flick, none do after it. That's so
-  because every cap that moved is checked as it stops, and nudged if need be. That there's room to
-  nudge it into is only tested.
+  because every cap that moved is checked as it stops, and nudged if need be.
 
-**A match,** for any dinners:
+**A match** is proved for any dinners.
 
-- A dish is worth its usual points, plus one for each dinner in a row, just before this one, that
-  left it unwon. Being a leftover never changes its verdict.
+- A dish is worth what rule 5 says, and being a leftover never changes its verdict.
 - The standings count each dinner exactly once, from when its last cap is flicked, by the same treaty
   that's signed and reread. A family's total is the sum of its scores there, and the leader has the
   higher total.
@@ -226,76 +227,54 @@ their answers, is only tested. No proof says anything of a call that panics or n
 - A rematch has the same length and no earlier dinners, and is opened by the family that didn't open
   the last match.
 
-Every flick reaches its dinner by way of the match, even at a single dinner. That it's passed on, and
-takes just one turn, is only tested.
+**Names** are proved for any text, with Stet's Unicode library deciding what counts as one character.
 
-**Names,** for any text:
-
-- A name is refused exactly when it has more than 16 characters, once its ends are trimmed,
-  and then nothing changes. Otherwise it's kept as trimmed, or removed if that's empty. The other
-  player's name is never touched. That trimming drops just the listed blanks is only tested, with every
-  character in Unicode. Stet's Unicode library decides what counts as one character.
+- A name is refused exactly when it has more than 16 characters once it's trimmed, and then nothing
+  changes. Otherwise it's kept as trimmed, or removed if that's empty. The other player's is never touched.
 - When the computer plays, its relative signs for Country, and Town's player still signs for Town.
 - A treaty is signed as its last cap is flicked. No later flick, next dinner or rereading changes its
-  signatures.
-- Who signs a treaty changes no verdict, score or total.
-- The box that asks for a name never calls the code that flicks, replaces the match or saves it. This
-  is the one proof about the page itself.
-
-## What's checked as it runs
-
-- A saved game is checked as it's read: its turns, its count of caps, their being on the table, and
-  its list of dishes. It isn't checked for overlaps, which games from earlier versions may have, or
-  for where its plates stand.
-- So is each dinner of a saved match, with their number, and that the earlier ones are finished. Who
-  opened them, and on which tables, isn't checked.
-- Saved names aren't checked for their length, or trimmed. One that an earlier version kept with blanks
-  at its ends has them until it's given again.
-- A flick would panic, and the turn not be taken, if a cap had no room to rest anywhere.
+  signatures, and who signs it changes no verdict, score or total.
+- The box that asks for a name never calls the code that flicks, acts out a slide, replaces the match
+  or saves it. This is the one proof about the page itself.
 
 ## What's only tested
 
-- How caps slide and bounce, that a hit is a real touch, that a cap over the edge does fall, and
-  that every slide stops.
-- That no cap, resting or waiting, is in a plate, and that a nudge is too small to see. In a jam
-  that's set up by hand, tighter than play packs caps, it can be a hop.
-- That the cloth is painted as the rules say, and that the flags, scores, menu card, routes, news and
-  treaty on the page show the right things. Some slides are read back frame by frame.
-- That the Rematch and *Next dinner* buttons do as they say, and that Town opens a new dinner.
-- That the page shows a match's worths, standings, result and earlier treaties rightly, holds back the
-  totals while the last cap slides, and saves the whole match. That the computer plays for leftovers.
-- That the plaques, prompt, treaty and copied text show the right names, as plain text, and that names
-  last through reloads and matches and reach every tab.
-- That the widest names fit a phone, and that *See the table* leaves the buttons in view on one, from
-  any scroll and with large text.
-- That each table is fair and uncrowded, and that a flick does the same from either seat, to within
-  2 mm of rounding.
-- That the older relatives usually beat the younger, and that the page plays the one you invited.
-- That every tab follows the saved game and none undoes a flick, with three tabs taking drawn steps.
-  Flicks at the same instant are tested by writing the second save by hand.
-- That two tabs pressing *Next dinner* move on by one dinner.
-- That Rematch and *Next dinner* wait for the treaty, and are out of line with Flick and *Read the
-  treaty* at eleven sizes of window.
-- That no tap, pinch or scroll spends a cap, with drawn touches on three sizes of screen, and that a
-  pinch zooms. Touch and pens are emulated in Chromium, and haven't been tried on a real phone.
-- That no key in *New dinner* replaces the game but a press of *Lay the table*, which is never under a
-  repeated click or tap.
-- That on a phone the marked dish is the one last tapped, on the table or the menu card.
-- Dragging, taps, the keyboard, double clicks, saving, the aiming dots and small screens.
-- That a flick makes a sound exactly if sound is on.
+- Tests cover how caps slide, which get hit, that one over the edge falls, and that every slide stops.
+  They check that a match passes each flick on to its dinner, as one turn.
+- They check that there's room to nudge a cap into, and that none rests or waits in a plate. A nudge is
+  too small to see, except in a jam that's set up by hand. With no room anywhere, a flick would panic.
+- They check that each table is fair and uncrowded, and that a flick does the same from either seat, to
+  within 2 mm.
+- They check that the older relatives usually beat the younger, and that the computer plays for leftovers.
+- They try every character in Unicode, to see that trimming drops just the listed blanks.
+- They read back the cloth, flags, scores, menu card, routes, news, names, standings and treaties, and
+  follow some slides frame by frame. They check that all of it fits a phone, even with large text.
+- Rules 4, 8, 9, 11 and 12 are only tested, as is all else about presses, keys, buttons, saving and
+  tabs. Touches are drawn at random on three sizes of screen, and three tabs take random steps. Flicks
+  at the same instant are tested by writing the second save by hand.
+- Tests open a save in each of the four forms that the page has ever written.
+- They listen for a flick's sound, which plays exactly if sound is on, and for the two falling notes
+  when a family is cut off. The other sounds are neither proved nor tested.
 
-The other sounds, and how any of them sound, are neither proved nor tested.
+A saved match is checked each time that it's read, for its turns, caps, dishes and dinners. It isn't
+checked for overlapping caps, which old saves may have, for where its plates stand, or for who opened
+each dinner and on which table. Saved names aren't checked for their length.
 
 ## The code
 
-| In site/src | |
+| In site/src | What it has |
 |-|-|
-| rules/ | The game, with no vars or views. Read cloth, crossing, territory, survey and treaty, in that order, for the verdicts. Then slide, room, tee and game, for the turns, and leftovers, series and standings, for a match. Names has the rules for a name. |
+| rules/ | The game, with no vars or views. Read cloth, crossing, territory, survey and treaty, in that order, for the verdicts. Then read slide, room, tee and game for the turns, and leftovers, series and standings for a match. |
+| play, motion, opponent, players | The match that's being played, the slide that's being acted out, the computer's turn, and the names. |
+| save_format, tabs | The form that a match is saved in, and how a tab follows what the others save. |
+| presses, gesture | Whether a press flicks, taps or scrolls, and what flick a drag makes. |
+| aiming, pointing | The sliders' aim, and the dish whose way home is shown. |
+| ending/ | When a treaty is out (reading), when Rematch is offered (way_on), and the treaty's wording, parchment and ledger. |
 | picture/ | The SVG drawings. |
-| ending/ | The treaty's wording, its parchment and its table of standings. |
-| play, players, aiming, pointing, opponent | The page's state: the match and its save, the names, a person's drag, the dish that's shown and the computer's turn. |
-| gesture, fingers | What a drag means, and which touches are left to the browser. |
-| The rest | The views round the table, the news and the sounds. |
+| The rest | The page (app), the views round the table, the window's shape, the news and the sounds. |
+
+Tests are in the .tests files beside the code, and share helpers.tests. The script test/phone.mjs covers
+zooming, pens and large text, which those can't reach.
 
 The page uses Stet's look, icons, dialogs and menus, and extra/data_table for the standings. It leaves
 these parts:

@@ -1,4 +1,4 @@
-import test_tabs { css, open_tab }
+import test_tabs { css, open_tab, wait }
 import ./helpers { open_match }
 
 with test_tabs
@@ -15,6 +15,20 @@ test "each family starts with five dishes, and the turkey is neutral" {
   tab = open_tab("/")
   expect tab.count(css(".dish.won.town")) == 5 and tab.count(css(".dish.won.country")) == 5
   expect tab.texts(css("#dish-turkey.neutral .flag")) == ["5"]
+}
+
+test "README.md's first turn goes as it says" {
+  tab = open_tab("/")
+
+  // Nothing is saved yet, so each reload lays another table.
+  for _ in 0..each(0..4) { tab.reload() }
+  turkey = css(".menu li:first-child .standing")
+  expect tab.texts(turkey) == ["Neutral"] and tab.texts(css(".reading"))[0] == "straight"
+  tab.type("Power", "5")
+  tab.click("Flick")
+  wait(1s)
+  expect tab.texts(css(".facts"))[0].starts_with("Town takes the turkey")
+  expect tab.texts(turkey) == ["Town"] and tab.is_visible("Uncle Norbert is taking aim…")
 }
 
 test "no order of clicks, keys and reloads breaks the page" {

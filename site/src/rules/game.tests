@@ -20,6 +20,14 @@ test "the families take six turns each, and then nothing more happens" (opener: 
   expect game == ended and game.next_cap() is none
 }
 
+test "on any table, README.md's first turn slides 120 mm and takes the turkey" (seed: Int) {
+  var game = Game(Dinner.lay(seed), :town)
+  expect game.treaty(Leftovers()).verdict(:turkey) == :neutral
+  game.play(Flick { angle: 0, power: 5 })
+  expect game.caps == seat_caps + [town(300, 600)]
+  expect game.treaty(Leftovers()).verdict(:turkey) == :won(:town)
+}
+
 test "a cap that falls off uses up the turn, and holds nothing" {
   var game = Game(plain_dinner(), :town)
   opening = game.treaty(Leftovers())
