@@ -69,11 +69,12 @@ The first three rules are from [the brief](SPEC.md).
   dish, a diner or a chair, wherever it lifts, and on the floor it scrolls the page. A pen counts as a
   finger.
 - No drag of 40 mm or less flicks. A finger that stays that close to where it landed, or within 10 px,
-  is a tap. On a small table, its pull is 1% from just over 10 px to 12, and a mouse's by 24 px.
+  is a tap. On a small table, its pull is 1% from just over 10 px to 12, and by 24 px it's as strong
+  as a mouse's.
 - A second finger anywhere on the page calls off a drag, and nothing flicks until both have lifted. A
   pinch zooms, on the table too. Escape also calls off a drag, and so does turning the screen.
 - A tap on a dish, on the table or the menu card, shows its way home at any time. That stays until
-  the next tap on the table, the floor or the card, the next flick or a new game. A finger that only
+  a tap on another dish, the cloth or the floor, the next flick or a new game. A finger that only
   scrolls marks nothing, and the mouse and the keyboard show a dish only while they point at it.
 
 ### Matches
@@ -88,7 +89,8 @@ The first three rules are from [the brief](SPEC.md).
 - Town opens whatever *New dinner* starts, and the families take turns to open a match's dinners. The
   second dinner is on the first one's table, and the third and fourth share a fresh one.
 - The whole page, and the computer, go by this dinner's worths. From the start of the dinner, a leftover
-  has a gold arrow on its flag and the menu card, and the treaty notes its worth.
+  has a gold arrow on its flag and the menu card, and the treaty notes its worth. Nothing carries into
+  another match.
 - The page shows which dinner this is and both totals, apart from the live scores. Each treaty has a
   row for each finished dinner, and the totals.
 - The higher total takes the match, and equal totals leave honors even. The last treaty and the page
@@ -102,8 +104,8 @@ The first three rules are from [the brief](SPEC.md).
 7. **A signed treaty never changes.**
 
 - The treaty comes out by itself once the last cap has stopped, or by *Read the treaty*. Its buttons
-  stay in view while its text and map scroll. A press outside puts it away, but not in the 0.6 s that
-  it takes to unroll.
+  stay in view while its text and map scroll. *See the table* or Escape puts it away, and so does a
+  press outside, after the 0.6 s that it takes to unroll.
 - From the second dinner on, *Earlier treaties* lets a player reread and copy any of this match's. That
   changes nothing in play, offers neither *Next dinner* nor Rematch, and doesn't count as showing the
   current treaty. One that's being reread goes away by itself only if another tab replaces the match.
@@ -118,8 +120,8 @@ The first three rules are from [the brief](SPEC.md).
 
 8. **Only Rematch, *Next dinner* and *New dinner* replace a game.** Neither of the first two is offered
    until that tab has shown the game's treaty, and that starts over after a reload.
-9. **A repeated press never clears a game.** That covers a double click, a double tap or a repeated
-   Enter on Flick or *Read the treaty*, and repeating the press that opened *New dinner*, at any pace.
+9. **A double click, a double tap or a repeated Enter on Flick or *Read the treaty* never clears a
+   game.** Nor does repeating the press that opened *New dinner*, at any pace.
 
 - Rematch and *Next dinner* stand to the left of wherever Flick and *Read the treaty* were.
 - *New dinner* opens with the focus on the current opponent, so a player at the keyboard has to move to
@@ -248,7 +250,8 @@ and shows and saves their answers. No proof says anything of a call that panics 
 - They check that the older relatives usually beat the younger, and that the computer plays for leftovers.
 - They try every character in Unicode, to see that trimming drops just the listed blanks.
 - They read back the cloth, flags, scores, menu card, routes, news, names, standings and treaties, and
-  follow some slides frame by frame. They check that all of it fits a phone, even with large text.
+  follow some slides frame by frame. They check that the page fits a phone, and that large text leaves
+  the buttons in view after a treaty.
 - Rules 4, 8, 9, 11 and 12 are only tested, as is all else about presses, keys, buttons, saving and
   tabs. Touches are drawn at random on three sizes of screen, and three tabs take random steps. Flicks
   at the same instant are tested by writing the second save by hand.
