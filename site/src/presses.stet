@@ -74,7 +74,7 @@ pub fn press_stage(event: PointerEvent) {
 }
 
 pub fn move(event: PointerEvent) {
-  index = @down.find_where(press => press.pointer == event.id) else return
+  index = index_of(event) else return
   edit press = @down[index]
   moved = movement(press.start, event)
   if not moved.is_tap() { press.may_tap = false }
@@ -83,7 +83,7 @@ pub fn move(event: PointerEvent) {
 
 pub fn release(event: PointerEvent) {
   move(event)
-  press = @down.remove(@down.find_where(press => press.pointer == event.id) else return)
+  press = @down.remove(index_of(event) else return)
   if press.flick is some(flick) { aiming.let_go(flick) }
   if press.may_tap { pointing.mark(press.dish) }
 }
@@ -94,6 +94,8 @@ pub fn cancel(event: PointerEvent) {
   forget(event)
   call_off_drag()
 }
+
+fn index_of(event: PointerEvent) -> Int? { @down.find_where(press => press.pointer == event.id) }
 
 fn forget(event: PointerEvent) { @down.retain(press => press.pointer != event.id) }
 
